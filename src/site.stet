@@ -65,3 +65,13 @@ pub fn Site.title(self, instance: Instance) -> Text {
     :temporary => "temporary {name}"
   }
 }
+
+// For each service, the stores that supply its software.
+pub fn Site.stores(self) -> SideTable<ServiceId, List<ServiceId>> {
+  var stores = SideTable<ServiceId, List<ServiceId>>.filled(@services, [])
+  for store: ServiceId, service in @services {
+    for software in service.supplies { stores[software].push(store) }
+  }
+
+  stores
+}

@@ -1,0 +1,171 @@
+// Given a home for each temporary copy, finds an order in which to start everything.
+//
+// A temporary copy's memory is set aside from the very beginning until its replacement starts, and
+// not just while it runs. A further crash can call for any temporary copy again, and none may be
+// stopped early, so two that took turns with the same memory could block each other for good.
+import ./site { HostId, Instance, Kind, ServiceId }
+import ./survey { Survey }
+
+// Where a service's temporary copy runs. An undecided one is assumed to find a host and to take no
+// memory, so a rehearsal shows the most that any decision about it could achieve.
+pub type Placement = undecided | nowhere | on(HostId)
+
+pub type Placements = SideTable<ServiceId, Placement>
+
+// The copies in the order that they start, and how many of them are permanent.
+pub data Schedule { order: List<Instance> = [], recovered: Int = 0 }
+
+// How many more alternatives a search may try. After that, it finishes with its first choices.
+pub type Effort { remaining: Int, pub readonly ran_out: Bool = false }
+
+pub fn Effort.new(alternatives: Int) -> Effort { Effort { remaining: alternatives } }
+
+pub fn Effort.try_spend(edit self) -> Bool {
+  if @remaining > 0 { @remaining -= 1 } else { @ran_out = true }
+  not @ran_out
+}
+
+// Returns the best schedule, or the first that recovers `goal` services. Returns none if some
+// host's temporary copies don't fit together.
+pub fn rehearse(
+  survey: Survey,
+  placements: Placements,
+  goal: Int,
+  edit effort: Effort,
+) -> Schedule? {
+  site = survey.site
+  placed = site.service_ids().filter(service => placements[service] is :on(_))
+  stage = Stage { survey, placements, urgent: survey.upstream(placed), goal }
+
+  var state = State {
+    progress: SideTable.filled(site.services, :down),
+    free: SideTable.filled_by(site.hosts, host => Int(host.memory)),
+    urgent_demand: SideTable.filled(site.hosts, 0),
+  }
+
+  for id: ServiceId, service in site.services {
+    if placements[id] is :on(host) { state.free[host] -= site.mode(id, :temporary).memory }
+    if stage.urgent.has(id) { state.urgent_demand[service.home] += service.normal.memory }
+  }
+
+  if state.free.items.any(memory => memory < 0) { return none }
+
+  var seen = Set<List<Progress>>()
+  state.advance(stage, site.service_ids(), :uncontested)
+  finish(stage, state, edit seen, edit effort)
+}
+
+// What's fixed during a rehearsal. A service is urgent if some handover may wait for it. The others
+// can't free any memory, so they lose nothing by going last.
+type Stage { survey: read Survey, placements: read Placements, urgent: Set<ServiceId>, goal: Int }
+
+type Progress = down | in_emergency | at_home
+
+type State {
+  schedule: Schedule = Schedule {},
+  progress: SideTable<ServiceId, Progress>,
+  free: SideTable<HostId, Int>,
+  urgent_demand: SideTable<HostId, Int>,  // The memory of urgent services that haven't started.
+}
+
+// Which permanent copies to start. An uncontested one is urgent, and leaves room for every other
+// urgent one on its host, so starting it is never a mistake.
+type Admission = uncontested | whatever_fits
+
+// Tries each urgent service that competes for memory as the next one to start.
+fn finish(
+  stage: Stage,
+  take state: State,
+  edit seen: Set<List<Progress>>,
+  edit effort: Effort,
+) -> Schedule {
+  var best: Schedule? = none
+  for service in stage.urgent {
+    if not state.can_go_home(stage, service, :whatever_fits) { continue }
+    if best is some(found) and (found.recovered >= stage.goal or not effort.try_spend()) { break }
+
+    var next = state
+    affected = next.go_home(stage, service)
+    next.advance(stage, affected, :uncontested)
+    if not seen.add(next.progress.items) { continue }
+
+    schedule = finish(stage, next, edit seen, edit effort)
+    if schedule.recovered > (best?.recovered else -1) { best = schedule }
+  }
+
+  best else {
+    state.advance(stage, stage.survey.site.service_ids(), :whatever_fits)
+    state.schedule
+  }
+}
+
+// Starts what it can among `candidates`, and then whatever that makes possible.
+fn State.advance(edit self, stage: Stage, take candidates: List<ServiceId>, admission: Admission) {
+  var next = 0
+  while candidates.get(next) is some(service) {
+    next += 1
+    if @can_go_home(stage, service, admission) {
+      candidates.append(@go_home(stage, service))
+    } else if @can_enter_emergency(stage, service) {
+      @progress[service] = :in_emergency
+      if stage.placements[service] is :on(host) {
+        @schedule.order.push(Instance { service, host, kind: :temporary })
+      }
+
+      candidates.extend(stage.survey.dependents[service])
+    }
+  }
+}
+
+// Starts the permanent copy and frees the temporary one's memory. Returns the services that this
+// may have unblocked.
+fn State.go_home(edit self, stage: Stage, service: ServiceId) -> List<ServiceId> {
+  site = stage.survey.site
+  instance = site.permanent(service)
+  memory = site.mode(service, :permanent).memory
+
+  @progress[service] = :at_home
+  @schedule.order.push(instance)
+  @schedule.recovered += 1
+  @free[instance.host] -= memory
+  if stage.urgent.has(service) { @urgent_demand[instance.host] -= memory }
+
+  :on(refuge) = stage.placements[service] else return stage.survey.dependents[service]
+  @free[refuge] += site.mode(service, :temporary).memory
+  stage.survey.dependents[service] + stage.survey.residents[refuge]
+}
+
+fn State.can_go_home(self, stage: Stage, service: ServiceId, admission: Admission) -> Bool {
+  site = stage.survey.site
+  home = site.services[service].home
+  has_room = match admission {
+    :uncontested => stage.urgent.has(service) and @urgent_demand[home] <= @free[home]
+    :whatever_fits => site.mode(service, :permanent).memory <= @free[home]
+  }
+
+  @progress[service] is not :at_home and has_room and @can_start(stage, service, :permanent, [home])
+}
+
+fn State.can_enter_emergency(self, stage: Stage, service: ServiceId) -> Bool {
+  @progress[service] is :down and match stage.placements[service] {
+    :nowhere => false
+    :on(host) => @can_start(stage, service, :temporary, [host])
+    :undecided => @can_start(stage, service, :temporary, stage.survey.refuges[service])
+  }
+}
+
+// Whether the service's needs are up, and one of `hosts` has or can fetch its software.
+fn State.can_start(self, stage: Stage, service: ServiceId, kind: Kind, hosts: [HostId]) -> Bool {
+  site = stage.survey.site
+  is_supplied = stage.survey.stores[service].any(store => @is_up_for(stage, store, service))
+  hosts.any(host => is_supplied or site.hosts[host].disk.has(service))
+    and site.mode(service, kind).needs.all(need => @is_up_for(stage, need, service))
+}
+
+fn State.is_up_for(self, stage: Stage, provider: ServiceId, client: ServiceId) -> Bool {
+  match @progress[provider] {
+    :down => false
+    :in_emergency => stage.survey.site.mode(provider, :temporary).is_open_to(client)
+    :at_home => true
+  }
+}

@@ -1,0 +1,49 @@
+// A site, with the lookup tables that planning uses over and over.
+import graph
+import ./site { HostId, ServiceId, Site }
+
+pub type Survey {
+  pub readonly site: Site,
+  pub readonly stores: SideTable<ServiceId, List<ServiceId>>,
+
+  // The services that may have to be up first, in either mode or to supply software.
+  prerequisites: SideTable<ServiceId, List<ServiceId>>,
+
+  // The reverse of `prerequisites`.
+  pub readonly dependents: SideTable<ServiceId, List<ServiceId>>,
+
+  // The services whose home this is.
+  pub readonly residents: SideTable<HostId, List<ServiceId>>,
+
+  // The hosts that are large enough for a temporary copy, and have or might get its software.
+  pub readonly refuges: SideTable<ServiceId, List<HostId>>,
+}
+
+pub fn Survey.new(site: Site) -> Survey {
+  stores = site.stores()
+  var prerequisites = SideTable<ServiceId, List<ServiceId>>.filled(site.services, [])
+  var dependents = SideTable<ServiceId, List<ServiceId>>.filled(site.services, [])
+  var residents = SideTable<HostId, List<ServiceId>>.filled(site.hosts, [])
+  var refuges = SideTable<ServiceId, List<HostId>>.filled(site.services, [])
+
+  for id: ServiceId, service in site.services {
+    residents[service.home].push(id)
+    prerequisites[id] = service.normal.needs + stores[id]
+    if service.emergency is some(mode) {
+      prerequisites[id].extend(mode.needs)
+      refuges[id] = site.host_ids().filter(host => {
+        mode.memory <= site.hosts[host].memory
+          and (site.hosts[host].disk.has(id) or not stores[id].is_empty())
+      })
+    }
+
+    for prerequisite in prerequisites[id] { dependents[prerequisite].push(id) }
+  }
+
+  Survey { site, stores, prerequisites, dependents, residents, refuges }
+}
+
+// Returns `services`, and every service that one of them may wait for, however indirectly.
+pub fn Survey.upstream(self, services: [ServiceId]) -> Set<ServiceId> {
+  graph.reachable(services, service => @prerequisites[service])
+}
