@@ -1,0 +1,114 @@
+import graph
+import ./samples
+import ./site { Kind, Mode }
+
+fn temporary_copies(site: Site) -> List<Text> {
+  plan(site).order
+    .filter(instance => instance.kind is :temporary)
+    .map(instance => site.label(instance))
+}
+
+fn recovered(found: Plan) -> Int { found.order.count(instance => instance.kind is :permanent) }
+
+test "each loop gets one temporary copy" {
+  expect temporary_copies(samples.factory())
+    == ["temporary names on office", "temporary login on gate"]
+}
+
+test "with no loop, there's no temporary copy" {
+  var site = samples.cramped(8)
+  site.hosts[1].disk.add(samples.service_named(site, "names"))
+  expect temporary_copies(site).is_empty() and recovered(plan(site)) == 3
+}
+
+test "an empty site has an empty plan" {
+  expect plan(Site { hosts: [], services: [] }) == Plan { order: [], is_cut_short: false }
+}
+
+test "one hopeless loop after many others is settled without running out of effort" {
+  found = plan(samples.many_cramped(List.filled(12, 6) + [5]), effort: 200)
+  expect recovered(found) == 12 * 3 + 1 and not found.is_cut_short
+}
+
+test "a search that runs out of effort says so, and still gives a sound plan" {
+  site = samples.many_cramped([6, 5, 5, 5, 5])
+  found = plan(site, effort: 0)
+  expect found.is_cut_short and recovered(found) == 7 and is_sound(site, found.order)
+}
+
+test "a plan is sound, and recovers everything whenever brute force can" (seed: u32) {
+  for variation in 0..10 {
+    site = samples.tangled(Int(seed) * 10 + variation)
+    found = plan(site)
+    expect is_sound(site, found.order) and not found.is_cut_short
+    expect (recovered(found) == site.services.size) == can_recover(site, [], 0)
+  }
+}
+
+// What follows is a slow model, which shares no code with the planner.
+
+fn model_mode(site: Site, instance: Instance) -> Mode {
+  service = site.services[instance.service]
+  if instance.kind is :permanent { service.normal } else { service.emergency else panic("no mode") }
+}
+
+fn has_kind(started: [Instance], service: ServiceId, kind: Kind) -> Bool {
+  started.any(instance => instance.service == service and instance.kind == kind)
+}
+
+// Whether `next` may start after `started`, with memory set aside for all of `temporaries`.
+fn may_start(site: Site, temporaries: [Instance], started: [Instance], next: Instance) -> Bool {
+  helpers = started.filter(instance => match model_mode(site, instance).serves {
+    some(clients) => clients.has(next.service)
+    none => true
+  })
+
+  has_software = site.hosts[next.host].disk.has(next.service)
+    or helpers.any(store => site.services[store.service].supplies.has(next.service))
+  has_needs =
+    model_mode(site, next).needs.all(need => helpers.any(helper => helper.service == need))
+  holders = (started + [next]).filter(instance => instance.kind is :permanent)
+    + temporaries.filter(instance => not has_kind(started, instance.service, :permanent))
+  used = holders
+    .filter(holder => holder.host == next.host)
+    .sum(holder => model_mode(site, holder).memory)
+
+  has_software
+    and has_needs
+    and used <= site.hosts[next.host].memory
+    and not has_kind(started, next.service, :permanent)
+    and not has_kind(started, next.service, next.kind)
+    and (next.kind is :temporary or next.host == site.services[next.service].home)
+}
+
+fn is_sound(site: Site, order: [Instance]) -> Bool {
+  temporaries = order.filter(instance => instance.kind is :temporary)
+  for at, next in order {
+    if not may_start(site, temporaries, order[..at], next) { return false }
+  }
+
+  true
+}
+
+// Tries every placement of the services from `first` on, and every order of starting.
+fn can_recover(site: Site, temporaries: [Instance], first: Int) -> Bool {
+  if first == site.services.size { return has_full_order(site, temporaries) }
+  if can_recover(site, temporaries, first + 1) { return true }
+  site.services[first].emergency is not none and site.host_ids().any(host => {
+    added = Instance { service: ServiceId(first), host, kind: :temporary }
+    can_recover(site, temporaries + [added], first + 1)
+  })
+}
+
+fn has_full_order(site: Site, temporaries: [Instance]) -> Bool {
+  copies = site.service_ids().map(service => site.permanent(service)) + temporaries
+  states = graph.reachable([List<Instance>()], started => {
+    copies
+      .filter(next => may_start(site, temporaries, started, next))
+      .map(next => copies.filter(instance => instance == next or started.has(instance)))
+  })
+
+  states.any(
+    started => started.count(instance => instance.kind is :permanent) == site.services.size
+  )
+}
