@@ -1,0 +1,134 @@
+// Explains why a plan leaves some services down.
+import graph { Graph }
+import ./site { Instance, Kind, ServiceId, Site }
+
+pub data Blockage {
+  waits: Map<ServiceId, List<Wait>>,  // For each service that stays down.
+  loops: List<List<Link>>,            // One for each group of services that wait for each other.
+}
+
+pub type Wait =
+  | need(ServiceId)
+  | software(stores: List<ServiceId>)  // Any one of these would do.
+  | memory(holders: List<ServiceId>)   // Their temporary copies hold it.
+
+// A service in a loop, which waits for the next one. The last waits for the first.
+pub data Link { service: ServiceId, obstacle: Obstacle }
+
+// Why a temporary copy of a service doesn't break its loop.
+pub type Obstacle =
+  | no_emergency_mode
+  | does_not_serve(ServiceId)
+  | already_running
+  | also_needs(ServiceId)
+  | no_software
+  | not_enough_alone
+  | no_room
+
+pub fn Wait.targets(self) -> List<ServiceId> {
+  match self {
+    :need(service) => [service]
+    :software(services) | :memory(services) => services
+  }
+}
+
+pub fn explain(site: Site, order: [Instance]) -> Blockage {
+  outcome = Outcome {
+    site,
+    stores: site.stores(),
+    started: Set.of(order.map(instance => (instance.service, instance.kind))),
+    temporaries: order.filter(instance => instance.kind is :temporary),
+  }
+
+  blocked = site.service_ids().filter(service => not outcome.has(service, :permanent))
+  waits = Map.of(blocked, service => (service, outcome.waits(service)))
+  loops = find_loops(site, waits).map(members => {
+    members.map(service => Link { service, obstacle: outcome.obstacle(service, members, waits) })
+  })
+
+  Blockage { waits, loops }
+}
+
+// Returns a shortest loop through the first service of each strongly connected component.
+fn find_loops(site: Site, waits: Map<ServiceId, List<Wait>>) -> List<List<ServiceId>> {
+  waiting = Graph.of(site.service_ids(), (edges, service) => {
+    if waits.get(service) is some(reasons) {
+      edges.add_all(reasons.flat_map(wait => wait.targets()).map(target => Int(target)))
+    }
+  })
+
+  var loops = List<List<ServiceId>>(), seen = Set<Int>()
+  for first, component in waiting.cycles() {
+    if not seen.add(component else continue) { continue }
+    path = waiting.shortest_path(first, last => waiting.successors(last).has(u32(first))) else {
+      panic("a service on a cycle leads back to itself")
+    }
+
+    loops.push(path.map(at => ServiceId(at)))
+  }
+
+  loops
+}
+
+// What has started by the end of a plan.
+type Outcome {
+  site: read Site,
+  stores: SideTable<ServiceId, List<ServiceId>>,
+  started: Set<(ServiceId, Kind)>,
+  temporaries: List<Instance>,
+}
+
+fn Outcome.has(self, service: ServiceId, kind: Kind) -> Bool { @started.has((service, kind)) }
+
+fn Outcome.is_up_for(self, provider: ServiceId, client: ServiceId) -> Bool {
+  @has(provider, :permanent)
+    or (@has(provider, :temporary) and @site.mode(provider, :temporary).is_open_to(client))
+}
+
+fn Outcome.is_supplied(self, service: ServiceId) -> Bool {
+  @stores[service].any(store => @is_up_for(store, service))
+}
+
+fn Outcome.waits(self, service: ServiceId) -> List<Wait> {
+  home = @site.services[service].home
+  unmet = @site.mode(service, :permanent).needs.filter(need => not @is_up_for(need, service))
+  var waits = unmet.map(need => Wait.need(need))
+  if not @site.hosts[home].disk.has(service) and not @is_supplied(service) {
+    waits.push(:software(@stores[service]))
+  }
+
+  if not waits.is_empty() { return waits }
+  holders = @temporaries.filter(held => held.host == home and not @has(held.service, :permanent))
+  [:memory(holders.map(held => held.service))]
+}
+
+fn Outcome.obstacle(
+  self,
+  service: ServiceId,
+  members: [ServiceId],
+  waits: Map<ServiceId, List<Wait>>,
+) -> Obstacle {
+  mode = @site.services[service].emergency else return :no_emergency_mode
+  for member in members {
+    relies = waits[member].any(wait => wait is not :memory(_) and wait.targets().has(service))
+    if relies and not mode.is_open_to(member) { return :does_not_serve(member) }
+  }
+
+  if @has(service, :temporary) { return :already_running }
+  for need in mode.needs {
+    if not @is_up_for(need, service) { return :also_needs(need) }
+  }
+
+  if not @is_supplied(service) and not @site.hosts.any(host => host.disk.has(service)) {
+    return :no_software
+  }
+
+  for at, member in members {
+    cleared = [service, members[(at + 1) % members.size]]
+    if waits[member].any(wait => not wait.targets().any(target => cleared.has(target))) {
+      return :not_enough_alone
+    }
+  }
+
+  :no_room
+}

@@ -1,0 +1,88 @@
+import ./planner
+import ./samples
+import ./site { Mode }
+
+fn explained(site: Site) -> Blockage { explain(site, planner.plan(site).order) }
+
+// The services of `samples.cramped`.
+const wiki = ServiceId(0)
+const store = ServiceId(1)
+const names = ServiceId(2)
+
+// Changes the roomy version of that site, and returns why temporary names doesn't break its loop.
+fn obstacle_after(change: fn(edit Site)) -> Obstacle? {
+  var site = samples.cramped(8)
+  change(edit site)
+  (try explained(site).loops.first()).first_where(link => link.service == names)?.obstacle
+}
+
+test "the loop and its waits are found" {
+  expect explained(samples.cramped(5)) == Blockage {
+    waits: Map.of_pairs([(store, [:need(names)]), (names, [:software([store])])]),
+    loops: [
+      [
+        Link { service: store, obstacle: :no_emergency_mode },
+        Link { service: names, obstacle: :no_room },
+      ],
+    ],
+  }
+}
+
+test "each obstacle is told from the others" {
+  expect obstacle_after(_ => {}) is none
+  expect obstacle_after(site => site.services[names].emergency = none) == :no_emergency_mode
+  expect obstacle_after(site => site.hosts[0].disk = Set.of([wiki, store])) == :no_software
+  expect obstacle_after(site => site.hosts[0].disk = Set.of([wiki, names])) == :not_enough_alone
+  expect obstacle_after(site => site.services[names].emergency = Mode { memory: 1, needs: [store] })
+    == :also_needs(store)
+  expect obstacle_after(site => {
+    site.services[names].emergency = Mode { memory: 1, needs: [], serves: [wiki] }
+  }) == :does_not_serve(store)
+}
+
+test "a temporary copy can hold the memory that its own handover needs" {
+  var site = samples.cramped(5)
+  site.services[wiki].normal.needs = [names]
+  found = explained(site)
+  expect found.waits[store] == [:memory([names])]
+  expect found.loops[0][1] == Link { service: names, obstacle: :already_running }
+}
+
+test "software that's nowhere blocks a service without any loop" {
+  var site = samples.cramped(8)
+  site.hosts[0].disk = Set.of([store, names])
+  expect explained(site) == Blockage { waits: Map.of_pairs([(wiki, [:software([])])]), loops: [] }
+}
+
+test "every link of a loop is a real wait between services that stay down" (seed: u32) {
+  site = samples.tangled(Int(seed))
+  order = planner.plan(site).order
+  found = explain(site, order)
+  expect found.waits.size + order.count(instance => instance.kind is :permanent)
+    == site.services.size
+
+  for links in found.loops {
+    for at, link in links {
+      next = links[(at + 1) % links.size].service
+      home = site.services[link.service].home
+      expect not order.has(site.permanent(link.service))
+      expect site.services[link.service].normal.needs.has(next)
+        or (site.services[next].supplies.has(link.service)
+          and not site.hosts[home].disk.has(link.service))
+        or order.has(Instance { service: next, host: home, kind: :temporary })
+    }
+  }
+
+  // Whatever is blocked leads back to a loop, or to software that no store supplies.
+  expect found.waits.is_empty()
+    or not found.loops.is_empty()
+    or found.waits.any((_, waits) => waits.has(:software([])))
+}
+
+test "where a loop is blamed on memory alone, more memory starts it" (seed: u32) {
+  var site = samples.tangled(Int(seed))
+  links = explained(site).loops.flat_map(links => links)
+  for edit host in site.hosts { host.memory = 1000 }
+  roomy = explained(site)
+  expect links.all(link => link.obstacle is not :no_room or not roomy.waits.has(link.service))
+}
