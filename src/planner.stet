@@ -14,6 +14,11 @@ pub data Plan {
   is_cut_short: Bool,     // Services are left out, and a longer search might do better.
 }
 
+// Whether every service gets back to its home.
+pub fn Plan.covers(self, site: Site) -> Bool {
+  @order.count(instance => instance.kind is :permanent) == site.services.size
+}
+
 pub fn plan(site: Site, effort: Int = default_effort) -> Plan {
   var search = Search {
     survey: Survey(site),
