@@ -1,0 +1,154 @@
+// The life of one copy of a service: when it starts, whom it relies on, and when it may stop.
+import ./duties { Duty }
+import ./history { Change }
+import ./site { Instance, ServiceId }
+import ./view { View, heard_since, reported_ready }
+
+// How long a host that has just booted waits to hear whether a temporary copy is needed at all.
+const listening_seconds = 10
+
+// `since` is a second of the host's current boot. A copy that's handing over still serves the
+// dependents that it has, but is no longer offered to new ones.
+pub type Phase = stopped | starting(since: Size) | serving | handing_over(since: Size)
+
+pub type Slot {
+  pub readonly duty: Duty,
+  pub readonly phase: Phase = :stopped,
+  pub readonly providers: List<Instance> = [],  // The copy that it uses for each of its needs.
+}
+
+pub fn Slot.new(take duty: Duty) -> Slot { Slot { duty } }
+
+pub fn Slot.is_running(self) -> Bool { @phase is not :stopped }
+pub fn Slot.is_temporary(self) -> Bool { @duty.replacement is not none }
+
+pub fn Slot.memory_in_use(self) -> u32 {
+  if @is_running() { @duty.memory } else { 0 }
+}
+
+pub spec fn may_start(duty: Duty, view: View, disk: Set<ServiceId>) -> Bool {
+  disk.has(duty.instance.service) and every options in duty.needs {
+    any provider in options { reported_ready(view, provider) }
+  }
+}
+
+// The replacement's host and every client have answered since the handover began, with the news
+// that the replacement is serving and that nothing uses this copy.
+pub spec fn may_retire(slot: Slot, view: View) -> Bool {
+  slot.phase is :handing_over(since)
+    and slot.duty.replacement is some(replacement)
+    and reported_ready(view, replacement)
+    and heard_since(view, replacement.host, since)
+    and every client in slot.duty.clients {
+      heard_since(view, client, since)
+        and not view.latest[client].status.in_use.has(slot.duty.instance)
+    }
+}
+
+// The rules for starting and stopping, as they apply to one step of one copy.
+pub spec fn is_lawful(before: Slot, after: Slot, view: View, disk: Set<ServiceId>) -> Bool {
+  starts = before.phase is :stopped and after.phase is not :stopped
+  stops = before.phase is not :stopped and after.phase is :stopped
+  after.duty == before.duty
+    and (not starts or may_start(before.duty, view, disk))
+    and (not stops or before.duty.replacement is none or may_retire(before, view))
+    and if after.phase is :handing_over(since) {
+      after.phase == before.phase or since == view.now.second
+    }
+}
+
+// A permanent copy is always wanted, and a temporary one until its replacement is known to run.
+pub fn Slot.is_wanted(self, view: View) -> Bool {
+  replacement = @duty.replacement else return true
+  view.was_running(replacement) != true
+}
+
+// Whether it would start now, if it had the memory.
+pub fn Slot.is_due(self, view: View, disk: Set<ServiceId>) -> Bool {
+  claim if result { may_start(@duty, view, disk) }
+  claim if not @is_running() and not @is_temporary() { result == may_start(@duty, view, disk) }
+
+  is_listening = @duty.replacement is some(replacement)
+    and view.was_running(replacement) is none
+    and view.now.second < listening_seconds
+
+  not @is_running()
+    and @is_wanted(view)
+    and not is_listening
+    and disk.has(@duty.instance.service)
+    and @duty.needs.all(options => options.any(provider => view.is_ready(provider)))
+}
+
+// Takes at most one step, and returns it.
+pub fn Slot.advance(edit self, view: View, disk: Set<ServiceId>, has_room: Bool) -> Change? {
+  claim is_lawful(old self, self, view, disk)
+  claim if not (old self).is_running() {
+    @is_running() == (has_room and (old self).is_due(view, disk))
+  }
+
+  claim if may_retire(old self, view) { not @is_running() }
+
+  instance = @duty.instance
+  now = view.now.second
+  match @phase {
+    :stopped => {
+      if not has_room or not @is_due(view, disk) { return none }
+      @providers = @duty.needs.map(options => {
+        options.first_where(provider => view.is_ready(provider)) else panic("its needs are ready")
+      })
+
+      @phase = :starting(now)
+      :started(instance, @providers)
+    }
+    :starting(since) => {
+      if now - since < @duty.startup_seconds { return none }
+      @phase = :serving
+      :became_ready(instance)
+    }
+    :serving => {
+      if not view.is_ready(try @duty.replacement) { return none }
+      @phase = :handing_over(now)
+      :began_handover(instance)
+    }
+    :handing_over(since) => {
+      replacement = @duty.replacement else panic("only a temporary copy hands over")
+
+      // The replacement may need this copy's help to come back, so the copy has to reopen.
+      if not view.is_ready(replacement) {
+        @phase = :serving
+        return :paused_handover(instance)
+      }
+
+      if not view.has_heard_since(replacement.host, since) { return none }
+      if not @duty.clients.all(client => view.has_released(client, instance, since)) { return none }
+      @phase = :stopped
+      @providers = []
+      :retired(instance)
+    }
+  }
+}
+
+// Moves from each temporary provider to its replacement, once that's ready.
+pub fn Slot.switch_providers(edit self, view: View) -> List<Change> {
+  claim @duty == old @duty and @phase == old @phase
+
+  var changes = List<Change>()
+  for at, edit provider in @providers {
+    preferred = @duty.needs[at][0]
+    if provider != preferred and view.is_ready(preferred) {
+      provider = preferred
+      changes.push(:switched(@duty.instance, preferred))
+    }
+  }
+
+  changes
+}
+
+pub fn Slot.evict(edit self) -> Change {
+  require not @is_temporary()
+  claim @duty == old @duty and not @is_running()
+
+  @phase = :stopped
+  @providers = []
+  :evicted(@duty.instance)
+}
