@@ -1,0 +1,144 @@
+// The rules that each host follows. A node sees only its charter, its disk and its messages.
+import ./duties { Charter }
+import ./history { Change }
+import ./site { HostId, Instance, ServiceId }
+import ./slot { Slot, is_lawful }
+import ./view { Report, Status, View }
+
+pub type Message =
+  | report(Report)
+  | fetch(software: ServiceId, store: Instance, client: HostId)
+  | package(software: ServiceId, store: Instance)
+
+pub data Envelope { to: HostId, message: Message }
+
+// What a node did and sent.
+pub data Output { changes: List<Change> = [], envelopes: List<Envelope> = [] }
+
+// All that survives a crash.
+pub data Disk { software: Set<ServiceId>, boots: Size = 0 }
+
+pub type Node {
+  pub readonly host: HostId,
+  pub readonly memory: u32,
+  peers: List<HostId>,
+  pub readonly disk: Disk,
+  pub readonly view: View,
+  pub readonly slots: List<Slot>,
+}
+  // The host's memory is never overcommitted.
+  claim @slots.sum(slot => slot.memory_in_use()) <= @memory
+
+pub fn Node.boot(charter: Charter, take disk: Disk) -> Node {
+  claim result.memory == charter.memory
+  claim every slot in result.slots { not slot.is_running() }
+
+  disk.boots += 1
+  Node {
+    host: charter.host,
+    memory: charter.memory,
+    peers: charter.peers.keys(),
+    view: View(disk.boots),
+    disk,
+    slots: charter.duties.map(duty => Slot(duty)),
+  }
+}
+
+pub fn Node.receive(edit self, take message: Message) -> Output {
+  // Nothing starts or stops between ticks.
+  claim @slots == old @slots and @memory == old @memory
+
+  var output = Output {}
+  match take message {
+    :report(report) => @view.hear(report)
+    :fetch(software, store, client) => {
+      if @slots.any(slot => slot.duty.instance == store and slot.phase is :serving) {
+        output.envelopes.push(Envelope { to: client, message: :package(software, store) })
+      }
+    }
+    :package(software, store) => {
+      if @disk.software.add(software) { output.changes.push(:fetched(software, store)) }
+    }
+  }
+
+  output
+}
+
+// Runs once a second. Reports and fetches are sent afresh each time, so nothing needs a retry.
+pub fn Node.tick(edit self) -> Output {
+  // Each copy starts and stops only as the rules allow, on what was known when the tick began.
+  claim @slots.size == (old @slots).size
+  claim every at in 0..@slots.size {
+    is_lawful((old @slots)[at], @slots[at], @view, @disk.software)
+  }
+
+  claim identical(@view.latest, old @view.latest) and identical(@disk, old @disk)
+  claim @memory == old @memory
+
+  @view.tick()
+  var changes = List<Change>()
+  var free = Int(@memory) - @slots.sum(slot => slot.memory_in_use())
+  is_entitled = @entitlements()
+
+  for at in 0..@slots.size {
+    invariant free == @memory - @slots.sum(slot => slot.memory_in_use()) and free >= 0
+    invariant every done in 0..at {
+      is_lawful((old @slots)[done], @slots[done], @view, @disk.software)
+    }
+
+    invariant every later in at..@slots.size { @slots[later] == (old @slots)[later] }
+
+    edit slot = @slots[at]
+    free += slot.memory_in_use()
+    has_room = is_entitled[at] and slot.duty.memory <= free
+    if slot.advance(@view, @disk.software, has_room) is some(change) { changes.push(change) }
+    changes.append(slot.switch_providers(@view))
+    free -= slot.memory_in_use()
+  }
+
+  Output { changes, envelopes: @reports() + @fetches() }
+}
+
+// For each copy, whether it may take memory. Temporary copies that are running or wanted come
+// first, and then permanent ones in the plan's order. The plan was made by the same rule, so the
+// earliest copy that's missing is always entitled to start.
+fn Node.entitlements(self) -> List<Bool> {
+  var left = Int(@memory)
+  for slot in @slots {
+    if slot.is_temporary() and (slot.is_running() or slot.is_wanted(@view)) {
+      left -= slot.duty.memory
+    }
+  }
+
+  @slots.map(slot => {
+    if not slot.is_temporary() { left -= slot.duty.memory }
+    slot.is_temporary() or left >= 0
+  })
+}
+
+fn Node.status(self) -> Status {
+  var status = Status {}
+  for slot in @slots {
+    if slot.is_running() { status.running.add(slot.duty.instance) }
+    if slot.phase is :serving { status.ready.add(slot.duty.instance) }
+    for provider in slot.providers {
+      if provider.kind is :temporary { status.in_use.add(provider) }
+    }
+  }
+
+  status
+}
+
+fn Node.reports(self) -> List<Envelope> {
+  status = Frozen.of(@status())
+  @peers.map(peer => Envelope { to: peer, message: :report(@view.report_to(peer, @host, status)) })
+}
+
+fn Node.fetches(self) -> List<Envelope> {
+  @slots.filter_map(slot => {
+    software = slot.duty.instance.service
+    if @disk.software.has(software) or not slot.is_wanted(@view) { return none }
+    store = try slot.duty.stores.first_where(store => @view.is_ready(store))
+    Envelope { to: store.host, message: :fetch(software, store, @host) }
+  })
+}

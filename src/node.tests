@@ -1,0 +1,79 @@
+import ./duties
+import ./planner
+import ./samples
+import ./site { Site }
+
+// The two hosts of `samples.cramped`.
+const depot = HostId(0)
+const gate = HostId(1)
+
+// Hosts on a perfect network, except that one may be cut off.
+type Bench { site: Site, charters: SideTable<HostId, Charter>, nodes: SideTable<HostId, Node> }
+
+fn Bench.new(site: Site) -> Bench {
+  charters = duties.assign(site, planner.plan(site).order)
+  nodes = SideTable<HostId, Node>.filled_by(charters.items, charter => {
+    Node.boot(charter, Disk { software: site.hosts[charter.host].disk })
+  })
+
+  Bench { site, charters, nodes }
+}
+
+fn Bench.crash(edit self, host: HostId) {
+  @nodes[host] = Node.boot(@charters[host], @nodes[host].disk)
+}
+
+// Returns the copies that started and stopped.
+fn Bench.run(edit self, seconds: Int, cut_off: HostId? = none) -> Text {
+  var changes = List<Change>()
+  for _ in 0..seconds {
+    var envelopes = List<Envelope>()
+    for edit node in @nodes.items {
+      output = node.tick()
+      changes.append(output.changes)
+      envelopes.append(output.envelopes.filter(sent => {
+        sent.to == node.host or (sent.to != cut_off and node.host != cut_off)
+      }))
+    }
+
+    while envelopes.pop() is some(sent) {
+      envelopes.append(@nodes[sent.to].receive(sent.message).envelopes)
+    }
+  }
+
+  changes
+    .filter_map(change => match change {
+      :started(instance, _) => "start {@site.title(instance)}"
+      :retired(instance) => "retire {@site.title(instance)}"
+      :evicted(instance) => "evict {@site.title(instance)}"
+      else => none
+    })
+    .join(", ")
+}
+
+test "two hosts break their loop, and lent memory comes back after the handover" {
+  var bench = Bench(samples.cramped(6))
+  expect bench.run(60)
+    == "start temporary names, start store, start names, retire temporary names, start wiki"
+}
+
+test "a temporary copy works while its home is out of reach, and stays" {
+  var bench = Bench(samples.cramped(6))
+  expect bench.run(300, cut_off: gate) == "start temporary names, start store"
+  expect bench.run(60) == "start names, retire temporary names, start wiki"
+}
+
+test "a host that reboots into a healthy site starts no temporary copy" {
+  var bench = Bench(samples.cramped(8))
+  _ = bench.run(60)
+  bench.crash(depot)
+  expect bench.run(60) == "start wiki, start store"
+}
+
+test "fetched software survives a crash, and silence disturbs nothing" {
+  var bench = Bench(samples.cramped(6))
+  _ = bench.run(60)
+  expect bench.run(300, cut_off: gate) == ""
+  bench.crash(gate)
+  expect bench.run(60, cut_off: depot) == "start names"
+}
