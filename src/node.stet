@@ -5,6 +5,10 @@ import ./site { HostId, Instance, ServiceId }
 import ./slot { Slot, is_lawful }
 import ./view { Report, Status, View }
 
+// How long a copy waits for memory before others are stopped for it. A home that has only rebooted
+// is often back within this time, and then no temporary copy is needed.
+const patience_seconds = 15
+
 pub type Message =
   | report(Report)
   | fetch(software: ServiceId, store: Instance, client: HostId)
@@ -25,6 +29,7 @@ pub type Node {
   pub readonly disk: Disk,
   pub readonly view: View,
   pub readonly slots: List<Slot>,
+  crowded_seconds: Size = 0,  // How long some copy has lacked nothing but memory that it's owed.
 }
   // The host's memory is never overcommitted.
   claim @slots.sum(slot => slot.memory_in_use()) <= @memory
@@ -96,7 +101,25 @@ pub fn Node.tick(edit self) -> Output {
     free -= slot.memory_in_use()
   }
 
+  if @choose_eviction(is_entitled, free) is some(at) { changes.push(@slots[at].evict()) }
+
   Output { changes, envelopes: @reports() + @fetches() }
+}
+
+// After a further crash, a temporary copy may need memory that has gone back to permanent ones.
+// Those that come last in the plan give way, one each second, until there's room.
+fn Node.choose_eviction(edit self, is_entitled: [Bool], free: Int) -> Int? {
+  var is_crowded = false, victim: Int? = none
+  for at, slot in @slots {
+    if is_entitled[at] {
+      if slot.duty.memory > free and slot.is_due(@view, @disk.software) { is_crowded = true }
+    } else if slot.is_running() and slot.duty.memory > 0 {
+      victim = at
+    }
+  }
+
+  @crowded_seconds = if is_crowded { @crowded_seconds + 1 } else { 0 }
+  if @crowded_seconds > patience_seconds { victim } else { none }
 }
 
 // For each copy, whether it may take memory. Temporary copies that are running or wanted come

@@ -2,6 +2,7 @@ import ./duties
 import ./planner
 import ./samples
 import ./site { Site }
+import ./site_file
 
 // The two hosts of `samples.cramped`.
 const depot = HostId(0)
@@ -76,4 +77,38 @@ test "fetched software survives a crash, and silence disturbs nothing" {
   expect bench.run(300, cut_off: gate) == ""
   bench.crash(gate)
   expect bench.run(60, cut_off: depot) == "start names"
+}
+
+// Depot lends memory to temporary names. The loop at gate is there again whenever gate crashes.
+fn lending() -> Site {
+  site_file.parse("""
+    \{"hosts": [
+      \{"name": "depot", "memory": 4, "disk": ["wiki", "mail", "names"]},
+      \{"name": "gate", "memory": 2, "disk": ["names", "login"]}],
+     "services": [
+      \{"name": "wiki", "home": "depot", "memory": 2},
+      \{"name": "mail", "home": "depot", "memory": 2},
+      \{"name": "login", "home": "gate", "memory": 1, "needs": ["names"]},
+      \{"name": "names", "home": "gate", "memory": 1, "needs": ["login"],
+       "emergency": \{"memory": 2, "needs": []}}]}
+    """)
+}
+
+test "when a crash brings a loop back, only as many services as necessary give way" {
+  var bench = Bench(lending())
+  expect bench.run(60)
+    == "start wiki, start temporary names, start login, start names, retire temporary names, start mail"
+  bench.crash(gate)
+  expect bench.run(60)
+    == "evict mail, start temporary names, start login, start names, retire temporary names, start mail"
+}
+
+test "nothing gives way for a service that comes back by itself" {
+  var bench = Bench(lending())
+  _ = bench.run(60)
+
+  // With its loop gone, names restarts as soon as login has.
+  bench.charters[gate].duties[0].needs = []
+  bench.crash(gate)
+  expect bench.run(60) == "start login, start names"
 }
