@@ -1,0 +1,131 @@
+// Checks a history against the site's rules, as an observer who sees every host at once. It works
+// from the site's description alone, and shares no decision with the planner or the nodes.
+import ./history { Change, Event }
+import ./site { HostId, Instance, Mode, ServiceId, Site }
+
+pub table Breach     | description: Str {
+  no_software        | "a copy started without its software"
+  bad_source         | "software came from a copy that couldn't supply it"
+  unmet_need         | "a copy relied on one that wasn't ready for it"
+  overcommitted      | "a host's memory was overcommitted"
+  no_replacement     | "a temporary copy stopped before its replacement served"
+  stranded_dependent | "a temporary copy stopped while it was in use"
+  impossible_step    | "a copy changed in a way that it can't"
+}
+
+pub data Violation { event: Event, breach: Breach }
+
+// Returns the copies that are serving at the end, or fails with the first Violation.
+pub fn check(site: Site, events: [Event]) -> Set<Instance> {
+  var world = World {
+    site,
+    disks: SideTable.filled_by(site.hosts, host => host.disk),
+    used: SideTable.filled(site.hosts, 0),
+  }
+
+  for event in events {
+    world.apply(event.host, event.change) catch breach { fail Violation { event, breach } }
+  }
+
+  world.serving
+}
+
+type World {
+  site: read Site,
+  disks: SideTable<HostId, Set<ServiceId>>,
+  used: SideTable<HostId, Int>,
+  running: Map<Instance, List<Instance>> = Map(),  // Each with the copies that it relies on.
+  serving: Set<Instance> = Set(),
+
+  // Copies that have served, and haven't retired since. One that has just been lost may still be
+  // reported ready, and nobody can help that, but a retirement is never a surprise.
+  trusted: Set<Instance> = Set(),
+
+  has_served: Set<Instance> = Set(),
+
+  // For each service in a handover, whether its permanent copy has served since that began.
+  handovers: Map<ServiceId, Bool> = Map(),
+}
+
+fn World.apply(edit self, host: HostId, change: Change) {
+  match change {
+    :woke => {}
+    :crashed => for instance in @running.keys() {
+      if instance.host == host { @stop(instance) }
+    }
+    :fetched(software, store) => {
+      can_supply = @site.services[store.service].supplies.has(software)
+        and @has_served.has(store)
+        and @may_serve(store, software)
+      if not can_supply { fail Breach.bad_source }
+      @disks[host].add(software)
+    }
+    :started(instance, providers) => @start(instance, providers)
+    :became_ready(instance) => {
+      if not @running.has(instance) { fail Breach.impossible_step }
+      @serving.add(instance)
+      @trusted.add(instance)
+      @has_served.add(instance)
+      if instance.kind is :permanent and @handovers.has(instance.service) {
+        @handovers[instance.service] = true
+      }
+    }
+    :switched(instance, provider) => {
+      if not @may_rely(instance, provider) { fail Breach.unmet_need }
+      edit providers = @running.get(instance) else fail Breach.impossible_step
+      for edit current in providers {
+        if current.service == provider.service { current = provider }
+      }
+    }
+    :began_handover(instance) => {
+      @handovers[instance.service] = @serving.has(@site.permanent(instance.service))
+    }
+    :paused_handover(instance) => @handovers.swap_remove(instance.service)
+    :retired(instance) => {
+      if @handovers.get(instance.service) != true { fail Breach.no_replacement }
+      if @running.any((_, providers) => providers.has(instance)) { fail Breach.stranded_dependent }
+      @stop(instance)
+      @trusted.swap_remove(instance)
+    }
+    :evicted(instance) => {
+      if instance.kind is :temporary { fail Breach.no_replacement }
+      @stop(instance)
+    }
+  }
+}
+
+fn World.start(edit self, instance: Instance, providers: [Instance]) {
+  is_astray = instance.kind is :permanent and instance.host != @site.services[instance.service].home
+  if is_astray or @running.has(instance) { fail Breach.impossible_step }
+  if not @disks[instance.host].has(instance.service) { fail Breach.no_software }
+
+  mode = @mode(instance)
+  if providers.map(provider => provider.service) != mode.needs { fail Breach.unmet_need }
+  if not providers.all(provider => @may_rely(instance, provider)) { fail Breach.unmet_need }
+
+  @used[instance.host] += mode.memory
+  if @used[instance.host] > @site.hosts[instance.host].memory { fail Breach.overcommitted }
+  @running[instance] = copy providers
+}
+
+fn World.stop(edit self, instance: Instance) {
+  if @running.swap_remove(instance) is none { fail Breach.impossible_step }
+  @used[instance.host] -= @mode(instance).memory
+  @serving.swap_remove(instance)
+  if instance.kind is :temporary { @handovers.swap_remove(instance.service) }
+}
+
+fn World.may_rely(self, client: Instance, provider: Instance) -> Bool {
+  @trusted.has(provider) and @may_serve(provider, client.service)
+}
+
+fn World.may_serve(self, provider: Instance, client: ServiceId) -> Bool {
+  clients = @mode(provider).serves else return true
+  clients.has(client)
+}
+
+fn World.mode(self, instance: Instance) -> Mode {
+  service = @site.services[instance.service]
+  if instance.kind is :permanent { return service.normal }
+  service.emergency else fail Breach.impossible_step
+}

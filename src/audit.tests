@@ -1,0 +1,59 @@
+import ./samples
+
+// The copies of `samples.cramped`.
+const depot = HostId(0)
+const gate = HostId(1)
+const wiki = Instance { service: ServiceId(0), host: depot, kind: :permanent }
+const store = Instance { service: ServiceId(1), host: depot, kind: :permanent }
+const names = Instance { service: ServiceId(2), host: gate, kind: :permanent }
+const stand_in = Instance { service: ServiceId(2), host: depot, kind: :temporary }
+
+const recovery: List<(HostId, Change)> = [
+  (depot, :started(stand_in, [])),
+  (depot, :became_ready(stand_in)),
+  (depot, :started(store, [stand_in])),
+  (depot, :became_ready(store)),
+  (gate, :fetched(names.service, store)),
+  (gate, :started(names, [])),
+  (gate, :became_ready(names)),
+  (depot, :began_handover(stand_in)),
+  (depot, :switched(store, names)),
+  (depot, :retired(stand_in)),
+  (depot, :started(wiki, [])),
+]
+
+fn breach_in(steps: [(HostId, Change)], site: Site = samples.cramped(6)) -> Breach? {
+  events = steps.map(((host, change)) => Event { second: 0, host, change })
+  _ = check(site, events) catch violation { return violation.breach }
+  none
+}
+
+fn breach_without(step: Int) -> Breach? { breach_in(recovery[..step] + recovery[step + 1..]) }
+
+test breach_without {
+  0  => :impossible_step
+  1  => :unmet_need
+  3  => :bad_source
+  4  => :no_software
+  6  => :unmet_need
+  7  => :no_replacement
+  8  => :stranded_dependent
+  9  => :overcommitted
+  10 => none
+}
+
+test "a retired copy can't be relied on" {
+  steps = recovery + [(depot, :evicted(store)), (depot, :started(store, [stand_in]))]
+  expect breach_in(steps) == :unmet_need
+}
+
+test "a temporary copy can't leave on the strength of a replacement that was already lost" {
+  expect breach_in(recovery[..7] + [(gate, :crashed)] + recovery[7..]) == :no_replacement
+  expect breach_in(recovery[..2] + [(depot, :evicted(stand_in))]) == :no_replacement
+}
+
+test "an emergency mode's limits are enforced" {
+  var site = samples.cramped(6)
+  site.services[names.service].emergency = Mode { memory: 3, needs: [], serves: [wiki.service] }
+  expect breach_in(recovery, site) == :unmet_need
+}
