@@ -1,9 +1,12 @@
 import cli
 import io
 import system
-import ./planner
+import ./network { Conditions, Percent, PositiveSeconds }
+import ./planner { Plan }
+import ./power { Incident }
 import ./report
-import ./site { Site }
+import ./simulation { Run, Trial, Verdict }
+import ./site { HostId, Site }
 import ./site_file
 
 // Brings a site's services back after a blackout, on simulated hosts.
@@ -13,22 +16,79 @@ data Options {
 }
 
 type Command =
-  | plan(site: cli.File)  // print the order of recovery, or the loop that blocks it
+  | plan(site: cli.File)         // print the order of recovery, or the loop that blocks it
+  | run(site: cli.File, Faults)  // simulate one recovery, and print what each host does
+
+data Faults {
+  seed: u32 = 1,                   // the same seed repeats a run
+  wake_within: u32 = 20,           // each host wakes at a random second up to this one
+  wake: List<(Text, u32)>,         // wake this host at this second instead
+  crashes: u32 = 0,                // how many times a random host crashes
+  crash_within: u32 = 90,          // each of those comes at a random second up to this one
+  crash: List<(Text, u32)>,        // also crash this host at this second
+  downtime: PositiveSeconds = 10,  // the longest that a crashed host stays off
+  loss: Percent = 10,              // the share of messages that are lost
+  duplicates: Percent = 5,         // the share of the others that arrive twice
+  delay: PositiveSeconds = 3,      // the longest that a message takes
+  timeout: u32 = 3600,             // give up this long after the last host is back
+}
 
 Options is cli.Cli { command as "COMMAND" }
 
-table Exit  | code: u8 {
-  recovered | 0
-  blocked   | 1
-  refused   | 2
+Faults is cli.Cli {
+  wake_within as "--wake-within SECONDS"
+  wake as "--wake HOST=SECOND"
+  crash_within as "--crash-within SECONDS"
+  crash as "--crash HOST=SECOND"
+  downtime as "--downtime SECONDS"
+  loss as "--loss PERCENT"
+  duplicates as "--duplicates PERCENT"
+  delay as "--delay SECONDS"
+  timeout as "--timeout SECONDS"
 }
 
-data Answer { text: Text, exit: Exit }
-data Refusal { message: Text }
+data Answer { text: Text, verdict: Verdict }
+type Failure = refused(Text) | rule_broken(Text)
+
+table exit_code(verdict: Verdict) -> u8 {
+  :recovered => 0
+  :blocked   => 1
+  :timed_out => 3
+}
 
 fn read_site(path: Path) -> Site {
-  bytes = io.read(path) catch e { fail Refusal { message: "{e}" } }
-  site_file.parse(bytes) catch e { fail Refusal { message: e.message } }
+  bytes = io.read(path) catch e { fail Failure.refused("{e}") }
+  site_file.parse(bytes) catch e { fail Failure.refused(e.message) }
+}
+
+fn find_hosts(described: Site, times: [(Text, u32)]) -> List<(HostId, u32)> {
+  times.map(((name, second)) => {
+    (described.host_named(name) else fail Failure.refused("no host is named {name}"), second)
+  })
+}
+
+fn Faults.trial(self, described: Site) -> Trial {
+  Trial {
+    incident: Incident {
+      wake_within: @wake_within,
+      wakes: Map.of_pairs(find_hosts(described, @wake)),
+      random_crashes: @crashes,
+      crash_within: @crash_within,
+      crashes: find_hosts(described, @crash),
+      max_downtime: @downtime,
+    },
+    conditions: Conditions { loss: @loss, duplicates: @duplicates, max_delay: @delay },
+    timeout: @timeout,
+  }
+}
+
+fn simulate_once(described: Site, plan: Plan, trial: Trial, seed: Int) -> Run {
+  simulation.run(described, plan.order, trial, seed) catch violation {
+    fail Failure.rule_broken(
+      "a bug broke a rule, with seed {seed} at {violation.event.second}s on "
+        + "{described.hosts[violation.event.host].name}: {violation.breach.description}"
+    )
+  }
 }
 
 fn answer(options: Options) -> Answer {
@@ -38,19 +98,32 @@ fn answer(options: Options) -> Answer {
       plan = planner.plan(described, options.effort)
       Answer {
         text: report.describe_plan(described, plan),
-        exit: if plan.covers(described) { :recovered } else { :blocked },
+        verdict: if plan.covers(described) { :recovered } else { :blocked },
       }
+    }
+    :run(file, faults) => {
+      described = read_site(file.path())
+      trial = faults.trial(described)
+      plan = planner.plan(described, options.effort)
+      run = simulate_once(described, plan, trial, faults.seed)
+      Answer { text: report.describe_run(described, plan, run), verdict: run.verdict(described) }
     }
   }
 }
 
-fn refuse(message: Str) -> u8 {
-  io.report(Exit.refused.code, "coldstart: {system.unquoted_line(message)}")
+fn complain(code: u8, message: Str) -> u8 {
+  io.report(code, "coldstart: {system.unquoted_line(message)}")
 }
 
 fn main() -> u8 {
   options = cli.read<Options>("coldstart") catch e { return cli.report(e) }
-  found = answer(options) catch e { return refuse(e.message) }
-  io.with_stdout(add => add(found.text)) catch e { return refuse("the report was lost: {e}") }
-  found.exit.code
+  found = answer(options) catch failure {
+    return match failure {
+      :refused(message) => complain(2, message)
+      :rule_broken(message) => complain(4, message)
+    }
+  }
+
+  io.with_stdout(add => add(found.text)) catch e { return complain(2, "the report was lost: {e}") }
+  exit_code(found.verdict)
 }

@@ -73,3 +73,71 @@ test "a site that's missing or wrong is refused" with scenarios {
     }
   })
 }
+
+const calm = "--wake-within 0 --loss 0 --duplicates 0 --delay 1"
+
+// The loop from SPEC.md, and nothing else.
+const small_json = """
+  \{"hosts": [
+    \{"name": "depot", "memory": 8, "disk": ["store", "names"]},
+    \{"name": "gate", "memory": 4}],
+   "services": [
+    \{"name": "store", "home": "depot", "memory": 6, "needs": ["names"], "supplies": ["names"]},
+    \{"name": "names", "home": "gate", "memory": 4, "emergency": \{"memory": 2}}]}
+  """
+
+test "run prints what each host does" with scenarios {
+  with_tool(() => {
+    write_file("small", small_json)
+    expect run_command("run small {calm} --wake gate=2 --crash gate=15 --downtime 1")
+      == CommandResult {
+        stdout: """
+           0s  depot          wakes
+           2s  gate           wakes
+           3s  depot  2/8 MB  starts temporary names
+           6s  depot          temporary names is ready
+           7s  depot  8/8 MB  starts store, using temporary names on depot
+          10s  depot          store is ready
+          13s  gate           fetches names from store on depot
+          13s  gate   4/4 MB  starts names
+          15s  gate   0/4 MB  crashes
+          16s  gate           wakes
+          16s  gate   4/4 MB  starts names
+          19s  gate           names is ready
+          20s  depot          begins the handover of temporary names
+          20s  depot          switches store to names on gate
+          22s  depot  6/8 MB  retires temporary names
+
+          Messages: 47 sent, 0 lost, 0 duplicated.
+          Settled after 22s, with 2 of 2 services home.
+
+          """,
+      }
+  })
+}
+
+test "run tells a blocked site from one that ran out of time" with scenarios {
+  with_tool(() => {
+    blocked = run_command("run blocked")
+    expect blocked.exit_code == 1
+      and blocked.stdout.contains("Blocked loop: names -> store -> names")
+    expect blocked.stdout.ends_with("with 1 of 6 services home.\n")
+
+    write_file("small", small_json)
+    late = run_command("run small --wake-within 0 --loss 100 --timeout 60")
+    expect late.exit_code == 3 and late.stdout.ends_with("""
+      Timed out after 60s, with 1 of 2 services home.
+      Not settled: temporary names on depot, store on depot, names on gate.
+
+      """)
+  })
+}
+
+test "a fault that makes no sense is refused" with scenarios {
+  with_tool(() => {
+    expect run_command("run factory --crash attic=5")
+      == CommandResult { exit_code: 2, stderr: "coldstart: no host is named attic\n" }
+    option = each("--loss 101", "--delay 0", "--downtime 0", "--wake gate=-1")
+    expect run_command("run factory {option}").exit_code == 2
+  })
+}

@@ -1,7 +1,10 @@
-// Puts plans into words.
+// Puts plans and runs into words.
+import unicode
 import ./blockage { Link, Wait }
+import ./history { Change, Event }
 import ./planner { Plan }
-import ./site { Instance, ServiceId, Site }
+import ./simulation { Run }
+import ./site { HostId, Instance, ServiceId, Site }
 
 pub fn describe_plan(site: Site, plan: Plan) -> Text {
   var lines = List<Text>(), temporaries = Map<ServiceId, Instance>()
@@ -19,15 +22,83 @@ pub fn describe_plan(site: Site, plan: Plan) -> Text {
     lines.push(line)
   }
 
-  join_sections([lines] + verdict(site, plan, "The plan brings"))
+  summary = "The plan brings {services_home(site, plan.order)}."
+  join_sections([lines] + describe_blockage(site, plan) + [[summary]])
 }
 
-// Says how many services come back, and explains any that don't.
-fn verdict(site: Site, plan: Plan, subject: Str) -> List<List<Text>> {
-  found = blockage.explain(site, plan.order)
-  total = site.services.size
-  summary = "{subject} {total - found.waits.size} of {total.with_noun("service", "services")} home."
+pub fn describe_run(site: Site, plan: Plan, run: Run) -> Text {
+  traffic = run.traffic
+  var summary: List<Text> = [
+    "Messages: {traffic.sent} sent, {traffic.lost} lost, {traffic.duplicated} duplicated.",
+  ]
 
+  home = services_home(site, run.serving.keys())
+  if run.unsettled.is_empty() {
+    summary.push("Settled after {run.seconds}s, with {home}.")
+    staying = run.serving.keys().filter(instance => instance.kind is :temporary)
+    if not staying.is_empty() {
+      summary.push("Still in emergency mode: {labels(site, staying)}.")
+    }
+  } else {
+    summary.push("Timed out after {run.seconds}s, with {home}.")
+    summary.push("Not settled: {labels(site, run.unsettled)}.")
+  }
+
+  join_sections([timeline(site, run.events)] + describe_blockage(site, plan) + [summary])
+}
+
+fn services_home(site: Site, copies: [Instance]) -> Text {
+  count = copies.count(instance => instance.kind is :permanent)
+  "{count} of {site.services.size.with_noun("service", "services")} home"
+}
+
+fn labels(site: Site, copies: [Instance]) -> Text {
+  copies.map(instance => site.label(instance)).join(", ")
+}
+
+// A row for each event, with its host's memory in use afterward if the event changed that.
+fn timeline(site: Site, events: [Event]) -> List<Text> {
+  var used = SideTable<HostId, Int>.filled(site.hosts, 0)
+  rows = events.map(event => {
+    before = used[event.host]
+    after = match event.change {
+      :crashed => 0
+      :started(instance, _) => before + site.mode(instance.service, instance.kind).memory
+      :retired(instance) | :evicted(instance) =>
+        before - site.mode(instance.service, instance.kind).memory
+      else => before
+    }
+
+    used[event.host] = after
+    host = site.hosts[event.host]
+    memory = if after == before { "" } else { "{after}/{host.memory} MB" }
+    row: List<Text> = ["{event.second}s", host.name, memory, describe_change(site, event.change)]
+    row
+  })
+
+  unicode.format_table(rows, [:right, :left, :right]).lines().map(line => copy line)
+}
+
+fn describe_change(site: Site, change: Change) -> Text {
+  match change {
+    :woke => "wakes"
+    :crashed => "crashes"
+    :fetched(software, store) => "fetches {site.services[software].name} from {site.label(store)}"
+    :started(instance, []) => "starts {site.title(instance)}"
+    :started(instance, providers) =>
+      "starts {site.title(instance)}, using {labels(site, providers)}"
+    :became_ready(instance) => "{site.title(instance)} is ready"
+    :switched(instance, provider) => "switches {site.title(instance)} to {site.label(provider)}"
+    :began_handover(instance) => "begins the handover of {site.title(instance)}"
+    :paused_handover(instance) => "reopens {site.title(instance)}, as its replacement isn't ready"
+    :retired(instance) => "retires {site.title(instance)}"
+    :evicted(instance) => "stops {site.title(instance)} for now, to free memory"
+  }
+}
+
+// Explains any services that the plan leaves down.
+fn describe_blockage(site: Site, plan: Plan) -> List<List<Text>> {
+  found = blockage.explain(site, plan.order)
   var sections = List<List<Text>>(), listed = Set<ServiceId>()
   for links in found.loops {
     names = links.map(link => site.services[link.service].name)
@@ -54,7 +125,7 @@ fn verdict(site: Site, plan: Plan, subject: Str) -> List<List<Text>> {
     sections.push(["The search for a plan was cut short. A higher --effort may find a better one."])
   }
 
-  sections + [[summary]]
+  sections
 }
 
 fn describe_waits(site: Site, service: ServiceId, waits: [Wait]) -> Text {

@@ -19,6 +19,15 @@ pub data Run {
   unsettled: List<Instance>,  // The copies that hadn't reached their final state at the timeout.
 }
 
+pub type Verdict = recovered | blocked | timed_out
+
+// Recovery is judged by what the audit saw, and not by what the plan or the nodes expected.
+pub fn Run.verdict(self, site: Site) -> Verdict {
+  if not @unsettled.is_empty() { return :timed_out }
+  is_whole = site.service_ids().all(service => @serving.has(site.permanent(service)))
+  if is_whole { :recovered } else { :blocked }
+}
+
 // The same seed gives the same run. Fails with an `audit.Violation` if a node broke a rule.
 pub fn run(site: Site, order: [Instance], trial: Trial, seed: Int) -> Run {
   var rng = random.stream(seed, 0)
