@@ -4,7 +4,7 @@ import system
 import ./network { Conditions, Percent, PositiveSeconds }
 import ./planner { Plan }
 import ./power { Incident }
-import ./report
+import ./report { RunSummary }
 import ./simulation { Run, Trial, Verdict }
 import ./site { HostId, Site }
 import ./site_file
@@ -16,11 +16,18 @@ data Options {
 }
 
 type Command =
-  | plan(site: cli.File)         // print the order of recovery, or the loop that blocks it
-  | run(site: cli.File, Faults)  // simulate one recovery, and print what each host does
+  | plan(site: cli.File)                  // print the order of recovery, or the loop that blocks it
+  | run(site: cli.File, Faults)           // simulate one recovery, and print what each host does
+  | drill(site: cli.File, Drill, Faults)  // simulate many, with one seed after another
+
+type RunCount = u32 where it >= 1, "must be at least 1"
+
+data Drill {
+  runs: RunCount = 100,  // how many recoveries to simulate
+}
 
 data Faults {
-  seed: u32 = 1,                   // the same seed repeats a run
+  seed: Size = 1,                  // the same seed repeats a run
   wake_within: u32 = 20,           // each host wakes at a random second up to this one
   wake: List<(Text, u32)>,         // wake this host at this second instead
   crashes: u32 = 0,                // how many times a random host crashes
@@ -107,6 +114,19 @@ fn answer(options: Options) -> Answer {
       plan = planner.plan(described, options.effort)
       run = simulate_once(described, plan, trial, faults.seed)
       Answer { text: report.describe_run(described, plan, run), verdict: run.verdict(described) }
+    }
+    :drill(file, drill, faults) => {
+      described = read_site(file.path())
+      trial = faults.trial(described)
+      plan = planner.plan(described, options.effort)
+      results = List.filled_by(drill.runs, at => {
+        seed = Int(faults.seed) + at
+        run = simulate_once(described, plan, trial, seed)
+        RunSummary { seed, seconds: run.seconds, verdict: run.verdict(described) }
+      })
+
+      worst = results.max_by(summary => exit_code(summary.verdict)) else panic("there's a run")
+      Answer { text: report.describe_drill(described, plan, results), verdict: worst.verdict }
     }
   }
 }

@@ -141,3 +141,31 @@ test "a fault that makes no sense is refused" with scenarios {
     expect run_command("run factory {option}").exit_code == 2
   })
 }
+
+test "drill sums up many runs, and names a seed that run repeats" with scenarios {
+  with_tool(() => {
+    faults = "--crashes 3 --loss 30"
+    drill = run_command("drill factory --runs 10 {faults}")
+    expect drill.exit_code == 0
+    expect drill.stdout.starts_with(
+      "10 runs: 10 recovered, 0 blocked, 0 timed out. No rule was broken.\n"
+    )
+
+    [.., slowest, "at", "worst", "(seed", seed] =
+      drill.stdout.words().list() else panic("a summary")
+    repeated = run_command("run factory --seed {seed.trim_suffix(").")} {faults}")
+    expect repeated.stdout.ends_with("Settled after {slowest}, with 6 of 6 services home.\n")
+  })
+}
+
+test "drill exits with its worst run's code" with scenarios {
+  with_tool(() => {
+    expect run_command("drill blocked --runs 2").exit_code == 1
+    expect run_command("drill factory --runs 0").exit_code == 2
+    expect run_command("drill factory --runs 2 --seed 7 --timeout 5") == CommandResult {
+      exit_code: 3,
+      stdout: "2 runs: 0 recovered, 0 blocked, 2 timed out. No rule was broken.\n"
+        + "The first to time out had seed 7.\n",
+    }
+  })
+}

@@ -3,7 +3,7 @@ import unicode
 import ./blockage { Link, Wait }
 import ./history { Change, Event }
 import ./planner { Plan }
-import ./simulation { Run }
+import ./simulation { Run, Verdict }
 import ./site { HostId, Instance, ServiceId, Site }
 
 pub fn describe_plan(site: Site, plan: Plan) -> Text {
@@ -45,6 +45,32 @@ pub fn describe_run(site: Site, plan: Plan, run: Run) -> Text {
   }
 
   join_sections([timeline(site, run.events)] + describe_blockage(site, plan) + [summary])
+}
+
+pub data RunSummary { seed: Int, seconds: Int, verdict: Verdict }
+
+pub fn describe_drill(site: Site, plan: Plan, runs: [RunSummary]) -> Text {
+  counts = Verdict.all.map(verdict => {
+    "{runs.count(run => run.verdict == verdict).with_commas()} {verdict.name.replace("_", " ")}"
+  })
+
+  var lines: List<Text> = [
+    "{runs.size.with_noun("run", "runs")}: {counts.join(", ")}. No rule was broken.",
+  ]
+
+  settled = runs.filter(run => run.verdict is not :timed_out).sorted_by(run => run.seconds)
+  if settled.last() is some(slowest) {
+    lines.push(
+      "Settled after {settled[0].seconds}s at best, {settled[settled.size / 2].seconds}s at the "
+        + "median and {slowest.seconds}s at worst (seed {slowest.seed})."
+    )
+  }
+
+  if runs.first_where(run => run.verdict is :timed_out) is some(late) {
+    lines.push("The first to time out had seed {late.seed}.")
+  }
+
+  join_sections(describe_blockage(site, plan) + [lines])
 }
 
 fn services_home(site: Site, copies: [Instance]) -> Text {
