@@ -1,4 +1,7 @@
+import random
+import ./audit
 import ./duties
+import ./history { Event }
 import ./planner
 import ./samples
 import ./site { Site }
@@ -111,4 +114,66 @@ test "nothing gives way for a service that comes back by itself" {
   bench.charters[gate].duties[0].needs = []
   bench.crash(gate)
   expect bench.run(60) == "start login, start names"
+}
+
+// A network with no limits: it holds every message ever sent, and may deliver any of them at any
+// time. Hosts run at any speed, and crash at any moment.
+type Adversary {
+  bench: Bench,
+  rng: random.Rng,
+  sent: List<Envelope> = [],
+  events: List<Event> = [],
+}
+
+fn Adversary.collect(edit self, host: HostId, output: Output) {
+  @sent.extend(output.envelopes)
+  for change in output.changes { @events.push(Event { second: @events.size, host, change }) }
+}
+
+fn Adversary.tick(edit self, host: HostId) { @collect(host, @bench.nodes[host].tick()) }
+
+fn Adversary.deliver(edit self, at: Int) {
+  envelope = copy @sent[at]
+  @collect(envelope.to, @bench.nodes[envelope.to].receive(envelope.message))
+}
+
+fn Adversary.interfere(edit self) {
+  host = HostId(@rng.below(@bench.site.hosts.size))
+  match @rng.below(100) {
+    0 => {
+      @bench.crash(host)
+      @collect(host, Output { changes: [:crashed] })
+    }
+    1..=30 => @tick(host)
+    else => if not @sent.is_empty() {
+      reach = if @rng.chance(0.7) { min(@sent.size, 8) } else { @sent.size }
+      @deliver(@sent.size - 1 - @rng.below(reach))
+    }
+  }
+}
+
+fn Adversary.relent(edit self, seconds: Int) {
+  var next = @sent.size
+  for _ in 0..seconds {
+    for host in @bench.site.host_ids() { @tick(host) }
+    while next < @sent.size {
+      @deliver(next)
+      next += 1
+    }
+  }
+}
+
+test "no schedule breaks a rule, and the hosts recover from wherever it leaves them" (seed: u32) {
+  for site in [samples.factory(), samples.cramped(6), lending(), samples.tangled(Int(seed))] {
+    var adversary = Adversary { bench: Bench(site), rng: random.new(seed) }
+    for _ in 0..3000 { adversary.interfere() }
+    adversary.relent(200)
+
+    order = planner.plan(site).order
+    lasting = order.filter(instance => {
+      instance.kind is :permanent or not order.has(site.permanent(instance.service))
+    })
+
+    expect audit.check(site, adversary.events) == Set.of(lasting)
+  }
 }
