@@ -36,6 +36,9 @@ pub type Node {
 
 pub fn Node.boot(charter: Charter, take disk: Disk) -> Node {
   claim result.memory == charter.memory
+
+  // Each boot has a new number, so no report from before a crash can pass for a recent one.
+  claim result.view.now.boot == result.disk.boots and result.disk.boots == (old disk).boots + 1
   claim every slot in result.slots { not slot.is_running() }
 
   disk.boots += 1
@@ -140,6 +143,15 @@ fn Node.entitlements(self) -> List<Bool> {
 }
 
 fn Node.status(self) -> Status {
+  // Only a copy that's serving is reported ready, and no use of a temporary copy is left out.
+  claim every instance in result.ready {
+    any slot in @slots { slot.duty.instance == instance and slot.phase is :serving }
+  }
+
+  claim every slot in @slots {
+    every provider in slot.providers { provider.kind is :permanent or result.in_use.has(provider) }
+  }
+
   var status = Status {}
   for slot in @slots {
     if slot.is_running() { status.running.add(slot.duty.instance) }

@@ -137,17 +137,31 @@ fn Adversary.deliver(edit self, at: Int) {
   @collect(envelope.to, @bench.nodes[envelope.to].receive(envelope.message))
 }
 
+// Runs a few rounds with old messages mixed in. One host may crash first, or hear only old ones.
 fn Adversary.interfere(edit self) {
-  host = HostId(@rng.below(@bench.site.hosts.size))
-  match @rng.below(100) {
-    0 => {
-      @bench.crash(host)
-      @collect(host, Output { changes: [:crashed] })
+  hosts = @bench.site.host_ids()
+  victim = hosts[@rng.below(hosts.size)]
+  if @rng.chance(0.25) {
+    @bench.crash(victim)
+    @collect(victim, Output { changes: [:crashed] })
+  }
+
+  (is_deaf, replays) = (@rng.chance(0.5), @rng.below(4))
+  for _ in 0..@rng.between(1, 6) {
+    first = @sent.size
+    for host in hosts {
+      if @rng.chance(0.8) { @tick(host) }
     }
-    1..=30 => @tick(host)
-    else => if not @sent.is_empty() {
-      reach = if @rng.chance(0.7) { min(@sent.size, 8) } else { @sent.size }
-      @deliver(@sent.size - 1 - @rng.below(reach))
+
+    var at = first
+    while at < @sent.size {
+      if @rng.chance(0.7) and not (is_deaf and @sent[at].to == victim) { @deliver(at) }
+      at += 1
+    }
+
+    for _ in 0..replays * hosts.size {
+      reach = min(@sent.size, if @rng.chance(0.7) { 100 } else { @sent.size })
+      if reach > 0 { @deliver(@sent.size - 1 - @rng.below(reach)) }
     }
   }
 }
@@ -166,7 +180,7 @@ fn Adversary.relent(edit self, seconds: Int) {
 test "no schedule breaks a rule, and the hosts recover from wherever it leaves them" (seed: u32) {
   for site in [samples.factory(), samples.cramped(6), lending(), samples.tangled(Int(seed))] {
     var adversary = Adversary { bench: Bench(site), rng: random.new(seed) }
-    for _ in 0..3000 { adversary.interfere() }
+    for _ in 0..150 { adversary.interfere() }
     adversary.relent(200)
 
     order = planner.plan(site).order
