@@ -75,7 +75,7 @@ pub fn describe_drill(site: Site, plan: Plan, runs: [RunSummary]) -> Text {
 
 fn services_home(site: Site, copies: [Instance]) -> Text {
   count = copies.count(instance => instance.kind is :permanent)
-  "{count} of {site.services.size.with_noun("service", "services")} home"
+  "{count.with_commas()} of {site.services.size.with_noun("service", "services")} home"
 }
 
 fn labels(site: Site, copies: [Instance]) -> Text {

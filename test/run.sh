@@ -28,3 +28,13 @@ expect_text out 'Blocked loop: names -> store -> names'
 
 expect_exit 2 "$PROGRAM" plan missing
 expect_text err 'no such file or folder'
+
+expect_exit 0 "$PROGRAM" run "$sites/factory.json" --crash gate=70 --crash floor=70
+expect_text out 'retires temporary names'
+expect_text out 'with 6 of 6 services home.'
+
+expect_exit 3 "$PROGRAM" run "$sites/factory.json" --loss 100
+expect_text out 'Timed out'
+
+expect_exit 0 "$PROGRAM" drill "$sites/factory.json" --runs 2000 --crashes 8 --loss 50 --delay 10
+expect_text out '2,000 runs: 2,000 recovered'

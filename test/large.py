@@ -1,0 +1,54 @@
+#!/usr/bin/env python3
+"""Runs the built program, $PROGRAM, on a site of 200 hosts and 2,002 services with 101 loops."""
+import json
+import os
+import subprocess
+
+PLANTS = 100
+
+
+def large_site():
+    """Each plant has two full hosts and a login loop, and gets its software from the one store."""
+    hosts, services = [], []
+    for plant in range(PLANTS):
+        front, back = f"front{plant}", f"back{plant}"
+        login, database = f"login{plant}", f"database{plant}"
+        hosts += [{"name": name, "memory": 1000, "disk": []} for name in (front, back)]
+        services += [
+            {"name": login, "home": front, "memory": 100, "needs": ["names", database],
+             "emergency": {"memory": 50, "needs": ["names"], "serves": [database]}},
+            {"name": database, "home": back, "memory": 100, "needs": [login]},
+        ]
+        services += [
+            {"name": f"app{plant}-{app}", "home": (front, back)[app % 2], "memory": 100,
+             "needs": [login, f"database{(plant + app) % PLANTS}"]}
+            for app in range(18)
+        ]
+
+    software = ["names"] + [service["name"] for service in services]
+    services += [
+        {"name": "names", "home": "front0", "memory": 100, "emergency": {"serves": ["store"]}},
+        {"name": "store", "home": "back0", "memory": 100, "needs": ["names"], "supplies": software},
+    ]
+    hosts[0]["memory"] += 100
+    hosts[1].update(memory=1100, disk=["store", "names"])
+    return {"hosts": hosts, "services": services}
+
+
+def expect(site, arguments, exit_code, text):
+    with open("site.json", "w") as file:
+        json.dump(site, file)
+    command = [os.environ["PROGRAM"], arguments[0], "site.json", *arguments[1:]]
+    done = subprocess.run(command, capture_output=True, text=True)
+    assert done.returncode == exit_code, (command, done.returncode, done.stderr)
+    assert text in done.stdout, (command, done.stdout[-500:])
+
+
+site = large_site()
+faults = ["--crashes", "200", "--crash-within", "300", "--loss", "30"]
+expect(site, ["plan"], 0, "The plan brings 2,002 of 2,002 services home.")
+expect(site, ["run", *faults], 0, "with 2,002 of 2,002 services home.")
+expect(site, ["drill", "--runs", "3", *faults], 0, "3 runs: 3 recovered")
+
+site["hosts"][1]["disk"] = ["store"]
+expect(site, ["run"], 1, "Blocked loop: names -> store -> names")
