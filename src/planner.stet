@@ -64,20 +64,23 @@ fn Search.start(edit self) {
 }
 
 // Decides the candidates from `depth` on. `hope` is the schedule with those undecided.
-fn Search.explore(edit self, edit placements: Placements, depth: Size, hope: Schedule) {
+fn Search.explore(edit self, edit placements: Placements, depth: Size, take hope: Schedule) {
   service = @candidates.get(depth) else {
     @best = hope
     return
   }
 
+  bound = hope.recovered
+  _ = take hope  // Otherwise every level of the recursion would hold a whole schedule.
+
   // A choice that keeps the hope alive is followed at once, and the others are kept for later.
   options = @options(placements, service)
   var setbacks = List<(Placement, Schedule)>(), is_troubled = true
   for option in options {
-    if not @is_worth_trying(hope) or not @may_go_on() { break }
+    if not @is_worth_trying(bound) or not @may_go_on() { break }
     placements[service] = option
-    schedule = rehearsal.rehearse(@survey, placements, hope.recovered, edit @effort) else continue
-    if schedule.recovered < hope.recovered {
+    schedule = rehearsal.rehearse(@survey, placements, bound, edit @effort) else continue
+    if schedule.recovered < bound {
       setbacks.push((option, schedule))
     } else {
       is_troubled = false
@@ -93,7 +96,7 @@ fn Search.explore(edit self, edit placements: Placements, depth: Size, hope: Sch
   }
 
   for (option, schedule) in setbacks.sorted_by(((_, schedule)) => -schedule.recovered) {
-    if not @is_worth_trying(schedule) or not @may_go_on() { break }
+    if not @is_worth_trying(schedule.recovered) or not @may_go_on() { break }
     placements[service] = option
     @explore(edit placements, depth + 1, schedule)
   }
@@ -101,9 +104,7 @@ fn Search.explore(edit self, edit placements: Placements, depth: Size, hope: Sch
   placements[service] = :undecided
 }
 
-fn Search.is_worth_trying(self, hope: Schedule) -> Bool {
-  hope.recovered > (@best?.recovered else -1)
-}
+fn Search.is_worth_trying(self, bound: Int) -> Bool { bound > (@best?.recovered else -1) }
 
 // The search goes on to its first plan whatever that takes, so that there's always an answer.
 fn Search.may_go_on(edit self) -> Bool { @effort.try_spend() or @best is none }
