@@ -57,3 +57,9 @@ test "an emergency mode's limits are enforced" {
   site.services[names.service].emergency = Mode { memory: 3, needs: [], serves: [wiki.service] }
   expect breach_in(recovery, site) == :unmet_need
 }
+
+test "a copy can't start with a need left out, twice, or away from home" {
+  expect breach_in([(depot, :started(store, []))]) == :unmet_need
+  expect breach_in([recovery[0], recovery[0]]) == :impossible_step
+  expect breach_in([(depot, :started(Instance { ..names, host: depot }, []))]) == :impossible_step
+}

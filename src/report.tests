@@ -1,0 +1,68 @@
+import ./network { Conditions }
+import ./planner
+import ./power { Incident }
+import ./samples
+import ./simulation { Trial }
+
+// The services of `samples.cramped`.
+const wiki = ServiceId(0)
+const store = ServiceId(1)
+const names = ServiceId(2)
+
+test "a loop through memory is reported with the temporary copy that stays" {
+  var site = samples.cramped(5)
+  site.services[wiki].normal.needs = [names]
+  plan = planner.plan(site)
+  trial = Trial { incident: Incident {}, conditions: Conditions {}, timeout: 60 }
+  expect describe_run(site, plan, simulation.run(site, plan.order, trial, 1)) == """
+    0s  depot          wakes
+    0s  gate           wakes
+    1s  depot  3/5 MB  starts temporary names
+    4s  depot          temporary names is ready
+    5s  depot  5/5 MB  starts wiki, using temporary names on depot
+    8s  depot          wiki is ready
+
+    Blocked loop: store -> names -> store
+      store waits for memory on depot that's held by temporary names.
+        It has no emergency mode.
+      names waits for its software from store.
+        Its temporary copy runs, and can't hand over.
+
+    Messages: 18 sent, 0 lost, 0 duplicated.
+    Settled after 8s, with 1 of 3 services home.
+    Still in emergency mode: temporary names on depot.
+
+    """
+}
+
+test "software that's nowhere is reported without a loop" {
+  var site = samples.cramped(8)
+  site.hosts[0].disk = Set.of([store, names])
+  expect describe_plan(site, planner.plan(site))
+    .contains("\nBlocked:\n  wiki waits for its software, which isn't on depot or in any store.\n")
+}
+
+test "a lack of room is reported, and so is a search that was cut short" {
+  site = samples.many_cramped([5, 5, 5])
+  text = describe_plan(site, planner.plan(site, effort: 0))
+  expect text.contains(
+    "No host that could run its temporary copy can spare 3 MB until the handover."
+  )
+  expect text.contains("cut short")
+  expect not describe_plan(site, planner.plan(site)).contains("cut short")
+}
+
+test "an emergency mode's own limits are named" {
+  site = samples.cramped(8)
+  expect describe_obstacle(site, Link { service: names, obstacle: :does_not_serve(store) })
+    == "Its emergency mode doesn't serve store."
+  expect describe_obstacle(site, Link { service: names, obstacle: :also_needs(wiki) })
+    == "Its emergency mode needs wiki."
+}
+
+test "the timeline gives back the memory of a copy that gives way" {
+  site = samples.cramped(6)
+  changes: List<Change> = [:started(site.permanent(wiki), []), :evicted(site.permanent(wiki))]
+  expect timeline(site, changes.map(change => Event { second: 9, host: HostId(0), change }))
+    == ["9s  depot  2/6 MB  starts wiki", "9s  depot  0/6 MB  stops wiki for now, to free memory"]
+}
