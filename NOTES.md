@@ -11,6 +11,10 @@
   services. We stop those for a while, since the loop would otherwise stay blocked for good.
 - **Can a host stay dead?** We assume that every host wakes in the end. Recovery waits for a silent
   host and doesn't plan around it. To plan without a host, take it out of the site file.
+- **May two temporary copies take turns with the same memory?** We say no. A crash can call for the
+  first again while the second may not stop, and both would be stuck. So a host sets aside memory for
+  each of its temporary copies from the beginning until that copy's handover, and a site that could
+  only recover by taking turns is reported as blocked.
 - **Are needs only for startup?** We assume so. A running service carries on if a need goes down.
 
 ## Rules that must always hold
@@ -23,3 +27,28 @@
 6. If the plan brings a service back, so do the hosts, in whatever order they wake, once they stop
    crashing and enough messages get through.
 7. The report never calls a site recovered when it isn't, and a loop that it names is really there.
+
+## Other rules that a user would notice
+
+- A site is refused if a host's own services don't fit in its memory together, if a name is unknown
+  or used twice, or if the JSON has a field that isn't known. A name is one word.
+- A temporary copy is planned only where it helps some permanent copy to start. It may run on any
+  host that has or can fetch its software, including the service's own home.
+- Hosts with memory to spare are preferred for a temporary copy. Otherwise the host's own services
+  wait until the handover, the last in the plan first.
+- In a blocked site, the services that can come back still do, though not always the greatest
+  possible number. A temporary copy that they rely on stays for good.
+- One loop is shown for each group of services that wait for each other. The rest of the group is
+  under "Also blocked".
+- If the planner runs out of `--effort` with services still down, the report says so, since a better
+  plan may exist. The exit code is still 1.
+- A crash loses everything but the disk, which keeps fetched software. Disks never fill up.
+- A report of readiness counts for 20 seconds after the message that it answers was sent. So a
+  service may start on a need that has just crashed, and recovery stalls while round trips take
+  longer than that.
+- A host that has just booted waits up to 10 seconds to hear from a service's home before it starts
+  a temporary copy. After it has heard that the service runs, silence alone never starts one.
+- A copy waits 15 seconds for memory before permanent copies are stopped for it.
+- A handover waits for every host that might use the temporary copy, even one that's still off.
+- A run ends once every outage is over and every copy is in its final state. A crash of a host
+  that's already off can only keep it off for longer.
