@@ -66,11 +66,11 @@ Proved for each host, whatever messages it gets and in whatever order:
 - Short of a crash, it stops a temporary copy only after hearing, in answers written since the
   handover began, that the replacement is ready and that none of the copy's client hosts uses it.
 - A late or repeated report never replaces a newer one.
-- The status that it reports calls a copy ready only if it's serving, and lists every temporary
-  copy that its own copies rely on.
+- The status that it works out for its reports calls a copy ready only if it's serving, and lists
+  every temporary copy that its own copies rely on.
 
 Those proofs take a host's duties as given: its memory, each copy's size and needs, and the client
-hosts. Working those out from the site file is only tested.
+hosts. Working those out from the site file is only tested, and so is sending the reports.
 
 Checked on every run, by an audit that sees all hosts at once and uses none of their code: software,
 needs, emergency limits and memory, and that no temporary copy stops while it's in use or before its

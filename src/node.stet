@@ -32,7 +32,7 @@ pub type Node {
   crowded_seconds: Size = 0,  // How long some copy has lacked nothing but memory that it's owed.
 }
   // The host's memory is never overcommitted.
-  claim @slots.sum(slot => slot.memory_in_use()) <= @memory
+  claim @slots.sum(slot => if slot.phase is :stopped { 0 } else { slot.duty.memory }) <= @memory
 
 pub fn Node.boot(charter: Charter, take disk: Disk) -> Node {
   claim result.memory == charter.memory
@@ -89,12 +89,8 @@ pub fn Node.tick(edit self) -> Output {
   is_entitled = @entitlements()
 
   for at in 0..@slots.size {
+    // `free` is exact, so a copy that fits in it can't overcommit the host.
     invariant free == @memory - @slots.sum(slot => slot.memory_in_use()) and free >= 0
-    invariant every done in 0..at {
-      is_lawful((old @slots)[done], @slots[done], @view, @disk.software)
-    }
-
-    invariant every later in at..@slots.size { @slots[later] == (old @slots)[later] }
 
     edit slot = @slots[at]
     free += slot.memory_in_use()
