@@ -169,3 +169,68 @@ test "drill exits with its worst run's code" with scenarios {
     }
   })
 }
+
+test "a service that waits for itself is shown once" with scenarios {
+  with_tool(() => {
+    write_file(
+      "site",
+      """
+        \{"hosts": [\{"name": "depot", "memory": 4096, "disk": []}],
+         "services": [\{"name": "store", "home": "depot", "memory": 2048, "supplies": ["store"]}]}
+        """,
+    )
+
+    explanation = """
+      Blocked loop: store -> store
+        store waits for its software from store.
+          It has no emergency mode.
+
+
+      """
+
+    expect run_command("plan site") == CommandResult {
+      exit_code: 1,
+      stdout: "{explanation}The plan brings 0 of 1 service home.\n",
+    }
+
+    expect run_command("run site --wake-within 0") == CommandResult {
+      exit_code: 1,
+      stdout: "0s  depot    wakes\n\n{explanation}Messages: 0 sent, 0 lost, 0 duplicated.\n"
+        + "Settled after 0s, with 0 of 1 service home.\n",
+    }
+
+    expect run_command("drill site --runs 1").stdout.starts_with("{explanation}1 run: ")
+  })
+}
+
+test "a service whose temporary copy holds its memory is shown once" with scenarios {
+  with_tool(() => {
+    write_file(
+      "site",
+      """
+        \{"hosts": [
+          \{"name": "gate", "memory": 1024, "disk": ["names"]},
+          \{"name": "depot", "memory": 2048, "disk": ["store"]}],
+         "services": [
+          \{"name": "names", "home": "gate", "memory": 1024, "needs": ["store"],
+           "emergency": \{"memory": 256, "needs": []}},
+          \{"name": "store", "home": "depot", "memory": 2048, "needs": ["names"]}]}
+        """,
+    )
+
+    expect run_command("plan site") == CommandResult {
+      exit_code: 1,
+      stdout: """
+        1. Start temporary names on gate (256 MB)
+        2. Start store on depot (2048 MB)
+
+        Blocked loop: names -> names
+          names waits for memory on gate that's held by temporary names.
+            Its temporary copy runs, and can't hand over.
+
+        The plan brings 1 of 2 services home.
+
+        """,
+    }
+  })
+}
