@@ -66,3 +66,16 @@ test "the timeline gives back the memory of a copy that gives way" {
   expect timeline(site, changes.map(change => Event { second: 9, host: HostId(0), change }))
     == ["9s  depot  2/6 MB  starts wiki", "9s  depot  0/6 MB  stops wiki for now, to free memory"]
 }
+
+test "a loop names each of its services once, and explains each once" (seed: u32) {
+  site = samples.tangled(Int(seed))
+  for section in describe_blockage(site, planner.plan(site)) {
+    heading = section[0].strip_prefix("Blocked loop: ") else continue
+    named = heading.split_text(" -> ").list()
+    members = named[..named.size - 1]
+    expect named.last() == named.first() and Set.of(members).size == members.size
+
+    // Each gets a line for its waits, and then one for its temporary copy.
+    expect section[1..].chunks(2).map(lines => lines[0].words().first() else "") == members
+  }
+}
