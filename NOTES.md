@@ -27,6 +27,7 @@
 6. If the plan brings a service back, so do the hosts, in whatever order they wake, once they stop
    crashing and enough messages get through.
 7. The report never calls a site recovered when it isn't, and a loop that it names is really there.
+8. A loop in the report explains each of its services exactly once.
 
 ## Other rules that a user would notice
 

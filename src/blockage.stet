@@ -64,7 +64,9 @@ fn find_loops(site: Site, waits: Map<ServiceId, List<Wait>>) -> List<List<Servic
       panic("a service on a cycle leads back to itself")
     }
 
-    loops.push(path.map(at => ServiceId(at)))
+    // A path has at least one edge, so that of a service that waits for itself has it at both ends.
+    members = if path.last() == first { path[..path.size - 1] } else { path[..] }
+    loops.push(members.map(at => ServiceId(at)))
   }
 
   loops
