@@ -234,3 +234,37 @@ test "a service whose temporary copy holds its memory is shown once" with scenar
     }
   })
 }
+
+test "a temporary copy that would help nothing isn't started" with scenarios {
+  with_tool(() => {
+    write_file(
+      "site",
+      """
+        \{"hosts": [
+          \{"name": "gate", "memory": 1536, "disk": ["names", "login"]},
+          \{"name": "office", "memory": 1280, "disk": ["login"]}],
+         "services": [
+          \{"name": "names", "home": "gate", "memory": 1024, "needs": ["clock"],
+           "emergency": \{"needs": ["login"]}},
+          \{"name": "login", "home": "office", "memory": 1024, "needs": ["names"],
+           "emergency": \{"needs": []}},
+          \{"name": "clock", "home": "office", "memory": 256}]}
+        """,
+    )
+
+    expect run_command("plan site") == CommandResult {
+      exit_code: 1,
+      stdout: """
+        Blocked:
+          names waits for clock to be ready.
+          login waits for names to be ready.
+          clock waits for its software, which isn't on office or in any store.
+
+        The plan brings 0 of 3 services home.
+
+        """,
+    }
+
+    expect not run_command("run site").stdout.contains("temporary")
+  })
+}
