@@ -45,6 +45,31 @@ test "a plan is sound, and recovers everything whenever brute force can" (seed: 
   }
 }
 
+test "a plan can't do without any of its temporary copies" (seed: u32) {
+  for variation in 0..50 {
+    site = samples.tangled(Int(seed) * 50 + variation)
+    for effort in [0, default_effort] {
+      order = plan(site, effort).order
+      expect is_sound(site, order)
+
+      // Something later relies on each, so following those leads to a permanent copy.
+      for temporary in order.filter(instance => instance.kind is :temporary) {
+        expect not is_sound(site, order.filter(instance => instance != temporary))
+      }
+    }
+  }
+}
+
+test "no service is left down for a temporary copy that isn't in the plan" (seed: u32) {
+  for variation in 0..50 {
+    site = samples.tangled(Int(seed) * 50 + variation)
+    for effort in [0, default_effort] {
+      order = plan(site, effort).order
+      expect not site.service_ids().any(id => is_sound(site, order + [site.permanent(id)]))
+    }
+  }
+}
+
 // What follows is a slow model, which shares no code with the planner.
 
 fn model_mode(site: Site, instance: Instance) -> Mode {
