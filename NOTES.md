@@ -28,13 +28,16 @@
    crashing and enough messages get through.
 7. The report never calls a site recovered when it isn't, and a loop that it names is really there.
 8. A loop in the report explains each of its services exactly once.
+9. Every temporary copy in a plan helps some permanent copy to start, directly or through other
+   temporary copies.
 
 ## Other rules that a user would notice
 
 - A site is refused if a host's own services don't fit in its memory together, if a name is unknown
   or used twice, or if the JSON has a field that isn't known. A name is one word.
-- A temporary copy is planned only where it helps some permanent copy to start. It may run on any
-  host that has or can fetch its software, including the service's own home.
+- A temporary copy counts as helping if a later step of the plan can't do without it. Another plan
+  might need fewer. It may run on any host that has or can fetch its software, including the
+  service's own home.
 - Hosts with memory to spare are preferred for a temporary copy. Otherwise the host's own services
   wait until the handover, the last in the plan first.
 - In a blocked site, the services that can come back still do, though not always the greatest

@@ -31,7 +31,8 @@ pub fn plan(site: Site, effort: Int = default_effort) -> Plan {
     break
   }
 
-  best = search.best else panic("a search ends with a schedule")
+  // A copy is placed in the hope that it will help, and later choices can dash that hope.
+  best = rehearsal.trim(search.survey, search.best else panic("a search ends with a schedule"))
   Plan {
     order: best.order,
     is_cut_short: search.effort.ran_out and best.recovered < search.ceiling,

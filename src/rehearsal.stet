@@ -3,7 +3,7 @@
 // A temporary copy's memory is set aside from the very beginning until its replacement starts, and
 // not just while it runs. A further crash can call for any temporary copy again, and none may be
 // stopped early, so two that took turns with the same memory could block each other for good.
-import ./site { HostId, Instance, Kind, ServiceId }
+import ./site { HostId, Instance, Kind, ServiceId, Site }
 import ./survey { Survey }
 
 // Where a service's temporary copy runs. An undecided one is assumed to find a host and to take no
@@ -33,26 +33,77 @@ pub fn rehearse(
   goal: Int,
   edit effort: Effort,
 ) -> Schedule? {
-  site = survey.site
-  placed = site.service_ids().filter(service => placements[service] is :on(_))
+  placed = survey.site.service_ids().filter(service => placements[service] is :on(_))
   stage = Stage { survey, placements, urgent: survey.upstream(placed), goal }
-
-  var state = State {
-    progress: SideTable.filled(site.services, :down),
-    free: SideTable.filled_by(site.hosts, host => Int(host.memory)),
-    urgent_demand: SideTable.filled(site.hosts, 0),
-  }
-
-  for id: ServiceId, service in site.services {
-    if placements[id] is :on(host) { state.free[host] -= site.mode(id, :temporary).memory }
-    if stage.urgent.has(id) { state.urgent_demand[service.home] += service.normal.memory }
-  }
-
+  var state = State(stage)
   if state.free.items.any(memory => memory < 0) { return none }
 
   var seen = Set<List<Progress>>()
-  state.advance(stage, site.service_ids(), :uncontested)
+  state.advance(stage, survey.site.service_ids(), :uncontested)
   finish(stage, state, edit seen, edit effort)
+}
+
+// Drops the temporary copies that a schedule can do without, and then starts whatever fits in the
+// memory that was set aside for them. The rest keeps its order, since a new rehearsal without those
+// copies might recover fewer services.
+pub fn trim(survey: Survey, schedule: Schedule) -> Schedule {
+  order = without_idle_copies(survey, schedule.order)
+  placements = placements_in(survey.site, order)
+  stage = Stage { survey, placements, urgent: Set(), goal: schedule.recovered }
+  var state = State(stage)
+  for instance in order {
+    match instance.kind {
+      :permanent => _ = state.go_home(stage, instance.service)
+      :temporary => state.enter_emergency(stage, instance.service)
+    }
+  }
+
+  state.advance(stage, survey.site.service_ids(), :whatever_fits)
+  state.schedule
+}
+
+// It goes backward, so that a copy that only helps an idle one is found to be idle too.
+fn without_idle_copies(survey: Survey, order: [Instance]) -> List<Instance> {
+  var steps = Map<(ServiceId, Kind), Int>()
+  for at, instance in order { steps[(instance.service, instance.kind)] = at }
+
+  for at, instance in reverse order {
+    if instance.kind is :permanent { continue }
+    _ = steps.swap_remove((instance.service, :temporary))
+    is_missed = survey.dependents[instance.service].any(client => Kind.all.any(kind => {
+      steps.get((client, kind)) is some(step) and not can_start_at(survey, steps, order[step], step)
+    }))
+
+    if is_missed { steps[(instance.service, :temporary)] = at }
+  }
+
+  order.filter(instance => steps.has((instance.service, instance.kind)))
+}
+
+// Whether the copies that come before `step` give this one its software and its needs.
+fn can_start_at(
+  survey: Survey,
+  steps: Map<(ServiceId, Kind), Int>,
+  instance: Instance,
+  step: Int,
+) -> Bool {
+  survey.can_start(instance.service, instance.kind, [instance.host], provider => {
+    Kind.all.any(kind => {
+      steps.get((provider, kind)) is some(earlier)
+        and earlier < step
+        and survey.site.mode(provider, kind).is_open_to(instance.service)
+    })
+  })
+}
+
+// Where the temporary copies in `order` run.
+fn placements_in(site: Site, order: [Instance]) -> Placements {
+  var placements = Placements.filled(site.services, :nowhere)
+  for instance in order {
+    if instance.kind is :temporary { placements[instance.service] = :on(instance.host) }
+  }
+
+  placements
 }
 
 // What's fixed during a rehearsal. A service is urgent if some handover may wait for it. The others
@@ -66,6 +117,23 @@ type State {
   progress: SideTable<ServiceId, Progress>,
   free: SideTable<HostId, Int>,
   urgent_demand: SideTable<HostId, Int>,  // The memory of urgent services that haven't started.
+}
+
+// Nothing has started, and the memory of each placed copy is set aside.
+fn State.new(stage: Stage) -> State {
+  site = stage.survey.site
+  var state = State {
+    progress: SideTable.filled(site.services, :down),
+    free: SideTable.filled_by(site.hosts, host => Int(host.memory)),
+    urgent_demand: SideTable.filled(site.hosts, 0),
+  }
+
+  for id: ServiceId, service in site.services {
+    if stage.placements[id] is :on(host) { state.free[host] -= site.mode(id, :temporary).memory }
+    if stage.urgent.has(id) { state.urgent_demand[service.home] += service.normal.memory }
+  }
+
+  state
 }
 
 // Which permanent copies to start. An uncontested one is urgent, and leaves room for every other
@@ -107,13 +175,16 @@ fn State.advance(edit self, stage: Stage, take candidates: List<ServiceId>, admi
     if @can_go_home(stage, service, admission) {
       candidates.append(@go_home(stage, service))
     } else if @can_enter_emergency(stage, service) {
-      @progress[service] = :in_emergency
-      if stage.placements[service] is :on(host) {
-        @schedule.order.push(Instance { service, host, kind: :temporary })
-      }
-
+      @enter_emergency(stage, service)
       candidates.extend(stage.survey.dependents[service])
     }
+  }
+}
+
+fn State.enter_emergency(edit self, stage: Stage, service: ServiceId) {
+  @progress[service] = :in_emergency
+  if stage.placements[service] is :on(host) {
+    @schedule.order.push(Instance { service, host, kind: :temporary })
   }
 }
 
@@ -154,12 +225,8 @@ fn State.can_enter_emergency(self, stage: Stage, service: ServiceId) -> Bool {
   }
 }
 
-// Whether the service's needs are up, and one of `hosts` has or can fetch its software.
 fn State.can_start(self, stage: Stage, service: ServiceId, kind: Kind, hosts: [HostId]) -> Bool {
-  site = stage.survey.site
-  is_supplied = stage.survey.stores[service].any(store => @is_up_for(stage, store, service))
-  hosts.any(host => is_supplied or site.hosts[host].disk.has(service))
-    and site.mode(service, kind).needs.all(need => @is_up_for(stage, need, service))
+  stage.survey.can_start(service, kind, hosts, provider => @is_up_for(stage, provider, service))
 }
 
 fn State.is_up_for(self, stage: Stage, provider: ServiceId, client: ServiceId) -> Bool {

@@ -162,7 +162,6 @@ fn describe_waits(site: Site, service: ServiceId, waits: [Wait]) -> Text {
       :need(_) => "{names[0]} to be ready"
       :software([]) => "its software, which isn't on {home} or in any store"
       :software(_) => "its software from {names.join(" or ")}"
-      :memory([]) => "memory on {home} that's set aside for temporary copies"
       :memory(_) => "memory on {home} that's held by temporary {names.join(" and ")}"
     }
   })

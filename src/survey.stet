@@ -1,6 +1,6 @@
 // A site, with the lookup tables that planning uses over and over.
 import graph
-import ./site { HostId, ServiceId, Site }
+import ./site { HostId, Kind, ServiceId, Site }
 
 pub type Survey {
   pub readonly site: Site,
@@ -46,4 +46,17 @@ pub fn Survey.new(site: Site) -> Survey {
 // Returns `services`, and every service that one of them may wait for, however indirectly.
 pub fn Survey.upstream(self, services: [ServiceId]) -> Set<ServiceId> {
   graph.reachable(services, service => @prerequisites[service])
+}
+
+// Whether the service's needs are up, and one of `hosts` has or can fetch its software.
+pub fn Survey.can_start(
+  self,
+  service: ServiceId,
+  kind: Kind,
+  hosts: [HostId],
+  is_up: fn(ServiceId) -> Bool,
+) -> Bool {
+  is_supplied = @stores[service].any(is_up)
+  hosts.any(host => is_supplied or @site.hosts[host].disk.has(service))
+    and @site.mode(service, kind).needs.all(is_up)
 }
