@@ -268,3 +268,80 @@ test "a temporary copy that would help nothing isn't started" with scenarios {
     expect not run_command("run site").stdout.contains("temporary")
   })
 }
+
+// names needs clock and gets its software from store, which both need names. Only kiosk has the
+// software for a temporary names.
+fn kiosk_json(kiosk_memory: Int, depot_disk: Str) -> Text {
+  """
+    \{"hosts": [
+      \{"name": "kiosk", "memory": {kiosk_memory}, "disk": ["names"]},
+      \{"name": "gate", "memory": 1024, "disk": []},
+      \{"name": "depot", "memory": 2304, "disk": {depot_disk}}],
+     "services": [
+      \{"name": "names", "home": "gate", "memory": 1024, "needs": ["clock"],
+       "emergency": \{"memory": 256, "needs": []}},
+      \{"name": "clock", "home": "depot", "memory": 256, "needs": ["names"]},
+      \{"name": "store", "home": "depot", "memory": 2048, "needs": ["names"], "supplies": ["names"]}]}
+    """
+}
+
+test "a lack of room is named though a service outside the loop has to start too" with scenarios {
+  with_tool(() => {
+    write_file("site", kiosk_json(128, `["store", "clock"]`))
+    explanation = """
+      Blocked loop: names -> clock -> names
+        names waits for clock to be ready, and for its software from store.
+          No host that could run its temporary copy can spare 256 MB until the handover.
+        clock waits for names to be ready.
+          It has no emergency mode.
+
+      Also blocked:
+        store waits for names to be ready.
+
+
+      """
+
+    expect run_command("plan site") == CommandResult {
+      exit_code: 1,
+      stdout: "{explanation}The plan brings 0 of 3 services home.\n",
+    }
+
+    expect run_command("run site").stdout.contains(explanation)
+    expect run_command("drill site --runs 1").stdout.starts_with(explanation)
+
+    write_file("site", kiosk_json(256, `["store", "clock"]`))
+    expect run_command("plan site") == CommandResult {
+      stdout: """
+        1. Start temporary names on kiosk (256 MB)
+        2. Start clock on depot (256 MB)
+        3. Start store on depot (2048 MB)
+        4. Fetch and start names on gate (1024 MB), then retire temporary names on kiosk
+
+        The plan brings 3 of 3 services home.
+
+        """,
+    }
+  })
+}
+
+test "a temporary copy isn't enough if its service would stay down even so" with scenarios {
+  with_tool(() => {
+    write_file("site", kiosk_json(128, `["clock"]`))
+    expect run_command("plan site") == CommandResult {
+      exit_code: 1,
+      stdout: """
+        Blocked loop: names -> clock -> names
+          names waits for clock to be ready, and for its software from store.
+            A temporary copy wouldn't be enough, as the loop has other waits too.
+          clock waits for names to be ready.
+            It has no emergency mode.
+
+        Also blocked:
+          store waits for names to be ready, and for its software, which isn't on depot or in any store.
+
+        The plan brings 0 of 3 services home.
+
+        """,
+    }
+  })
+}
