@@ -57,7 +57,7 @@ test "software that's nowhere blocks a service without any loop" {
 test "every link of a loop is a real wait between services that stay down" (seed: u32) {
   site = samples.tangled(Int(seed))
   order = planner.plan(site).order
-  found = explain(site, order)
+  found = explained(site)
   expect found.waits.size + order.count(instance => instance.kind is :permanent)
     == site.services.size
 
@@ -85,4 +85,18 @@ test "where a loop is blamed on memory alone, more memory starts it" (seed: u32)
   for edit host in site.hosts { host.memory = 1000 }
   roomy = explained(site)
   expect links.all(link => link.obstacle is not :no_room or not roomy.waits.has(link.service))
+}
+
+test "where room for a temporary copy would bring its service home, room is blamed" (seed: u32) {
+  for variation in 0..50 {
+    site = samples.tangled(Int(seed) * 50 + variation)
+    order = planner.plan(site).order
+    for link in explained(site).loops.flat_map(links => links) {
+      if order.any(instance => instance.service == link.service) { continue }
+      roomy = samples.with_room_for(site, link.service)
+      if planner.plan(roomy).order.has(site.permanent(link.service)) {
+        expect link.obstacle is :no_room
+      }
+    }
+  }
 }

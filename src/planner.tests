@@ -1,4 +1,5 @@
 import graph
+import ./blockage
 import ./samples
 import ./site { Kind, Mode }
 
@@ -41,7 +42,7 @@ test "a plan is sound, and recovers everything whenever brute force can" (seed: 
     site = samples.tangled(Int(seed) * 10 + variation)
     found = plan(site)
     expect is_sound(site, found.order) and not found.is_cut_short
-    expect (recovered(found) == site.services.size) == can_recover(site, [], 0)
+    expect (recovered(found) == site.services.size) == can_recover(site, site.service_ids(), [], 0)
   }
 }
 
@@ -66,6 +67,17 @@ test "no service is left down for a temporary copy that isn't in the plan" (seed
     for effort in [0, default_effort] {
       order = plan(site, effort).order
       expect not site.service_ids().any(id => is_sound(site, order + [site.permanent(id)]))
+    }
+  }
+}
+
+test "where room is blamed, brute force gets the service home once it has that room" (seed: u32) {
+  for variation in 0..50 {
+    site = samples.tangled(Int(seed) * 50 + variation)
+    for link in blockage.explain(site, plan(site).order).loops.flat_map(links => links) {
+      if link.obstacle is :no_room {
+        expect can_recover(samples.with_room_for(site, link.service), [link.service], [], 0)
+      }
     }
   }
 }
@@ -115,17 +127,18 @@ fn is_sound(site: Site, order: [Instance]) -> Bool {
   true
 }
 
-// Tries every placement of the services from `first` on, and every order of starting.
-fn can_recover(site: Site, temporaries: [Instance], first: Int) -> Bool {
-  if first == site.services.size { return has_full_order(site, temporaries) }
-  if can_recover(site, temporaries, first + 1) { return true }
+// Whether all of `wanted` can get home. Tries every placement of the services from `first` on, and
+// every order of starting.
+fn can_recover(site: Site, wanted: [ServiceId], temporaries: [Instance], first: Int) -> Bool {
+  if first == site.services.size { return has_full_order(site, wanted, temporaries) }
+  if can_recover(site, wanted, temporaries, first + 1) { return true }
   site.services[first].emergency is not none and site.host_ids().any(host => {
     added = Instance { service: ServiceId(first), host, kind: :temporary }
-    can_recover(site, temporaries + [added], first + 1)
+    can_recover(site, wanted, temporaries + [added], first + 1)
   })
 }
 
-fn has_full_order(site: Site, temporaries: [Instance]) -> Bool {
+fn has_full_order(site: Site, wanted: [ServiceId], temporaries: [Instance]) -> Bool {
   copies = site.service_ids().map(service => site.permanent(service)) + temporaries
   states = graph.reachable([List<Instance>()], started => {
     copies
@@ -133,7 +146,5 @@ fn has_full_order(site: Site, temporaries: [Instance]) -> Bool {
       .map(next => copies.filter(instance => instance == next or started.has(instance)))
   })
 
-  states.any(
-    started => started.count(instance => instance.kind is :permanent) == site.services.size
-  )
+  states.any(started => wanted.all(service => has_kind(started, service, :permanent)))
 }

@@ -25,6 +25,12 @@ pub fn cramped(memory: Int) -> Site {
     """)
 }
 
+// The same site, but any temporary copy of `service` takes no memory.
+pub fn with_room_for(take site: Site, service: ServiceId) -> Site {
+  if edit site.services[service].emergency is some(mode) { mode.memory = 0 }
+  site
+}
+
 // A small site with many loops and little spare memory.
 pub fn tangled(seed: Int) -> Site {
   var rng = random.new(seed)
