@@ -30,6 +30,8 @@
 8. A loop in the report explains each of its services exactly once.
 9. Every temporary copy in a plan helps some permanent copy to start, directly or through other
    temporary copies.
+10. The report never says that a temporary copy wouldn't be enough when room for that copy alone
+    would bring its service home.
 
 ## Other rules that a user would notice
 
@@ -43,7 +45,14 @@
 - In a blocked site, the services that can come back still do, though not always the greatest
   possible number. A temporary copy that they rely on stays for good.
 - One loop is shown for each group of services that wait for each other. The rest of the group is
-  under "Also blocked".
+  under "Also blocked", where nothing is said about temporary copies.
+- A service in a loop is said to lack room if it would get home were its temporary copy to take no
+  memory, with the other temporary copies planned afresh. That comes before any other reason, unless
+  the copy already runs. Where it competes with other services for memory, it's enough that the
+  planner would then bring it home, or that a plan is found that does so and recovers more services
+  than the present one.
+- Each such question has an `--effort` of its own. If that runs out before room is ruled out, room
+  is blamed.
 - If the planner runs out of `--effort` with services still down, the report says so, since a better
   plan may exist. The exit code is still 1.
 - A crash loses everything but the disk, which keeps fetched software. Disks never fill up.

@@ -1,6 +1,8 @@
 // Explains why a plan leaves some services down.
 import graph { Graph }
+import ./planner { Plan }
 import ./site { Instance, Kind, ServiceId, Site }
+import ./survey { Survey }
 
 pub data Blockage {
   waits: Map<ServiceId, List<Wait>>,  // For each service that stays down.
@@ -32,12 +34,13 @@ pub fn Wait.targets(self) -> List<ServiceId> {
   }
 }
 
-pub fn explain(site: Site, order: [Instance]) -> Blockage {
+pub fn explain(site: Site, plan: Plan) -> Blockage {
   outcome = Outcome {
     site,
-    stores: site.stores(),
-    started: Set.of(order.map(instance => (instance.service, instance.kind))),
-    temporaries: order.filter(instance => instance.kind is :temporary),
+    plan,
+    survey: Survey(site),
+    started: Set.of(plan.order.map(instance => (instance.service, instance.kind))),
+    temporaries: plan.order.filter(instance => instance.kind is :temporary),
   }
 
   blocked = site.service_ids().filter(service => not outcome.has(service, :permanent))
@@ -75,7 +78,8 @@ fn find_loops(site: Site, waits: Map<ServiceId, List<Wait>>) -> List<List<Servic
 // What has started by the end of a plan.
 type Outcome {
   site: read Site,
-  stores: SideTable<ServiceId, List<ServiceId>>,
+  plan: read Plan,
+  survey: Survey,
   started: Set<(ServiceId, Kind)>,
   temporaries: List<Instance>,
 }
@@ -88,7 +92,7 @@ fn Outcome.is_up_for(self, provider: ServiceId, client: ServiceId) -> Bool {
 }
 
 fn Outcome.is_supplied(self, service: ServiceId) -> Bool {
-  @stores[service].any(store => @is_up_for(store, service))
+  @survey.stores[service].any(store => @is_up_for(store, service))
 }
 
 fn Outcome.waits(self, service: ServiceId) -> List<Wait> {
@@ -96,7 +100,7 @@ fn Outcome.waits(self, service: ServiceId) -> List<Wait> {
   unmet = @site.mode(service, :permanent).needs.filter(need => not @is_up_for(need, service))
   var waits = unmet.map(need => Wait.need(need))
   if not @site.hosts[home].disk.has(service) and not @is_supplied(service) {
-    waits.push(:software(@stores[service]))
+    waits.push(:software(@survey.stores[service]))
   }
 
   if not waits.is_empty() { return waits }
@@ -111,12 +115,17 @@ fn Outcome.obstacle(
   waits: Map<ServiceId, List<Wait>>,
 ) -> Obstacle {
   mode = @site.services[service].emergency else return :no_emergency_mode
+
+  // This comes first, as the obstacles below might all go away once the copy had room.
+  is_running = @has(service, :temporary)
+  if not is_running and @plan.lacks_only_room(@survey, service) { return :no_room }
+
   for member in members {
     relies = waits[member].any(wait => wait is not :memory(_) and wait.targets().has(service))
     if relies and not mode.is_open_to(member) { return :does_not_serve(member) }
   }
 
-  if @has(service, :temporary) { return :already_running }
+  if is_running { return :already_running }
   for need in mode.needs {
     if not @is_up_for(need, service) { return :also_needs(need) }
   }
@@ -125,12 +134,5 @@ fn Outcome.obstacle(
     return :no_software
   }
 
-  for at, member in members {
-    cleared = [service, members[(at + 1) % members.size]]
-    if waits[member].any(wait => not wait.targets().any(target => cleared.has(target))) {
-      return :not_enough_alone
-    }
-  }
-
-  :no_room
+  :not_enough_alone
 }

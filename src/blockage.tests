@@ -1,8 +1,9 @@
 import ./planner
 import ./samples
-import ./site { Mode }
+import ./site { Mode, Service }
+import ./site_file
 
-fn explained(site: Site) -> Blockage { explain(site, planner.plan(site).order) }
+fn explained(site: Site) -> Blockage { explain(site, planner.plan(site)) }
 
 // The services of `samples.cramped`.
 const wiki = ServiceId(0)
@@ -52,6 +53,66 @@ test "software that's nowhere blocks a service without any loop" {
   var site = samples.cramped(8)
   site.hosts[0].disk = Set.of([store, names])
   expect explained(site) == Blockage { waits: Map.of_pairs([(wiki, [:software([])])]), loops: [] }
+}
+
+// No host is large enough for temporary names. names also needs a temporary clock, which only kiosk
+// can run, and kiosk has room for one copy. mail needs a temporary copy too, and has `readers`.
+fn rivals(readers: Int, attic_disk: Str = "[]") -> Site {
+  var site = site_file.parse("""
+    \{"hosts": [
+      \{"name": "kiosk", "memory": 2, "disk": ["clock", "mail"]},
+      \{"name": "attic", "memory": 2, "disk": {attic_disk}},
+      \{"name": "gate", "memory": 2, "disk": ["names", "clock"]},
+      \{"name": "post", "memory": 1, "disk": ["mail"]}],
+     "services": [
+      \{"name": "names", "home": "gate", "memory": 1, "needs": ["names", "clock"],
+       "emergency": \{"memory": 9, "needs": []}},
+      \{"name": "clock", "home": "gate", "memory": 1, "needs": ["names", "clock"],
+       "emergency": \{"memory": 2, "needs": []}},
+      \{"name": "mail", "home": "post", "memory": 1, "needs": ["mail"],
+       "emergency": \{"memory": 2, "needs": []}}]}
+    """)
+
+  mail = samples.service_named(site, "mail")
+  for at in 0..readers {
+    site.hosts[3].disk.add(ServiceId(site.services.size))
+    site.services.push(Service {
+      ..site.services[mail],
+      name: "reader{at}",
+      normal: Mode { memory: 0, needs: [mail] },
+      emergency: none,
+    })
+  }
+
+  site
+}
+
+fn first_obstacle(site: Site, effort: Int = planner.default_effort) -> Obstacle {
+  explain(site, planner.plan(site, effort)).loops[0][0].obstacle
+}
+
+test "room is blamed if the other temporary copies that it takes would find theirs" {
+  var site = rivals(3)
+  site.hosts[0].memory = 4
+  expect first_obstacle(site) == :no_room
+
+  // Here temporary mail first has to move from kiosk to attic.
+  expect first_obstacle(rivals(3, attic_disk: `["mail"]`)) == :no_room
+}
+
+test "room isn't blamed if another temporary copy lacks it too" {
+  var site = rivals(0)
+  site.hosts[0].memory = 1
+  expect first_obstacle(site) == :not_enough_alone
+}
+
+test "where loops compete for a host, room is blamed only if the new plan would favor this one" {
+  expect first_obstacle(rivals(0)) == :no_room
+  expect first_obstacle(rivals(3)) == :not_enough_alone
+}
+
+test "a search that runs out of effort doesn't rule out room" {
+  expect first_obstacle(rivals(3, attic_disk: `["mail"]`), each(0..20)) == :no_room
 }
 
 test "every link of a loop is a real wait between services that stay down" (seed: u32) {

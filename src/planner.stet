@@ -3,61 +3,129 @@
 // The plan depends only on the site's description, so every host can work it out from its own copy
 // of that. There's no coordinator, which would itself need services that are down.
 import ./rehearsal { Effort, Placement, Placements, Schedule }
-import ./site { HostId, Instance, ServiceId, Site }
+import ./site { HostId, Instance, Mode, ServiceId, Site }
 import ./survey { Survey }
 
 // Placing copies is a packing problem, so a crowded site could otherwise take years.
 pub const default_effort = 50_000
 
 pub data Plan {
-  order: List<Instance>,  // Each copy can start once those before it have.
-  is_cut_short: Bool,     // Services are left out, and a longer search might do better.
+  order: List<Instance>,         // Each copy can start once those before it have.
+  is_cut_short: Bool,            // Services are left out, and a longer search might do better.
+  effort: Int = default_effort,  // What the search was allowed.
 }
 
 // Whether every service gets back to its home.
-pub fn Plan.covers(self, site: Site) -> Bool {
-  @order.count(instance => instance.kind is :permanent) == site.services.size
-}
+pub fn Plan.covers(self, site: Site) -> Bool { count_home(@order) == site.services.size }
+
+fn count_home(order: [Instance]) -> Int { order.count(instance => instance.kind is :permanent) }
 
 pub fn plan(site: Site, effort: Int = default_effort) -> Plan {
+  survey = Survey(site)
   var search = Search {
-    survey: Survey(site),
+    survey,
     effort: Effort.new(effort),
+    settled: Placements.filled(site.services, :nowhere),
     candidates: site.service_ids().filter(service => site.services[service].emergency is not none),
   }
 
-  loop {
-    search.start() catch Restart { continue }
-    break
+  // A copy is placed in the hope that it will help, and later choices can dash that hope.
+  best = rehearsal.trim(survey, search.run())
+  Plan { order: best.order, is_cut_short: search.may_have_missed(best), effort }
+}
+
+// Whether a service that this plan leaves down would get home if its temporary copy took no memory.
+// The answer is yes if the effort runs out before that's been ruled out.
+//
+// Planning the whole site again for each service in a loop would be slow, so that comes last. The
+// searches before it only place the copies that this service may wait for.
+pub fn Plan.lacks_only_room(self, survey: Survey, service: ServiceId) -> Bool {
+  if not has_hope(survey, service) { return false }
+
+  site = survey.site
+  helpers = survey.upstream([service])
+    .keys()
+    .filter(other => other != service and not survey.refuges[other].is_empty())
+
+  // It may get home with the plan's copies where they are, and perhaps more for blocked services.
+  planned = rehearsal.placements_in(site, @order)
+  started = Set.of(@order.map(instance => instance.service))
+  for added in [List<ServiceId>(), helpers.filter(other => not started.has(other))] {
+    var search = Search.for_subject(survey, service, planned, added, @effort)
+    found = search.run()
+    if found.recovered > 0 and count_home(found.order) > count_home(@order) { return true }
   }
 
-  // A copy is placed in the hope that it will help, and later choices can dash that hope.
-  best = rehearsal.trim(search.survey, search.best else panic("a search ends with a schedule"))
-  Plan {
-    order: best.order,
-    is_cut_short: search.effort.ran_out and best.recovered < search.ceiling,
-  }
+  // It may stay down even if the rest of the site gives way to it.
+  unplanned = Placements.filled(site.services, :nowhere)
+  var search = Search.for_subject(survey, service, unplanned, helpers, @effort)
+  found = search.run()
+  if found.recovered == 0 and not search.may_have_missed(found) { return false }
+
+  // It competes with other services for memory, and only a whole plan can tell who wins.
+  if @is_cut_short { return true }
+  var roomy = copy site
+  roomy.services[service].emergency = Mode { ..site.mode(service, :temporary), memory: 0 }
+  replanned = plan(roomy, @effort)
+  replanned.is_cut_short or replanned.order.has(site.permanent(service))
+}
+
+// Whether `subject` would get home if every temporary copy found room.
+fn has_hope(survey: Survey, subject: ServiceId) -> Bool {
+  var effort = Effort.new(0)  // Nothing competes for memory, so there are no alternatives to try.
+  placements = Placements.filled_by(survey.site.services, service => {
+    if service.emergency is none { :nowhere } else { :undecided }
+  })
+
+  rehearsal.rehearse(survey, placements, 1, edit effort, subject)?.recovered == 1
 }
 
 // A branch-and-bound search that decides one candidate at each level.
 type Search {
-  survey: Survey,
+  survey: read Survey,
   effort: Effort,
-  candidates: List<ServiceId>,  // The services that have an emergency mode.
-  troubled: Size = 0,           // How many of them have been moved to the front.
+  settled: Placements,          // For the services that aren't candidates.
+  candidates: List<ServiceId>,  // The services that may get a temporary copy.
+  subject: ServiceId? = none,   // See `rehearsal.rehearse`.
+  troubled: Size = 0,           // How many candidates have been moved to the front.
   ceiling: Int = 0,             // No plan recovers more services than this.
   best: Schedule? = none,
+}
+
+// A search for any way to get `subject` home, given room for its temporary copy. It starts from an
+// empty schedule as the one to beat, so that it never follows a choice that has no hope.
+fn Search.for_subject(
+  survey: Survey,
+  subject: ServiceId,
+  take settled: Placements,
+  take candidates: List<ServiceId>,
+  effort: Int,
+) -> Search {
+  settled[subject] = :undecided
+  Search { survey, effort: Effort.new(effort), settled, candidates, subject, best: Schedule {} }
+}
+
+fn Search.run(edit self) -> Schedule {
+  loop {
+    @start() catch Restart { continue }
+    return @best else panic("a search ends with a schedule")
+  }
+}
+
+fn Search.may_have_missed(self, found: Schedule) -> Bool {
+  @effort.ran_out and found.recovered < @ceiling
 }
 
 // The candidates are in a new order, so the search has to begin again.
 data Restart {}
 
 fn Search.start(edit self) {
-  var placements = Placements.filled(@survey.site.services, :nowhere)
+  var placements = copy @settled
   for service in @candidates { placements[service] = :undecided }
 
-  hope = rehearsal.rehearse(@survey, placements, placements.items.size, edit @effort) else {
-    panic("nothing is placed yet, so everything fits")
+  goal = if @subject is none { placements.items.size } else { 1 }
+  hope = rehearsal.rehearse(@survey, placements, goal, edit @effort, @subject) else {
+    panic("the settled copies fit together")
   }
 
   @ceiling = hope.recovered
@@ -80,7 +148,7 @@ fn Search.explore(edit self, edit placements: Placements, depth: Size, take hope
   for option in options {
     if not @is_worth_trying(bound) or not @may_go_on() { break }
     placements[service] = option
-    schedule = rehearsal.rehearse(@survey, placements, bound, edit @effort) else continue
+    schedule = rehearsal.rehearse(@survey, placements, bound, edit @effort, @subject) else continue
     if schedule.recovered < bound {
       setbacks.push((option, schedule))
     } else {

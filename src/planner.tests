@@ -74,7 +74,7 @@ test "no service is left down for a temporary copy that isn't in the plan" (seed
 test "where room is blamed, brute force gets the service home once it has that room" (seed: u32) {
   for variation in 0..50 {
     site = samples.tangled(Int(seed) * 50 + variation)
-    for link in blockage.explain(site, plan(site).order).loops.flat_map(links => links) {
+    for link in blockage.explain(site, plan(site)).loops.flat_map(links => links) {
       if link.obstacle is :no_room {
         expect can_recover(samples.with_room_for(site, link.service), [link.service], [], 0)
       }

@@ -12,7 +12,7 @@ pub type Placement = undecided | nowhere | on(HostId)
 
 pub type Placements = SideTable<ServiceId, Placement>
 
-// The copies in the order that they start, and how many of them are permanent.
+// The copies in the order that they start, and how many services they recover.
 pub data Schedule { order: List<Instance> = [], recovered: Int = 0 }
 
 // How many more alternatives a search may try. After that, it finishes with its first choices.
@@ -27,14 +27,19 @@ pub fn Effort.try_spend(edit self) -> Bool {
 
 // Returns the best schedule, or the first that recovers `goal` services. Returns none if some
 // host's temporary copies don't fit together.
+//
+// With a `subject`, only that service counts as recovered. Its temporary copy is left undecided,
+// and may run even on a host that's too small for it.
 pub fn rehearse(
   survey: Survey,
   placements: Placements,
   goal: Int,
   edit effort: Effort,
+  subject: ServiceId? = none,
 ) -> Schedule? {
-  placed = survey.site.service_ids().filter(service => placements[service] is :on(_))
-  stage = Stage { survey, placements, urgent: survey.upstream(placed), goal }
+  var awaited = survey.site.service_ids().filter(service => placements[service] is :on(_))
+  if subject is some(service) { awaited.push(service) }
+  stage = Stage { survey, placements, urgent: survey.upstream(awaited), goal, subject }
   var state = State(stage)
   if state.free.items.any(memory => memory < 0) { return none }
 
@@ -97,7 +102,7 @@ fn can_start_at(
 }
 
 // Where the temporary copies in `order` run.
-fn placements_in(site: Site, order: [Instance]) -> Placements {
+pub fn placements_in(site: Site, order: [Instance]) -> Placements {
   var placements = Placements.filled(site.services, :nowhere)
   for instance in order {
     if instance.kind is :temporary { placements[instance.service] = :on(instance.host) }
@@ -108,7 +113,13 @@ fn placements_in(site: Site, order: [Instance]) -> Placements {
 
 // What's fixed during a rehearsal. A service is urgent if some handover may wait for it. The others
 // can't free any memory, so they lose nothing by going last.
-type Stage { survey: read Survey, placements: read Placements, urgent: Set<ServiceId>, goal: Int }
+type Stage {
+  survey: read Survey,
+  placements: read Placements,
+  urgent: Set<ServiceId>,
+  goal: Int,
+  subject: ServiceId? = none,
+}
 
 type Progress = down | in_emergency | at_home
 
@@ -197,7 +208,7 @@ fn State.go_home(edit self, stage: Stage, service: ServiceId) -> List<ServiceId>
 
   @progress[service] = :at_home
   @schedule.order.push(instance)
-  @schedule.recovered += 1
+  if stage.subject is none or stage.subject == service { @schedule.recovered += 1 }
   @free[instance.host] -= memory
   if stage.urgent.has(service) { @urgent_demand[instance.host] -= memory }
 
@@ -221,6 +232,8 @@ fn State.can_enter_emergency(self, stage: Stage, service: ServiceId) -> Bool {
   @progress[service] is :down and match stage.placements[service] {
     :nowhere => false
     :on(host) => @can_start(stage, service, :temporary, [host])
+    :undecided if stage.subject == service =>
+      @can_start(stage, service, :temporary, stage.survey.site.host_ids())
     :undecided => @can_start(stage, service, :temporary, stage.survey.refuges[service])
   }
 }

@@ -124,7 +124,7 @@ fn describe_change(site: Site, change: Change) -> Text {
 
 // Explains any services that the plan leaves down.
 fn describe_blockage(site: Site, plan: Plan) -> List<List<Text>> {
-  found = blockage.explain(site, plan.order)
+  found = blockage.explain(site, plan)
   var sections = List<List<Text>>(), listed = Set<ServiceId>()
   for links in found.loops {
     names = links.map(link => site.services[link.service].name)

@@ -42,6 +42,7 @@ def expect(site, arguments, exit_code, text):
     done = subprocess.run(command, capture_output=True, text=True)
     assert done.returncode == exit_code, (command, done.returncode, done.stderr)
     assert text in done.stdout, (command, done.stdout[-500:])
+    return done.stdout
 
 
 site = large_site()
@@ -52,3 +53,14 @@ expect(site, ["drill", "--runs", "3", *faults], 0, "3 runs: 3 recovered")
 
 site["hosts"][1]["disk"] = ["store"]
 expect(site, ["run"], 1, "Blocked loop: names -> store -> names")
+
+# No host is large enough for a temporary login, and each database needs a temporary copy as well.
+site = large_site()
+for service in site["services"]:
+    if service["name"].startswith("login"):
+        service["emergency"]["memory"] = 5000
+    if service["name"].startswith("database"):
+        service["needs"].append(service["name"])
+        service["emergency"] = {"memory": 50, "needs": [], "serves": [service["name"]]}
+report = expect(site, ["plan"], 1, "The plan brings 2 of 2,002 services home.")
+assert report.count("can spare 5000 MB") == PLANTS, report[:500]
