@@ -2,20 +2,7 @@
 
 ## Open questions about the spec
 
-- **What if a replacement dies just as its temporary copy stops?** No host can know that another is
-  alive at this instant. We take "is serving" to mean that the replacement reported so after the
-  handover began. If it's lost after that report, the temporary copy may still stop, and is started
-  again when the loss is reported.
-- **May a permanent copy be stopped to make room?** The spec only protects temporary copies. After a
-  further crash, a temporary copy may need memory that has since gone back to the host's own
-  services. We stop those for a while, since the loop would otherwise stay blocked for good.
-- **Can a host stay dead?** We assume that every host wakes in the end. Recovery waits for a silent
-  host and doesn't plan around it. To plan without a host, take it out of the site file.
-- **May two temporary copies take turns with the same memory?** We say no. A crash can call for the
-  first again while the second may not stop, and both would be stuck. So a host sets aside memory for
-  each of its temporary copies from the beginning until that copy's handover, and a site that could
-  only recover by taking turns is reported as blocked.
-- **Are needs only for startup?** We assume so. A running service carries on if a need goes down.
+None.
 
 ## Rules that must always hold
 
@@ -35,6 +22,17 @@
 
 ## Other rules that a user would notice
 
+- A replacement "is serving" if it reported so after the handover began, since no host can know that
+  another is alive at this instant. If it's lost after that report, the temporary copy may still
+  stop, and is started again when the loss is reported.
+- After a further crash, a temporary copy may need memory that has since gone back to the host's own
+  services. Those are stopped for a while, since the loop would otherwise stay blocked for good.
+- Every host is taken to wake in the end. Recovery waits for a silent host and doesn't plan around
+  it. To plan without a host, take it out of the site file.
+- A host sets aside memory for each of its temporary copies from the beginning until that copy's
+  handover, so two never take turns with the same memory. A crash can call for the first again while
+  the second may not stop, and both would be stuck.
+- Needs are only for startup. A running service carries on if a need goes down.
 - A site is refused if a host's own services don't fit in its memory together, if a name is unknown
   or used twice, or if the JSON has a field that isn't known. A name is one word.
 - A temporary copy counts as helping if a later step of the plan can't do without it. Another plan

@@ -16,6 +16,11 @@ the recovery sequence, or the loop that stays blocked and why.
 and `run --help` lists the faults. The exit code is 0 if every service got home, 1 if some are
 blocked, 2 for bad input or lost output, 3 if a run timed out, and 4 if a bug broke a rule.
 
+One limit can make a recoverable site look blocked: two temporary copies never take turns with the
+same memory. Each has its memory set aside from the beginning until its handover, so a site that
+could only recover by taking turns is reported as blocked. Apart from that, the report says so if
+the search for a plan ran out of `--effort`.
+
 ## Describing a site
 
 In this site the store needs names, whose host needs software from the store:
@@ -81,8 +86,11 @@ Only tested:
 - The hosts reach all that the plan promises, on generated sites with crashes, and on a network that
   may replay any old message.
 - The planner recovers a whole site whenever brute force can, on small generated sites, under the
-  rule about memory in NOTES.md.
-- A blocked loop is real, and the reports say what happened.
+  limit above on taking turns with memory.
+- Every temporary copy in a plan helps some permanent copy to start.
+- A blocked loop is real and explains each of its services once, and the reports say what happened.
+- A service in a loop is said to lack room whenever room for its temporary copy would bring it home.
 
 A site of 200 hosts and 2,002 services is planned and simulated in under a second. Planning 10,000
-services that all have an emergency mode takes about 30 seconds.
+services that all have an emergency mode takes about 30 seconds, and explaining a single blocked loop
+of that many takes about 20.
