@@ -89,8 +89,9 @@ Only tested:
   limit above on taking turns with memory.
 - Every temporary copy in a plan helps some permanent copy to start.
 - A blocked loop is real and explains each of its services once, and the reports say what happened.
-- A service in a loop is said to lack room whenever room for its temporary copy would bring it home.
+- A service in a loop whose temporary copy doesn't run is said to lack room whenever room for that
+  copy would bring it home.
 
 A site of 200 hosts and 2,002 services is planned and simulated in under a second. Planning 10,000
-services that all have an emergency mode takes about 30 seconds, and explaining a single blocked loop
-of that many takes about 20.
+services that all have an emergency mode takes about 30 seconds, and explaining a single blocked
+loop of that many takes about 20.
