@@ -7,6 +7,7 @@ pub table Breach     | description: Str {
   no_software        | "a copy started without its software"
   bad_source         | "software came from a copy that couldn't supply it"
   unmet_need         | "a copy relied on one that wasn't ready for it"
+  ready_too_soon     | "a copy was ready before its startup time had passed"
   overcommitted      | "a host's memory was overcommitted"
   no_replacement     | "a temporary copy stopped before its replacement served"
   stranded_dependent | "a temporary copy stopped while it was in use"
@@ -15,26 +16,36 @@ pub table Breach     | description: Str {
 
 pub data Violation { event: Event, breach: Breach }
 
+// For each host, the seconds in which its clock stood still. A host times things by its own clock.
+pub type Stalls = Map<HostId, List<Int>>
+
 // Returns the copies that are serving at the end, or fails with the first Violation.
-pub fn check(site: Site, events: [Event]) -> Set<Instance> {
+pub fn check(site: Site, events: [Event], stalls: Stalls = Map()) -> Set<Instance> {
   var world = World {
     site,
+    stalls,
     disks: SideTable.filled_by(site.hosts, host => host.disk),
     used: SideTable.filled(site.hosts, 0),
   }
 
   for event in events {
+    world.now = event.second
     world.apply(event.host, event.change) catch breach { fail Violation { event, breach } }
   }
 
   world.serving
 }
 
+// A copy that's running, and the copies that it relies on.
+type Process { started_at: Int, providers: List<Instance> }
+
 type World {
   site: read Site,
+  stalls: read Stalls,
+  now: Int = 0,
   disks: SideTable<HostId, Set<ServiceId>>,
   used: SideTable<HostId, Int>,
-  running: Map<Instance, List<Instance>> = Map(),  // Each with the copies that it relies on.
+  running: Map<Instance, Process> = Map(),
   serving: Set<Instance> = Set(),
 
   // Copies that have served, and haven't retired since. One that has just been lost may still be
@@ -62,7 +73,9 @@ fn World.apply(edit self, host: HostId, change: Change) {
     }
     :started(instance, providers) => @start(instance, providers)
     :became_ready(instance) => {
-      if not @running.has(instance) { fail Breach.impossible_step }
+      process = @running.get(instance) else fail Breach.impossible_step
+      startup_seconds = @site.services[instance.service].startup_seconds
+      if @seconds_since(process.started_at, host) < startup_seconds { fail Breach.ready_too_soon }
       @serving.add(instance)
       @trusted.add(instance)
       @has_served.add(instance)
@@ -72,8 +85,8 @@ fn World.apply(edit self, host: HostId, change: Change) {
     }
     :switched(instance, provider) => {
       if not @may_rely(instance, provider) { fail Breach.unmet_need }
-      edit providers = @running.get(instance) else fail Breach.impossible_step
-      for edit current in providers {
+      edit process = @running.get(instance) else fail Breach.impossible_step
+      for edit current in process.providers {
         if current.service == provider.service { current = provider }
       }
     }
@@ -83,7 +96,10 @@ fn World.apply(edit self, host: HostId, change: Change) {
     :paused_handover(instance) => @handovers.swap_remove(instance.service)
     :retired(instance) => {
       if @handovers.get(instance.service) != true { fail Breach.no_replacement }
-      if @running.any((_, providers) => providers.has(instance)) { fail Breach.stranded_dependent }
+      if @running.any((_, process) => process.providers.has(instance)) {
+        fail Breach.stranded_dependent
+      }
+
       @stop(instance)
       @trusted.swap_remove(instance)
     }
@@ -105,7 +121,7 @@ fn World.start(edit self, instance: Instance, providers: [Instance]) {
 
   @used[instance.host] += mode.memory
   if @used[instance.host] > @site.hosts[instance.host].memory { fail Breach.overcommitted }
-  @running[instance] = copy providers
+  @running[instance] = Process { started_at: @now, providers }
 }
 
 fn World.stop(edit self, instance: Instance) {
@@ -113,6 +129,11 @@ fn World.stop(edit self, instance: Instance) {
   @used[instance.host] -= @mode(instance).memory
   @serving.swap_remove(instance)
   if instance.kind is :temporary { @handovers.swap_remove(instance.service) }
+}
+
+fn World.seconds_since(self, second: Int, host: HostId) -> Int {
+  stalled = @stalls.get(host)?.count(stall => second < stall <= @now) else 0
+  @now - second - stalled
 }
 
 fn World.may_rely(self, client: Instance, provider: Instance) -> Bool {

@@ -22,10 +22,18 @@ const recovery: List<(HostId, Change)> = [
   (depot, :started(wiki, [])),
 ]
 
-fn breach_in(steps: [(HostId, Change)], site: Site = samples.cramped(6)) -> Breach? {
-  events = steps.map(((host, change)) => Event { second: 0, host, change })
-  _ = check(site, events) catch violation { return violation.breach }
+// The steps come 3 seconds apart, which is how long each of these services takes to start.
+fn timed(steps: [(HostId, Change)]) -> List<Event> {
+  List.filled_by(steps.size, at => Event { second: 3 * at, host: steps[at].0, change: steps[at].1 })
+}
+
+fn breach_of(events: [Event], site: Site = samples.cramped(6), stalls: Stalls = Map()) -> Breach? {
+  _ = check(site, events, stalls) catch violation { return violation.breach }
   none
+}
+
+fn breach_in(steps: [(HostId, Change)], site: Site = samples.cramped(6)) -> Breach? {
+  breach_of(timed(steps), site)
 }
 
 fn breach_without(step: Int) -> Breach? { breach_in(recovery[..step] + recovery[step + 1..]) }
@@ -62,4 +70,29 @@ test "a copy can't start with a need left out, twice, or away from home" {
   expect breach_in([(depot, :started(store, []))]) == :unmet_need
   expect breach_in([recovery[0], recovery[0]]) == :impossible_step
   expect breach_in([(depot, :started(Instance { ..names, host: depot }, []))]) == :impossible_step
+}
+
+test "a copy of either kind takes its service's whole startup time" {
+  var site = samples.cramped(6)
+  site.services[each(names.service, store.service)].startup_seconds = 4
+  expect breach_in(recovery[..4], site) == :ready_too_soon
+}
+
+test "a copy that starts again takes its startup time again" {
+  restarted = timed(recovery + [(depot, :evicted(wiki)), (depot, :started(wiki, []))])
+  wait = each(2, 3)
+  ready = Event { second: 36 + wait, host: depot, change: :became_ready(wiki) }
+  expect breach_of(restarted + [ready]) == if wait == 2 { :ready_too_soon } else { none }
+}
+
+fn breach_with_stall(host: HostId, second: Int) -> Breach? {
+  breach_of(timed(recovery[..2]), stalls: Map.of_pairs([(host, [second])]))
+}
+
+test breach_with_stall {
+  depot, 0 => none
+  depot, 1 => :ready_too_soon
+  depot, 3 => :ready_too_soon
+  depot, 4 => none
+  gate, 1  => none
 }

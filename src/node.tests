@@ -123,11 +123,13 @@ type Adversary {
   rng: random.Rng,
   sent: List<Envelope> = [],
   events: List<Event> = [],
+  now: Int = 0,
+  stalls: audit.Stalls = Map(),
 }
 
 fn Adversary.collect(edit self, host: HostId, output: Output) {
   @sent.extend(output.envelopes)
-  for change in output.changes { @events.push(Event { second: @events.size, host, change }) }
+  for change in output.changes { @events.push(Event { second: @now, host, change }) }
 }
 
 fn Adversary.tick(edit self, host: HostId) { @collect(host, @bench.nodes[host].tick()) }
@@ -148,9 +150,10 @@ fn Adversary.interfere(edit self) {
 
   (is_deaf, replays) = (@rng.chance(0.5), @rng.below(4))
   for _ in 0..@rng.between(1, 6) {
+    @now += 1
     first = @sent.size
     for host in hosts {
-      if @rng.chance(0.8) { @tick(host) }
+      if @rng.chance(0.8) { @tick(host) } else { @stalls.get_or_insert(host, []).push(@now) }
     }
 
     var at = first
@@ -169,6 +172,7 @@ fn Adversary.interfere(edit self) {
 fn Adversary.relent(edit self, seconds: Int) {
   var next = @sent.size
   for _ in 0..seconds {
+    @now += 1
     for host in @bench.site.host_ids() { @tick(host) }
     while next < @sent.size {
       @deliver(next)
@@ -188,6 +192,6 @@ test "no schedule breaks a rule, and the hosts recover from wherever it leaves t
       instance.kind is :permanent or not order.has(site.permanent(instance.service))
     })
 
-    expect audit.check(site, adversary.events) == Set.of(lasting)
+    expect audit.check(site, adversary.events, adversary.stalls) == Set.of(lasting)
   }
 }
