@@ -3,6 +3,9 @@
 import ./history { Change, Event }
 import ./site { HostId, Instance, Mode, ServiceId, Site }
 
+// How long a report of readiness counts. The nodes have their own constant, which this one checks.
+const grace_seconds = 20
+
 pub table Breach     | description: Str {
   no_software        | "a copy started without its software"
   bad_source         | "software came from a copy that couldn't supply it"
@@ -47,10 +50,11 @@ type World {
   used: SideTable<HostId, Int>,
   running: Map<Instance, Process> = Map(),
   serving: Set<Instance> = Set(),
+  ready: Set<Instance> = Set(),  // Serving, and open to new dependents.
 
-  // Copies that have served, and haven't retired since. One that has just been lost may still be
-  // reported ready, and nobody can help that, but a retirement is never a surprise.
-  trusted: Set<Instance> = Set(),
+  // When each copy last ceased to be ready. For a while it may still be reported ready, and nobody
+  // can help that. But a retirement is never a surprise, so it ends that grace at once.
+  ready_until: Map<Instance, Int> = Map(),
 
   has_served: Set<Instance> = Set(),
 
@@ -77,7 +81,7 @@ fn World.apply(edit self, host: HostId, change: Change) {
       startup_seconds = @site.services[instance.service].startup_seconds
       if @seconds_since(process.started_at, host) < startup_seconds { fail Breach.ready_too_soon }
       @serving.add(instance)
-      @trusted.add(instance)
+      @ready.add(instance)
       @has_served.add(instance)
       if instance.kind is :permanent and @handovers.has(instance.service) {
         @handovers[instance.service] = true
@@ -92,16 +96,22 @@ fn World.apply(edit self, host: HostId, change: Change) {
     }
     :began_handover(instance) => {
       @handovers[instance.service] = @serving.has(@site.permanent(instance.service))
+      @close(instance)
     }
-    :paused_handover(instance) => @handovers.swap_remove(instance.service)
+    :paused_handover(instance) => {
+      @handovers.swap_remove(instance.service)
+      @ready.add(instance)
+    }
     :retired(instance) => {
-      if @handovers.get(instance.service) != true { fail Breach.no_replacement }
+      is_replaced = @handovers.get(instance.service) == true
+        and @counts_as_ready(@site.permanent(instance.service), host)
+      if not is_replaced { fail Breach.no_replacement }
       if @running.any((_, process) => process.providers.has(instance)) {
         fail Breach.stranded_dependent
       }
 
       @stop(instance)
-      @trusted.swap_remove(instance)
+      @ready_until.swap_remove(instance)
     }
     :evicted(instance) => {
       if instance.kind is :temporary { fail Breach.no_replacement }
@@ -128,7 +138,20 @@ fn World.stop(edit self, instance: Instance) {
   if @running.swap_remove(instance) is none { fail Breach.impossible_step }
   @used[instance.host] -= @mode(instance).memory
   @serving.swap_remove(instance)
+  @close(instance)
   if instance.kind is :temporary { @handovers.swap_remove(instance.service) }
+}
+
+fn World.close(edit self, instance: Instance) {
+  if @ready.has(instance) { @ready_until[instance] = @now }
+  @ready.swap_remove(instance)
+}
+
+// Whether `host` could hold a report that still counts, and says that `instance` is ready.
+fn World.counts_as_ready(self, instance: Instance, host: HostId) -> Bool {
+  @ready.has(instance)
+    or (@ready_until.get(instance) is some(second)
+      and @seconds_since(second, host) <= grace_seconds)
 }
 
 fn World.seconds_since(self, second: Int, host: HostId) -> Int {
@@ -137,7 +160,7 @@ fn World.seconds_since(self, second: Int, host: HostId) -> Int {
 }
 
 fn World.may_rely(self, client: Instance, provider: Instance) -> Bool {
-  @trusted.has(provider) and @may_serve(provider, client.service)
+  @counts_as_ready(provider, client.host) and @may_serve(provider, client.service)
 }
 
 fn World.may_serve(self, provider: Instance, client: ServiceId) -> Bool {

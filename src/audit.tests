@@ -96,3 +96,66 @@ test breach_with_stall {
   depot, 4 => none
   gate, 1  => none
 }
+
+// The last of `steps` comes `seconds` after the one before it.
+fn breach_after(seconds: Int, steps: [(HostId, Change)], stalls: Stalls = Map()) -> Breach? {
+  var events = timed(steps)
+  events[steps.size - 1].second = events[steps.size - 2].second + seconds
+  breach_of(events, stalls: stalls)
+}
+
+const names_are_home = recovery[..7]
+const store_is_down = names_are_home + [(depot, Change.evicted(store))]
+
+test "a need counts for 20 seconds after it's lost or closed, and no longer" {
+  last_steps: List<(HostId, Change)> = each(
+    [(gate, :crashed), (depot, :started(store, [names]))],
+    [(gate, :evicted(names)), (depot, :started(store, [names]))],
+    [
+      (depot, :crashed),
+      (depot, :woke),
+      (depot, :started(stand_in, [])),
+      (depot, :started(store, [stand_in])),
+    ],
+    [(depot, :began_handover(stand_in)), (depot, :started(store, [stand_in]))],
+  )
+
+  limit = 20 - 3 * (last_steps.size - 2)
+  expect breach_after(limit, store_is_down + last_steps) is none
+  expect breach_after(limit + 1, store_is_down + last_steps) == :unmet_need
+}
+
+test "a need that stays ready, or is ready again, counts however long ago that began" {
+  expect breach_after(999, store_is_down + [(depot, :started(store, [names]))]) is none
+  expect breach_after(
+    999,
+    store_is_down + [
+      (depot, :began_handover(stand_in)),
+      (depot, :paused_handover(stand_in)),
+      (depot, :started(store, [stand_in])),
+    ],
+  ) is none
+}
+
+test "a crash before a need is ready again doesn't renew its 20 seconds" {
+  steps = store_is_down + [
+    (gate, :evicted(names)),
+    (gate, :started(names, [])),
+    (gate, :crashed),
+    (depot, :started(store, [names])),
+  ]
+
+  expect breach_after(14, steps) is none and breach_after(15, steps) == :unmet_need
+}
+
+test "a dependent can't switch to a copy that was lost long ago, by its own clock" {
+  steps = names_are_home + [(gate, :crashed), (depot, :switched(store, names))]
+  expect breach_after(20, steps) is none and breach_after(21, steps) == :unmet_need
+  expect breach_after(21, steps, Map.of_pairs([(depot, [30])])) is none
+  expect breach_after(21, steps, Map.of_pairs([(gate, [30])])) == :unmet_need
+}
+
+test "a temporary copy can't leave long after its replacement was lost" {
+  steps = recovery[..9] + [(gate, :crashed), (depot, :retired(stand_in))]
+  expect breach_after(20, steps) is none and breach_after(21, steps) == :no_replacement
+}
