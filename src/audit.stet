@@ -63,6 +63,8 @@ type World {
 }
 
 fn World.apply(edit self, host: HostId, change: Change) {
+  if not @is_possible(host, change) { fail Breach.impossible_step }
+
   match change {
     :woke => {}
     :crashed => for instance in @running.keys() {
@@ -77,9 +79,9 @@ fn World.apply(edit self, host: HostId, change: Change) {
     }
     :started(instance, providers) => @start(instance, providers)
     :became_ready(instance) => {
-      process = @running.get(instance) else fail Breach.impossible_step
       startup_seconds = @site.services[instance.service].startup_seconds
-      if @seconds_since(process.started_at, host) < startup_seconds { fail Breach.ready_too_soon }
+      seconds_taken = @seconds_since(@running[instance].started_at, host)
+      if seconds_taken < startup_seconds { fail Breach.ready_too_soon }
       @serving.add(instance)
       @ready.add(instance)
       @has_served.add(instance)
@@ -89,8 +91,7 @@ fn World.apply(edit self, host: HostId, change: Change) {
     }
     :switched(instance, provider) => {
       if not @may_rely(instance, provider) { fail Breach.unmet_need }
-      edit process = @running.get(instance) else fail Breach.impossible_step
-      for edit current in process.providers {
+      for edit current in @running[instance].providers {
         if current.service == provider.service { current = provider }
       }
     }
@@ -120,9 +121,37 @@ fn World.apply(edit self, host: HostId, change: Change) {
   }
 }
 
+// Whether the copy is on this host, and at a point in its life where it can take this step.
+fn World.is_possible(self, host: HostId, change: Change) -> Bool {
+  match change {
+    :woke | :crashed | :fetched(_, _) => true
+    :started(instance, _) =>
+      instance.host == host and @may_exist(instance) and not @running.has(instance)
+    :became_ready(instance) => @runs_on(host, instance) and not @serving.has(instance)
+    :switched(instance, provider) =>
+      @runs_on(host, instance) and @mode(instance).needs.has(provider.service)
+    :began_handover(instance) =>
+      @runs_on(host, instance) and instance.kind is :temporary and @ready.has(instance)
+    :paused_handover(instance) =>
+      @runs_on(host, instance) and @serving.has(instance) and not @ready.has(instance)
+    :retired(instance) => @runs_on(host, instance) and instance.kind is :temporary
+    :evicted(instance) => @runs_on(host, instance)
+  }
+}
+
+fn World.may_exist(self, instance: Instance) -> Bool {
+  service = @site.services[instance.service]
+  match instance.kind {
+    :permanent => instance.host == service.home
+    :temporary => service.emergency is not none
+  }
+}
+
+fn World.runs_on(self, host: HostId, instance: Instance) -> Bool {
+  instance.host == host and @running.has(instance)
+}
+
 fn World.start(edit self, instance: Instance, providers: [Instance]) {
-  is_astray = instance.kind is :permanent and instance.host != @site.services[instance.service].home
-  if is_astray or @running.has(instance) { fail Breach.impossible_step }
   if not @disks[instance.host].has(instance.service) { fail Breach.no_software }
 
   mode = @mode(instance)
@@ -135,7 +164,7 @@ fn World.start(edit self, instance: Instance, providers: [Instance]) {
 }
 
 fn World.stop(edit self, instance: Instance) {
-  if @running.swap_remove(instance) is none { fail Breach.impossible_step }
+  @running.swap_remove(instance)
   @used[instance.host] -= @mode(instance).memory
   @serving.swap_remove(instance)
   @close(instance)
@@ -171,5 +200,5 @@ fn World.may_serve(self, provider: Instance, client: ServiceId) -> Bool {
 fn World.mode(self, instance: Instance) -> Mode {
   service = @site.services[instance.service]
   if instance.kind is :permanent { return service.normal }
-  service.emergency else fail Breach.impossible_step
+  service.emergency else panic("a copy that has started may exist")
 }

@@ -159,3 +159,39 @@ test "a temporary copy can't leave long after its replacement was lost" {
   steps = recovery[..9] + [(gate, :crashed), (depot, :retired(stand_in))]
   expect breach_after(20, steps) is none and breach_after(21, steps) == :no_replacement
 }
+
+// Follows the first `done` steps of the recovery, and then takes this one.
+fn breach_at(done: Int, host: HostId, take change: Change) -> Breach? {
+  breach_in(recovery[..done] + [(host, change)])
+}
+
+test "a step that a copy can't take is refused, so it can't make that copy count as ready" {
+  expect breach_at(0, depot, :paused_handover(stand_in)) == :impossible_step
+  expect breach_at(1, depot, :paused_handover(stand_in)) == :impossible_step
+  expect breach_at(2, depot, :paused_handover(stand_in)) == :impossible_step
+  expect breach_at(8, depot, :became_ready(stand_in)) == :impossible_step
+  expect breach_at(1, depot, :began_handover(stand_in)) == :impossible_step
+  expect breach_at(8, gate, :began_handover(names)) == :impossible_step
+  expect breach_at(8, gate, :retired(names)) == :impossible_step
+  expect breach_at(8, gate, :switched(names, store)) == :impossible_step
+  expect breach_at(8, depot, :switched(wiki, names)) == :impossible_step
+  expect breach_at(8, depot, :evicted(wiki)) == :impossible_step
+  expect breach_at(0, depot, :started(Instance { ..wiki, kind: :temporary }, []))
+    == :impossible_step
+}
+
+test "a host can't take a step for another" {
+  done = each(0, 1, 2, 3, 5, 6, 7, 8, 9)
+  (host, change) = recovery[done]
+  expect breach_at(done, if host == depot { gate } else { depot }, change) == :impossible_step
+}
+
+test "software comes only from a store that supplies it, and that serves its service" {
+  expect breach_at(4, gate, :fetched(wiki.service, store)) == :bad_source
+
+  var site = samples.cramped(6)
+  site.services[names.service].supplies = [wiki.service, store.service]
+  site.services[names.service].emergency = Mode { memory: 3, needs: [], serves: [store.service] }
+  expect breach_in(recovery[..2] + [(gate, :fetched(store.service, stand_in))], site) is none
+  expect breach_in(recovery[..2] + [(gate, :fetched(wiki.service, stand_in))], site) == :bad_source
+}
