@@ -74,7 +74,8 @@ pub fn Node.receive(edit self, take message: Message) -> Output {
 
 // Runs once a second. Reports and fetches are sent afresh each time, so nothing needs a retry.
 pub fn Node.tick(edit self) -> Output {
-  // Each copy starts and stops only as the rules allow, on what was known when the tick began.
+  // Each copy changes its phase and its providers as the rules say, on what was known when the tick
+  // began.
   claim @slots.size == (old @slots).size
   claim every at in 0..@slots.size {
     is_lawful((old @slots)[at], @slots[at], @view, @disk.software)

@@ -16,6 +16,9 @@ pub type Slot {
   pub readonly phase: Phase = :stopped,
   pub readonly providers: List<Instance> = [],  // The copy that it uses for each of its needs.
 }
+  // A running copy has a provider on record for every need, and it's one that may meet that need.
+  claim @providers.size == if @phase is :stopped { 0 } else { @duty.needs.size }
+  claim every at, provider in @providers { @duty.needs[at].has(provider) }
 
 pub fn Slot.new(take duty: Duty) -> Slot { Slot { duty } }
 
@@ -45,16 +48,44 @@ pub spec fn may_retire(slot: Slot, view: View) -> Bool {
     }
 }
 
-// The rules for starting and stopping, as they apply to one step of one copy.
+// The rules for one second in the life of one copy.
 pub spec fn is_lawful(before: Slot, after: Slot, view: View, disk: Set<ServiceId>) -> Bool {
-  starts = before.phase is :stopped and after.phase is not :stopped
-  stops = before.phase is not :stopped and after.phase is :stopped
+  gives_way = before.duty.replacement is none and after.phase is :stopped
   after.duty == before.duty
-    and (not starts or may_start(before.duty, view, disk))
-    and (not stops or before.duty.replacement is none or may_retire(before, view))
-    and if after.phase is :handing_over(since) {
-      after.phase == before.phase or since == view.now.second
+    and (gives_way or is_next_phase(before, after.phase, view, disk))
+    and adopts_only_ready_providers(before, after, view)
+    and has_switched(after, view)
+}
+
+pub spec fn is_next_phase(slot: Slot, next: Phase, view: View, disk: Set<ServiceId>) -> Bool {
+  now = view.now.second
+  is_replaced = slot.duty.replacement is some(replacement) and reported_ready(view, replacement)
+  match slot.phase {
+    :stopped => next is :stopped or (next == :starting(now) and may_start(slot.duty, view, disk))
+    :starting(since) if now - since < slot.duty.startup_seconds => next == slot.phase
+    :starting(_) => next is :serving
+    :serving if is_replaced => next == :handing_over(now)
+    :serving => next is :serving
+    :handing_over(_) if may_retire(slot, view) => next is :stopped
+    :handing_over(_) if is_replaced => next == slot.phase
+    :handing_over(_) => next is :serving
+  }
+}
+
+// Each provider is the one that the copy already used for that need, or else is reported ready.
+pub spec fn adopts_only_ready_providers(before: Slot, after: Slot, view: View) -> Bool {
+  every at, provider in after.providers {
+    before.providers.get(at) == provider or reported_ready(view, provider)
+  }
+}
+
+// The copy uses its first choice for each need, if that's reported ready.
+pub spec fn has_switched(slot: Slot, view: View) -> Bool {
+  every at, provider in slot.providers {
+    if slot.duty.needs.get(at) is some(options) and options.first() is some(preferred) {
+      provider == preferred or not reported_ready(view, preferred)
     }
+  }
 }
 
 // A permanent copy is always wanted, and a temporary one until its replacement is known to run.
@@ -81,7 +112,8 @@ pub fn Slot.is_due(self, view: View, disk: Set<ServiceId>) -> Bool {
 
 // Takes at most one step, and returns it.
 pub fn Slot.advance(edit self, view: View, disk: Set<ServiceId>, has_room: Bool) -> Change? {
-  claim is_lawful(old self, self, view, disk)
+  claim @duty == old @duty and is_next_phase(old self, @phase, view, disk)
+  claim adopts_only_ready_providers(old self, self, view)
   claim if not (old self).is_running() {
     @is_running() == (has_room and (old self).is_due(view, disk))
   }
@@ -131,6 +163,7 @@ pub fn Slot.advance(edit self, view: View, disk: Set<ServiceId>, has_room: Bool)
 // Moves from each temporary provider to its replacement, once that's ready.
 pub fn Slot.switch_providers(edit self, view: View) -> List<Change> {
   claim @duty == old @duty and @phase == old @phase
+  claim adopts_only_ready_providers(old self, self, view) and has_switched(self, view)
 
   var changes = List<Change>()
   for at, edit provider in @providers {

@@ -40,6 +40,20 @@ test "a copy starts only with its software, its needs and room" {
   expect (change == :started(dependent, [temporary])) == (has_software and has_needs and has_room)
 }
 
+test "a copy is ready once its startup time has passed, and a second after it starts at the least" {
+  startup_seconds = u32(each(0, 1, 2, 30))
+  var slot = Slot(Duty { ..dependent_duty, needs: [], startup_seconds }), view = View(1)
+  view.tick()
+  _ = slot.advance(view, full_disk, true)
+  for _ in 1..Int(startup_seconds) {
+    view.tick()
+    expect slot.advance(view, full_disk, true) is none
+  }
+
+  view.tick()
+  expect slot.advance(view, full_disk, true) == :became_ready(dependent)
+}
+
 test "a dependent switches once the replacement is ready" {
   var slot = Slot(dependent_duty), view = View(1)
   view.hear_from(temporary, is_ready: true)
