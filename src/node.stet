@@ -3,7 +3,7 @@ import ./duties { Charter }
 import ./history { Change }
 import ./site { HostId, Instance, ServiceId }
 import ./slot { Slot, is_lawful }
-import ./view { Report, Status, View }
+import ./view { Report, Status, View, takes_in }
 
 // How long a copy waits for memory before others are stopped for it. A home that has only rebooted
 // is often back within this time, and then no temporary copy is needed.
@@ -25,7 +25,7 @@ pub data Disk { software: Set<ServiceId>, boots: Size = 0 }
 pub type Node {
   pub readonly host: HostId,
   pub readonly memory: u32,
-  peers: List<HostId>,
+  pub readonly peers: List<HostId>,
   pub readonly disk: Disk,
   pub readonly view: View,
   pub readonly slots: List<Slot>,
@@ -34,8 +34,51 @@ pub type Node {
   // The host's memory is never overcommitted.
   claim @slots.sum(slot => if slot.phase is :stopped { 0 } else { slot.duty.memory }) <= @memory
 
+pub spec fn Node.runs(self, instance: Instance) -> Bool {
+  any slot in @slots {
+    slot.duty.instance == instance and slot.phase is not :stopped
+  }
+}
+
+pub spec fn Node.is_ready(self, instance: Instance) -> Bool {
+  any slot in @slots { slot.duty.instance == instance and slot.phase is :serving }
+}
+
+pub spec fn Node.relies_on(self, provider: Instance) -> Bool {
+  any slot in @slots { slot.providers.has(provider) }
+}
+
+// The status says exactly which copies run and serve, and which temporary ones are in use.
+pub spec fn Node.has_status(self, status: Status) -> Bool {
+  every instance: Instance {
+    status.running.has(instance) == @runs(instance)
+      and status.ready.has(instance) == @is_ready(instance)
+      and status.in_use.has(instance) == (instance.kind is :temporary and @relies_on(instance))
+  }
+}
+
+// A report tells the truth as of now, and echoes the last one from its receiver. Software is only
+// asked of a store that may supply it to one of this host's copies.
+pub spec fn Node.may_send(self, envelope: Envelope) -> Bool {
+  match envelope.message {
+    :report(report) => report.from == @host
+      and report.stamp == @view.now
+      and report.echo == @view.latest.get(envelope.to)?.stamp
+      and @has_status(report.status)
+    :fetch(software, store, client) => client == @host
+      and envelope.to == store.host
+      and any slot in @slots {
+        slot.duty.instance.service == software and slot.duty.stores.has(store)
+      }
+    :package(_, _) => false
+  }
+}
+
 pub fn Node.boot(charter: Charter, take disk: Disk) -> Node {
-  claim result.memory == charter.memory
+  claim result.host == charter.host and result.memory == charter.memory
+  claim result.slots.map(slot => slot.duty) == charter.duties
+  claim result.peers == charter.peers.keys()
+  claim identical(result.disk.software, (old disk).software) and result.view.latest.is_empty()
 
   // Each boot has a new number, so no report from before a crash can pass for a recent one.
   claim result.view.now.boot == result.disk.boots and result.disk.boots == (old disk).boots + 1
@@ -54,7 +97,28 @@ pub fn Node.boot(charter: Charter, take disk: Disk) -> Node {
 
 pub fn Node.receive(edit self, take message: Message) -> Output {
   // Nothing starts or stops between ticks.
-  claim @slots == old @slots and @memory == old @memory
+  claim identical(self, Node { ..old self, view: @view, disk: @disk })
+  claim @disk.boots == old @disk.boots
+
+  // Only a report changes what the host knows, and only a package changes its software.
+  claim if old message is :report(report) {
+    takes_in(old @view, @view, report)
+  } else {
+    identical(@view, old @view)
+  }
+
+  claim every software: ServiceId {
+    @disk.software.has(software)
+      == ((old @disk).software.has(software)
+        or (old message is :package(delivered, _) and delivered == software))
+  }
+
+  // It sends only the software that was asked for, and only from a store that's serving.
+  claim every sent in result.envelopes {
+    old message is :fetch(software, store, client)
+      and sent == Envelope { to: client, message: :package(software, store) }
+      and @is_ready(store)
+  }
 
   var output = Output {}
   match take message {
@@ -81,8 +145,15 @@ pub fn Node.tick(edit self) -> Output {
     is_lawful((old @slots)[at], @slots[at], @view, @disk.software)
   }
 
+  // It sends only what it may, and every peer gets a report.
+  claim every sent in result.envelopes { @may_send(sent) }
+  claim every peer in @peers {
+    any sent in result.envelopes { sent.to == peer and sent.message is :report(_) }
+  }
+
+  claim @view.now.boot == old @view.now.boot and @view.now.second == old @view.now.second + 1
   claim identical(@view.latest, old @view.latest) and identical(@disk, old @disk)
-  claim @memory == old @memory
+  claim @host == old @host and @memory == old @memory and @peers == old @peers
 
   @view.tick()
   var changes = List<Change>()
@@ -140,14 +211,7 @@ fn Node.entitlements(self) -> List<Bool> {
 }
 
 fn Node.status(self) -> Status {
-  // Only a copy that's serving is reported ready, and no use of a temporary copy is left out.
-  claim every instance in result.ready {
-    any slot in @slots { slot.duty.instance == instance and slot.phase is :serving }
-  }
-
-  claim every slot in @slots {
-    every provider in slot.providers { provider.kind is :permanent or result.in_use.has(provider) }
-  }
+  claim @has_status(result)
 
   var status = Status {}
   for slot in @slots {

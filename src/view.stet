@@ -40,17 +40,27 @@ pub spec fn reported_ready(view: View, instance: Instance) -> Bool {
 }
 
 pub fn View.tick(edit self) {
+  claim @now.boot == old @now.boot and @now.second == old @now.second + 1
   claim identical(@latest, old @latest)
 
   @now.second += 1
 }
 
-pub fn View.hear(edit self, take report: Report) {
-  // A late or repeated report changes nothing.
-  claim if (old @latest).get((old report).from) is some(known)
-      and (old report).stamp <= known.stamp {
-    identical(self, old self)
+// A report replaces an older one from its sender. A late or repeated one changes nothing.
+pub spec fn takes_in(before: View, after: View, report: Report) -> Bool {
+  if before.latest.get(report.from) is some(known) and report.stamp <= known.stamp {
+    return identical(after, before)
   }
+
+  after.now == before.now
+    and identical(after.latest.get(report.from), some(report))
+    and every other: HostId {
+      other == report.from or identical(after.latest.get(other), before.latest.get(other))
+    }
+}
+
+pub fn View.hear(edit self, take report: Report) {
+  claim takes_in(old self, self, old report)
 
   if @latest.get(report.from) is some(known) and report.stamp <= known.stamp { return }
   @latest[report.from] = report
