@@ -66,11 +66,36 @@ pub fn Site.title(self, instance: Instance) -> Text {
   }
 }
 
+pub spec fn Site.supplies(self, store: ServiceId, software: ServiceId) -> Bool {
+  @services.get(Int(store)) is some(service) and service.supplies.has(software)
+}
+
 // For each service, the stores that supply its software.
 pub fn Site.stores(self) -> SideTable<ServiceId, List<ServiceId>> {
+  claim result.items.size == @services.size
+  claim every software: ServiceId, _ in @services {
+    every store: ServiceId { result[software].has(store) == @supplies(store, software) }
+  }
+
   var stores = SideTable<ServiceId, List<ServiceId>>.filled(@services, [])
   for store: ServiceId, service in @services {
-    for software in service.supplies { stores[software].push(store) }
+    invariant every id: ServiceId, _ in @services {
+      every other: ServiceId {
+        stores[id].has(other) == (Int(other) < store and @supplies(other, id))
+      }
+    }
+
+    for at, software in service.supplies {
+      invariant every id: ServiceId, _ in @services {
+        every other: ServiceId {
+          stores[id].has(other)
+            == ((other < store and @supplies(other, id))
+              or (other == store and service.supplies[..at].has(id)))
+        }
+      }
+
+      stores[software].push(store)
+    }
   }
 
   stores
