@@ -67,6 +67,17 @@ pub spec fn Duty.may_use(self, provider: Instance) -> Bool {
   any options in @needs { options.has(provider) }
 }
 
+spec fn Duty.depends_on(self, other: Instance) -> Bool {
+  @may_use(other) or @stores.has(other) or @replacement == other
+}
+
+spec fn are_peers(charters: [Charter], first: HostId, second: HostId) -> Bool {
+  charters.get(Int(first)) is some(one)
+    and one.peers.has(second)
+    and charters.get(Int(second)) is some(other)
+    and other.peers.has(first)
+}
+
 pub fn assign(site: Site, order: [Instance]) -> SideTable<HostId, Charter> {
   // Each host has its own memory, and the plan's copies for it in the plan's order.
   claim result.items.size == site.hosts.size
@@ -88,6 +99,15 @@ pub fn assign(site: Site, order: [Instance]) -> SideTable<HostId, Charter> {
         duty.clients.has(charter.host)
           == (duty.instance.kind is :temporary
             and any dependent in charter.duties { dependent.may_use(duty.instance) })
+      }
+    }
+  }
+
+  // No host waits for one that never reports to it, or that never hears from it.
+  claim every charter in result.items {
+    every duty in charter.duties {
+      every other: Instance {
+        if duty.depends_on(other) { are_peers(result.items, charter.host, other.host) }
       }
     }
   }
@@ -238,18 +258,84 @@ fn distribute(site: Site, duties: [Duty]) -> SideTable<HostId, Charter> {
       and charter.duties == duties.filter(duty => duty.instance.host == charter.host)
   }
 
-  var charters = SideTable<HostId, Charter>.new()
-  for id: HostId, host in site.hosts { charters.push(Charter { host: id, memory: host.memory }) }
-  for duty in duties {
-    host = duty.instance.host
-    charters[host].duties.push(duty)
-    for contact in duty.contacts() {
-      charters[host].peers.add(contact.host)
-      charters[contact.host].peers.add(host)
+  claim every duty in duties {
+    every other: Instance {
+      if duty.depends_on(other) { are_peers(result.items, duty.instance.host, other.host) }
     }
   }
 
+  peers = find_peers(site, duties)
+  var charters = SideTable<HostId, Charter>.new()
+  for id: HostId, host in site.hosts {
+    invariant charters.items.size == id
+    invariant every at, charter in charters.items {
+      Int(charter.host) == at
+        and charter.memory == site.hosts[at].memory
+        and charter.duties.is_empty()
+        and identical(charter.peers, peers.items[at])
+    }
+
+    charters.push(Charter { host: id, memory: host.memory, peers: peers[id] })
+  }
+
+  for done, duty in duties {
+    invariant charters.items.size == site.hosts.size
+    invariant every at, charter in charters.items {
+      Int(charter.host) == at
+        and charter.memory == site.hosts[at].memory
+        and identical(charter.peers, peers.items[at])
+        and charter.duties
+          == duties[..done].filter(earlier => earlier.instance.host == charter.host)
+    }
+
+    charters[duty.instance.host].duties.push(duty)
+  }
+
   charters
+}
+
+spec fn are_linked(peers: [Set<HostId>], first: HostId, second: HostId) -> Bool {
+  peers.get(Int(first)) is some(of_first)
+    and of_first.has(second)
+    and peers.get(Int(second)) is some(of_second)
+    and of_second.has(first)
+}
+
+fn find_peers(site: Site, duties: [Duty]) -> SideTable<HostId, Set<HostId>> {
+  claim result.items.size == site.hosts.size
+  claim every duty in duties {
+    every other: Instance {
+      if duty.depends_on(other) { are_linked(result.items, duty.instance.host, other.host) }
+    }
+  }
+
+  var peers = SideTable<HostId, Set<HostId>>.filled(site.hosts, Set())
+  for at, duty in duties {
+    invariant every earlier in duties[..at] {
+      every other: Instance {
+        if earlier.depends_on(other) { are_linked(peers.items, earlier.instance.host, other.host) }
+      }
+    }
+
+    spec before = peers.items
+    contacts = duty.contacts()
+    for done, contact in contacts {
+      invariant every first: HostId {
+        every second: HostId {
+          if are_linked(before, first, second) { are_linked(peers.items, first, second) }
+        }
+      }
+
+      invariant every other in contacts[..done] {
+        are_linked(peers.items, duty.instance.host, other.host)
+      }
+
+      peers[duty.instance.host].add(contact.host)
+      peers[contact.host].add(duty.instance.host)
+    }
+  }
+
+  peers
 }
 
 // Those of `copies` that `client` may rely on.
@@ -266,6 +352,8 @@ fn providers(site: Site, copies: [Instance], client: ServiceId) -> List<Instance
 
 // The copies whose state this duty depends on.
 fn Duty.contacts(self) -> List<Instance> {
+  claim every other: Instance { result.has(other) == @depends_on(other) }
+
   var contacts = @needs.flat_map(options => options) + @stores
   if @replacement is some(replacement) { contacts.push(replacement) }
   contacts
