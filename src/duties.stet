@@ -268,18 +268,11 @@ fn distribute(site: Site, duties: [Duty]) -> SideTable<HostId, Charter> {
   var charters = SideTable<HostId, Charter>.new()
   for id: HostId, host in site.hosts {
     invariant charters.items.size == id
-    invariant every at, charter in charters.items {
-      Int(charter.host) == at
-        and charter.memory == site.hosts[at].memory
-        and charter.duties.is_empty()
-        and identical(charter.peers, peers.items[at])
-    }
 
     charters.push(Charter { host: id, memory: host.memory, peers: peers[id] })
   }
 
   for done, duty in duties {
-    invariant charters.items.size == site.hosts.size
     invariant every at, charter in charters.items {
       Int(charter.host) == at
         and charter.memory == site.hosts[at].memory

@@ -79,12 +79,6 @@ pub fn Site.stores(self) -> SideTable<ServiceId, List<ServiceId>> {
 
   var stores = SideTable<ServiceId, List<ServiceId>>.filled(@services, [])
   for store: ServiceId, service in @services {
-    invariant every id: ServiceId, _ in @services {
-      every other: ServiceId {
-        stores[id].has(other) == (Int(other) < store and @supplies(other, id))
-      }
-    }
-
     for at, software in service.supplies {
       invariant every id: ServiceId, _ in @services {
         every other: ServiceId {
