@@ -25,6 +25,21 @@ pub fn cramped(memory: Int) -> Site {
     """)
 }
 
+// Depot lends memory to temporary names. The loop at gate is there again whenever gate crashes.
+pub fn lending() -> Site {
+  site_file.parse("""
+    \{"hosts": [
+      \{"name": "depot", "memory": 4, "disk": ["wiki", "mail", "names"]},
+      \{"name": "gate", "memory": 2, "disk": ["names", "login"]}],
+     "services": [
+      \{"name": "wiki", "home": "depot", "memory": 2},
+      \{"name": "mail", "home": "depot", "memory": 2},
+      \{"name": "login", "home": "gate", "memory": 1, "needs": ["names"]},
+      \{"name": "names", "home": "gate", "memory": 1, "needs": ["login"],
+       "emergency": \{"memory": 2, "needs": []}}]}
+    """)
+}
+
 // The same site, but any temporary copy of `service` takes no memory.
 pub fn with_room_for(take site: Site, service: ServiceId) -> Site {
   if edit site.services[service].emergency is some(mode) { mode.memory = 0 }

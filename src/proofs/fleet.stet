@@ -1,0 +1,441 @@
+// Why no temporary copy stops while it's in use.
+part of fleet
+
+spec fn are_coherent(charters: [Charter]) -> Bool {
+  every at, keeper in charters {
+    Int(keeper.host) == at and is_coherent(keeper) and every duty in keeper.duties {
+      every charter in charters {
+        duty.instance.kind is :permanent
+          or duty.clients.has(charter.host)
+          or every dependent in charter.duties { not dependent.may_use(duty.instance) }
+      }
+    }
+  }
+}
+
+spec fn is_coherent(charter: Charter) -> Bool {
+  every at, duty in charter.duties {
+    duty.instance.host == charter.host
+      and (duty.instance.kind is :temporary) == (duty.replacement is not none)
+      and every other in 0..at { charter.duties[other].instance != duty.instance }
+  }
+}
+
+spec fn follows(charter: Charter, node: Node) -> Bool {
+  node.host == charter.host
+    and node.view.now.boot == node.disk.boots
+    and node.slots.size == charter.duties.size
+    and every at, slot in node.slots { slot.duty == charter.duties[at] }
+}
+
+spec fn are_followed(charters: [Charter], nodes: [Node]) -> Bool {
+  nodes.size == charters.size and every at, node in nodes { follows(charters[at], node) }
+}
+
+spec fn was_sent(sent: [Envelope], to: HostId, report: Report) -> Bool {
+  opaque
+  any envelope in sent {
+    envelope.to == to and envelope.message is :report(carried) and identical(carried, report)
+  }
+}
+
+// No report is from the future, or echoes it, and a host holds only reports that were sent to it.
+spec fn is_causal(nodes: [Node], sent: [Envelope]) -> Bool {
+  every to: HostId {
+    every report: Report {
+      if was_sent(sent, to, report) {
+        nodes.get(Int(report.from)) is some(sender)
+          and report.stamp <= sender.view.now
+          and if report.echo is some(echo) and nodes.get(Int(to)) is some(receiver) {
+            echo <= receiver.view.now
+          }
+      }
+    }
+  }
+    and every at, node in nodes {
+      Int(node.host) == at and every from: HostId {
+        if node.view.latest.get(from) is some(report) {
+          report.from == from and was_sent(sent, node.host, report)
+        }
+      }
+    }
+}
+
+spec fn is_handing_over(node: Node, instance: Instance, began: Stamp) -> Bool {
+  instance.kind is :temporary and began.boot == node.view.now.boot and any slot in node.slots {
+    slot.duty.instance == instance and slot.phase == :handing_over(began.second)
+  }
+}
+
+// The client doesn't use the copy, and no report can lead it to. Either it has one from after the
+// handover began, which no earlier one replaces, or it has rebooted and the earlier ones don't
+// count.
+spec fn has_left(client: Node, sent: [Envelope], instance: Instance, began: Stamp) -> Bool {
+  not client.relies_on(instance)
+    and ((client.view.latest.get(instance.host) is some(known) and known.stamp >= began)
+      or every report: Report {
+        if was_sent(sent, client.host, report)
+            and report.from == instance.host
+            and report.stamp < began {
+          report.echo?.boot != client.view.now.boot
+        }
+      })
+}
+
+spec fn stays_closed(sent: [Envelope], instance: Instance, began: Stamp) -> Bool {
+  every to: HostId {
+    every report: Report {
+      if was_sent(sent, to, report) and report.from == instance.host and report.stamp >= began {
+        not report.status.ready.has(instance)
+      }
+    }
+  }
+}
+
+spec fn releases(report: Report, instance: Instance, began: Stamp) -> Bool {
+  report.echo is some(echo) and echo >= began and not report.status.in_use.has(instance)
+}
+
+spec fn releases_hold(nodes: [Node], sent: [Envelope], instance: Instance, began: Stamp) -> Bool {
+  every report: Report {
+    if was_sent(sent, instance.host, report) and releases(report, instance, began) {
+      nodes.get(Int(report.from)) is some(client) and has_left(client, sent, instance, began)
+    }
+  }
+}
+
+spec fn is_sound(nodes: [Node], sent: [Envelope], instance: Instance, began: Stamp) -> Bool {
+  nodes.get(Int(instance.host)) is some(keeper)
+    and began <= keeper.view.now
+    and stays_closed(sent, instance, began)
+    and releases_hold(nodes, sent, instance, began)
+}
+
+spec fn are_handovers_sound(nodes: [Node], sent: [Envelope]) -> Bool {
+  every instance: Instance {
+    every began: Stamp {
+      if nodes.get(Int(instance.host)) is some(keeper)
+          and is_handing_over(keeper, instance, began) {
+        is_sound(nodes, sent, instance, began)
+      }
+    }
+  }
+}
+
+// All that the argument needs to know about a tick.
+spec fn is_tick(before: Node, after: Node, envelopes: [Envelope]) -> Bool {
+  after.host == before.host
+    and after.view.now.boot == before.view.now.boot
+    and after.view.now.second == before.view.now.second + 1
+    and identical(after.view.latest, before.view.latest)
+    and every envelope in envelopes { after.may_send(envelope) }
+    and every instance: Instance {
+      (not after.relies_on(instance)
+          or before.relies_on(instance)
+          or reported_ready(after.view, instance))
+        and every began: Stamp {
+          if is_handing_over(after, instance, began) {
+            not after.is_ready(instance)
+              and (began == after.view.now or is_handing_over(before, instance, began))
+          }
+        }
+    }
+}
+
+proof fn tick_is_step(charter: Charter, before: Node, after: Node, envelopes: [Envelope]) {
+  require is_coherent(charter), follows(charter, before)
+  require after.slots.size == before.slots.size
+  require every at in 0..after.slots.size {
+    is_lawful(before.slots[at], after.slots[at], after.view, after.disk.software)
+  }
+
+  require after.host == before.host
+    and identical(after.disk, before.disk)
+    and after.view.now.boot == before.view.now.boot
+    and after.view.now.second == before.view.now.second + 1
+    and identical(after.view.latest, before.view.latest)
+    and every envelope in envelopes { after.may_send(envelope) }
+  claim follows(charter, after)
+  claim is_tick(before, after, envelopes)
+}
+
+proof fn sent_splits(sent: [Envelope], added: [Envelope]) {
+  claim every to: HostId {
+    every report: Report {
+      was_sent(sent + added, to, report)
+        == (was_sent(sent, to, report) or was_sent(added, to, report))
+    }
+  }
+}
+
+spec fn are_reports_of(node: Node, envelopes: [Envelope]) -> Bool {
+  every to: HostId {
+    every report: Report {
+      if was_sent(envelopes, to, report) {
+        report.from == node.host
+          and report.stamp == node.view.now
+          and report.echo == node.view.latest.get(to)?.stamp
+          and node.has_status(report.status)
+      }
+    }
+  }
+}
+
+proof fn tick_reports(node: Node, envelopes: [Envelope]) {
+  require every envelope in envelopes { node.may_send(envelope) }
+  claim are_reports_of(node, envelopes)
+}
+
+proof fn tick_keeps_causality(
+  nodes: [Node],
+  sent: [Envelope],
+  at: Int,
+  after: Node,
+  added: [Envelope],
+) {
+  require 0 <= at < nodes.size, is_causal(nodes, sent), is_tick(nodes[at], after, added)
+  claim is_causal(nodes.with_item_at(at, after), sent + added)
+
+  sent_splits(sent, added)
+  tick_reports(after, added)
+}
+
+proof fn tick_keeps_handovers(
+  nodes: [Node],
+  sent: [Envelope],
+  at: Int,
+  after: Node,
+  added: [Envelope],
+) {
+  require 0 <= at < nodes.size, is_causal(nodes, sent), is_tick(nodes[at], after, added)
+  require are_handovers_sound(nodes, sent)
+  claim are_handovers_sound(nodes.with_item_at(at, after), sent + added)
+
+  next = nodes.with_item_at(at, after)
+  prove every instance: Instance {
+    every began: Stamp {
+      if next.get(Int(instance.host)) is some(keeper) and is_handing_over(keeper, instance, began) {
+        is_sound(next, sent + added, instance, began)
+      }
+    }
+  } by {
+    if Int(instance.host) == at and began == after.view.now {
+      handover_begins(nodes, sent, at, after, added, instance)
+    } else {
+      handover_goes_on(nodes, sent, at, after, added, instance, began)
+    }
+  }
+}
+
+// Nothing can have answered a report that's only now being written.
+proof fn handover_begins(
+  nodes: [Node],
+  sent: [Envelope],
+  at: Int,
+  after: Node,
+  added: [Envelope],
+  instance: Instance,
+) {
+  require 0 <= at < nodes.size, is_causal(nodes, sent), is_tick(nodes[at], after, added)
+  require Int(instance.host) == at, not after.is_ready(instance)
+  claim is_sound(nodes.with_item_at(at, after), sent + added, instance, after.view.now)
+
+  sent_splits(sent, added)
+  tick_reports(after, added)
+  prove every to: HostId {
+    every report: Report {
+      if was_sent(sent, to, report) and report.from == instance.host {
+        report.stamp < after.view.now
+      }
+    }
+  }
+
+  prove stays_closed(sent + added, instance, after.view.now)
+  prove every report: Report {
+    if was_sent(sent + added, instance.host, report) {
+      not releases(report, instance, after.view.now)
+    }
+  }
+}
+
+proof fn handover_goes_on(
+  nodes: [Node],
+  sent: [Envelope],
+  at: Int,
+  after: Node,
+  added: [Envelope],
+  instance: Instance,
+  began: Stamp,
+) {
+  require 0 <= at < nodes.size, is_causal(nodes, sent), is_tick(nodes[at], after, added)
+  require instance.kind is :temporary, is_sound(nodes, sent, instance, began)
+  require Int(instance.host) != at or not after.is_ready(instance)
+  claim is_sound(nodes.with_item_at(at, after), sent + added, instance, began)
+
+  sent_splits(sent, added)
+  tick_reports(after, added)
+  prove stays_closed(sent + added, instance, began)
+  prove every to: HostId {
+    every report: Report {
+      if was_sent(added, to, report) and report.from == instance.host { report.stamp >= began }
+    }
+  }
+
+  prove every client in nodes {
+    if has_left(client, sent, instance, began) { has_left(client, sent + added, instance, began) }
+  }
+
+  prove if has_left(nodes[at], sent, instance, began) {
+    has_left(after, sent + added, instance, began)
+  } by {
+    stays_away(nodes, sent, at, after, added, instance, began)
+  }
+
+  prove every report: Report {
+    if was_sent(added, instance.host, report) and releases(report, instance, began) {
+      has_left(after, sent + added, instance, began)
+    }
+  }
+
+  prove releases_hold(nodes.with_item_at(at, after), sent + added, instance, began)
+}
+
+// A client that has left holds no report that both counts and calls the copy ready.
+proof fn stays_away(
+  nodes: [Node],
+  sent: [Envelope],
+  at: Int,
+  after: Node,
+  added: [Envelope],
+  instance: Instance,
+  began: Stamp,
+) {
+  require 0 <= at < nodes.size, is_causal(nodes, sent), is_tick(nodes[at], after, added)
+  require stays_closed(sent, instance, began), has_left(nodes[at], sent, instance, began)
+  claim not after.relies_on(instance)
+
+  prove not reported_ready(after.view, instance)
+}
+
+// A host that might use the copy has released it, and any other has no need that it could meet.
+proof fn retires_unused(
+  charters: [Charter],
+  nodes: [Node],
+  sent: [Envelope],
+  at: Int,
+  after: Node,
+  added: [Envelope],
+  instance: Instance,
+) {
+  require are_coherent(charters), are_followed(charters, nodes)
+  require 0 <= at < nodes.size, is_causal(nodes, sent), is_tick(nodes[at], after, added)
+  require are_handovers_sound(nodes, sent), follows(charters[at], after)
+  require instance.kind is :temporary
+  require any slot in nodes[at].slots {
+    slot.duty.instance == instance and may_retire(slot, after.view)
+  }
+
+  claim every node in nodes.with_item_at(at, after) { not node.relies_on(instance) }
+
+  if nodes[at].slots.first_where(
+    slot => slot.duty.instance == instance and may_retire(slot, after.view)
+  ) is some(slot) and slot.phase is :handing_over(since) {
+    began = Stamp { boot: after.view.now.boot, second: since }
+    prove Int(instance.host) == at and is_handing_over(nodes[at], instance, began)
+    prove is_sound(nodes, sent, instance, began)
+    prove every node in nodes {
+      if slot.duty.clients.has(node.host) { has_left(node, sent, instance, began) }
+    }
+
+    prove every other, node in nodes.with_item_at(at, after) {
+      if not slot.duty.clients.has(node.host) { not node.relies_on(instance) }
+    } by {
+      uses_only_its_options(charters[other], node, instance)
+    }
+
+    if slot.duty.clients.has(after.host) {
+      stays_away(nodes, sent, at, after, added, instance, began)
+    }
+  }
+}
+
+proof fn uses_only_its_options(charter: Charter, node: Node, instance: Instance) {
+  require follows(charter, node)
+  claim if node.relies_on(instance) {
+    any duty in charter.duties { duty.may_use(instance) }
+  }
+}
+
+// All that the argument needs to know about a delivery.
+spec fn is_receipt(before: Node, after: Node, sent: [Envelope], added: [Envelope]) -> Bool {
+  after.host == before.host
+    and identical(after.slots, before.slots)
+    and after.view.now == before.view.now
+    and every envelope in added { envelope.message is not :report(_) }
+    and every from: HostId {
+      identical(after.view.latest.get(from), before.view.latest.get(from))
+        or (after.view.latest.get(from) is some(report)
+          and report.from == from
+          and was_sent(sent, after.host, report)
+          and if before.view.latest.get(from) is some(known) { known.stamp < report.stamp })
+    }
+}
+
+proof fn receipt_keeps_all(
+  nodes: [Node],
+  sent: [Envelope],
+  at: Int,
+  after: Node,
+  added: [Envelope],
+) {
+  require 0 <= at < nodes.size, is_causal(nodes, sent), is_receipt(nodes[at], after, sent, added)
+  require are_handovers_sound(nodes, sent)
+  claim is_causal(nodes.with_item_at(at, after), sent + added)
+  claim are_handovers_sound(nodes.with_item_at(at, after), sent + added)
+
+  sent_splits(sent, added)
+  next = nodes.with_item_at(at, after)
+  prove every to: HostId {
+    every report: Report {
+      was_sent(sent + added, to, report) == was_sent(sent, to, report)
+    }
+  }
+
+  prove every instance: Instance {
+    every began: Stamp {
+      if is_sound(nodes, sent, instance, began) { is_sound(next, sent + added, instance, began) }
+    }
+  } by {
+    prove every other in 0..nodes.size {
+      if has_left(nodes[other], sent, instance, began) {
+        has_left(next[other], sent + added, instance, began)
+      }
+    }
+  }
+}
+
+spec fn is_reboot(before: Node, after: Node) -> Bool {
+  after.host == before.host
+    and after.view.now.boot > before.view.now.boot
+    and after.view.latest.is_empty()
+    and every slot in after.slots { slot.phase is :stopped }
+}
+
+// No report that's been sent echoes the new boot.
+proof fn reboot_keeps_all(nodes: [Node], sent: [Envelope], at: Int, after: Node) {
+  require 0 <= at < nodes.size, is_causal(nodes, sent), is_reboot(nodes[at], after)
+  require are_handovers_sound(nodes, sent)
+  claim is_causal(nodes.with_item_at(at, after), sent)
+  claim are_handovers_sound(nodes.with_item_at(at, after), sent)
+
+  next = nodes.with_item_at(at, after)
+  prove every instance: Instance {
+    every began: Stamp { has_left(after, sent, instance, began) }
+  }
+
+  prove every instance: Instance {
+    every began: Stamp {
+      if is_sound(nodes, sent, instance, began) { is_sound(next, sent, instance, began) }
+    }
+  }
+}
