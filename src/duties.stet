@@ -115,6 +115,8 @@ pub fn assign(site: Site, order: [Instance]) -> SideTable<HostId, Charter> {
   drafts = draft_duties(site, order)
   clients = find_clients(drafts)
   duties = drafts.map(duty => Duty { ..duty, clients: clients.get(duty.instance)?.keys() else [] })
+
+  // Adding the clients changes nothing else, and each duty then goes to its own host.
   prove duties.map(duty => duty.instance) == order
   prove every duty in duties { follows_site(duty, site, order) }
   prove every at, duty in duties {

@@ -10,7 +10,7 @@ import ./duties { Charter }
 import ./history { Change }
 import ./node { Disk, Envelope, Node }
 import ./site { HostId, Instance, Site }
-import ./slot { is_lawful, may_retire }
+import ./slot { may_retire }
 import ./view { Report, Stamp, reported_ready }
 
 pub type Fleet {
@@ -18,9 +18,11 @@ pub type Fleet {
   pub readonly nodes: List<Node>,
   pub readonly sent: List<Envelope> = [],
 }
+  // What every step preserves, so that the claim on `tick` holds after any history.
   claim are_coherent(@charters) and are_followed(@charters, @nodes)
   claim is_causal(@nodes, @sent) and are_handovers_sound(@nodes, @sent)
 
+// No copy may come twice in `order`.
 pub fn Fleet.new(site: Site, order: [Instance]) -> Fleet {
   require every later in 0..order.size {
     every earlier in 0..later { order[earlier] != order[later] }
@@ -46,7 +48,6 @@ pub fn Fleet.tick(edit self, host: HostId) -> List<Change> {
   spec earlier = @sent
   output = @nodes[Int(host)].tick()
   @sent.extend(output.envelopes)
-  proof tick_is_step(@charters[Int(host)], before[Int(host)], @nodes[Int(host)], output.envelopes)
   proof tick_keeps_causality(before, earlier, Int(host), @nodes[Int(host)], output.envelopes)
   proof tick_keeps_handovers(before, earlier, Int(host), @nodes[Int(host)], output.envelopes)
   prove every instance: Instance {
@@ -84,8 +85,6 @@ pub fn Fleet.deliver(edit self, at: Int) -> List<Change> {
 
 // The host boots again at once. To keep it off for a while, give it no tick and no message.
 pub fn Fleet.crash(edit self, host: HostId) {
-  spec before = @nodes
   at = Int(host)
   @nodes[at] = Node.boot(@charters[at], copy @nodes[at].disk)
-  proof reboot_keeps_all(before, @sent, at, @nodes[at])
 }

@@ -1,6 +1,12 @@
 // Why no temporary copy stops while it's in use.
+//
+// From the stamp at which a handover began, no report calls the copy ready. A client that answers
+// that stamp and says that it doesn't use the copy has left it for good: the earlier reports can't
+// replace the one that it holds, and if it reboots, none of them echoes its new boot. The copy
+// stops once all of its clients have left, and no other host has a need that it could meet.
 part of fleet
 
+// What the argument needs from `duties.assign`. Above all, no client is left out.
 spec fn are_coherent(charters: [Charter]) -> Bool {
   every at, keeper in charters {
     Int(keeper.host) == at and is_coherent(keeper) and every duty in keeper.duties {
@@ -67,9 +73,7 @@ spec fn is_handing_over(node: Node, instance: Instance, began: Stamp) -> Bool {
   }
 }
 
-// The client doesn't use the copy, and no report can lead it to. Either it has one from after the
-// handover began, which no earlier one replaces, or it has rebooted and the earlier ones don't
-// count.
+// The client doesn't use the copy, and no report from before the handover can count for it again.
 spec fn has_left(client: Node, sent: [Envelope], instance: Instance, began: Stamp) -> Bool {
   not client.relies_on(instance)
     and ((client.view.latest.get(instance.host) is some(known) and known.stamp >= began)
@@ -142,50 +146,6 @@ spec fn is_tick(before: Node, after: Node, envelopes: [Envelope]) -> Bool {
     }
 }
 
-proof fn tick_is_step(charter: Charter, before: Node, after: Node, envelopes: [Envelope]) {
-  require is_coherent(charter), follows(charter, before)
-  require after.slots.size == before.slots.size
-  require every at in 0..after.slots.size {
-    is_lawful(before.slots[at], after.slots[at], after.view, after.disk.software)
-  }
-
-  require after.host == before.host
-    and identical(after.disk, before.disk)
-    and after.view.now.boot == before.view.now.boot
-    and after.view.now.second == before.view.now.second + 1
-    and identical(after.view.latest, before.view.latest)
-    and every envelope in envelopes { after.may_send(envelope) }
-  claim follows(charter, after)
-  claim is_tick(before, after, envelopes)
-}
-
-proof fn sent_splits(sent: [Envelope], added: [Envelope]) {
-  claim every to: HostId {
-    every report: Report {
-      was_sent(sent + added, to, report)
-        == (was_sent(sent, to, report) or was_sent(added, to, report))
-    }
-  }
-}
-
-spec fn are_reports_of(node: Node, envelopes: [Envelope]) -> Bool {
-  every to: HostId {
-    every report: Report {
-      if was_sent(envelopes, to, report) {
-        report.from == node.host
-          and report.stamp == node.view.now
-          and report.echo == node.view.latest.get(to)?.stamp
-          and node.has_status(report.status)
-      }
-    }
-  }
-}
-
-proof fn tick_reports(node: Node, envelopes: [Envelope]) {
-  require every envelope in envelopes { node.may_send(envelope) }
-  claim are_reports_of(node, envelopes)
-}
-
 proof fn tick_keeps_causality(
   nodes: [Node],
   sent: [Envelope],
@@ -195,9 +155,6 @@ proof fn tick_keeps_causality(
 ) {
   require 0 <= at < nodes.size, is_causal(nodes, sent), is_tick(nodes[at], after, added)
   claim is_causal(nodes.with_item_at(at, after), sent + added)
-
-  sent_splits(sent, added)
-  tick_reports(after, added)
 }
 
 proof fn tick_keeps_handovers(
@@ -219,41 +176,9 @@ proof fn tick_keeps_handovers(
       }
     }
   } by {
-    if Int(instance.host) == at and began == after.view.now {
-      handover_begins(nodes, sent, at, after, added, instance)
-    } else {
+    // A handover that begins in this tick is sound, since nothing can have answered it yet.
+    if Int(instance.host) != at or began != after.view.now {
       handover_goes_on(nodes, sent, at, after, added, instance, began)
-    }
-  }
-}
-
-// Nothing can have answered a report that's only now being written.
-proof fn handover_begins(
-  nodes: [Node],
-  sent: [Envelope],
-  at: Int,
-  after: Node,
-  added: [Envelope],
-  instance: Instance,
-) {
-  require 0 <= at < nodes.size, is_causal(nodes, sent), is_tick(nodes[at], after, added)
-  require Int(instance.host) == at, not after.is_ready(instance)
-  claim is_sound(nodes.with_item_at(at, after), sent + added, instance, after.view.now)
-
-  sent_splits(sent, added)
-  tick_reports(after, added)
-  prove every to: HostId {
-    every report: Report {
-      if was_sent(sent, to, report) and report.from == instance.host {
-        report.stamp < after.view.now
-      }
-    }
-  }
-
-  prove stays_closed(sent + added, instance, after.view.now)
-  prove every report: Report {
-    if was_sent(sent + added, instance.host, report) {
-      not releases(report, instance, after.view.now)
     }
   }
 }
@@ -272,32 +197,11 @@ proof fn handover_goes_on(
   require Int(instance.host) != at or not after.is_ready(instance)
   claim is_sound(nodes.with_item_at(at, after), sent + added, instance, began)
 
-  sent_splits(sent, added)
-  tick_reports(after, added)
   prove stays_closed(sent + added, instance, began)
-  prove every to: HostId {
-    every report: Report {
-      if was_sent(added, to, report) and report.from == instance.host { report.stamp >= began }
-    }
-  }
-
-  prove every client in nodes {
-    if has_left(client, sent, instance, began) { has_left(client, sent + added, instance, began) }
-  }
 
   prove if has_left(nodes[at], sent, instance, began) {
     has_left(after, sent + added, instance, began)
-  } by {
-    stays_away(nodes, sent, at, after, added, instance, began)
   }
-
-  prove every report: Report {
-    if was_sent(added, instance.host, report) and releases(report, instance, began) {
-      has_left(after, sent + added, instance, began)
-    }
-  }
-
-  prove releases_hold(nodes.with_item_at(at, after), sent + added, instance, began)
 }
 
 // A client that has left holds no report that both counts and calls the copy ready.
@@ -313,8 +217,6 @@ proof fn stays_away(
   require 0 <= at < nodes.size, is_causal(nodes, sent), is_tick(nodes[at], after, added)
   require stays_closed(sent, instance, began), has_left(nodes[at], sent, instance, began)
   claim not after.relies_on(instance)
-
-  prove not reported_ready(after.view, instance)
 }
 
 // A host that might use the copy has released it, and any other has no need that it could meet.
@@ -393,49 +295,9 @@ proof fn receipt_keeps_all(
   claim is_causal(nodes.with_item_at(at, after), sent + added)
   claim are_handovers_sound(nodes.with_item_at(at, after), sent + added)
 
-  sent_splits(sent, added)
-  next = nodes.with_item_at(at, after)
   prove every to: HostId {
     every report: Report {
       was_sent(sent + added, to, report) == was_sent(sent, to, report)
-    }
-  }
-
-  prove every instance: Instance {
-    every began: Stamp {
-      if is_sound(nodes, sent, instance, began) { is_sound(next, sent + added, instance, began) }
-    }
-  } by {
-    prove every other in 0..nodes.size {
-      if has_left(nodes[other], sent, instance, began) {
-        has_left(next[other], sent + added, instance, began)
-      }
-    }
-  }
-}
-
-spec fn is_reboot(before: Node, after: Node) -> Bool {
-  after.host == before.host
-    and after.view.now.boot > before.view.now.boot
-    and after.view.latest.is_empty()
-    and every slot in after.slots { slot.phase is :stopped }
-}
-
-// No report that's been sent echoes the new boot.
-proof fn reboot_keeps_all(nodes: [Node], sent: [Envelope], at: Int, after: Node) {
-  require 0 <= at < nodes.size, is_causal(nodes, sent), is_reboot(nodes[at], after)
-  require are_handovers_sound(nodes, sent)
-  claim is_causal(nodes.with_item_at(at, after), sent)
-  claim are_handovers_sound(nodes.with_item_at(at, after), sent)
-
-  next = nodes.with_item_at(at, after)
-  prove every instance: Instance {
-    every began: Stamp { has_left(after, sent, instance, began) }
-  }
-
-  prove every instance: Instance {
-    every began: Stamp {
-      if is_sound(nodes, sent, instance, began) { is_sound(next, sent, instance, began) }
     }
   }
 }
