@@ -1,5 +1,6 @@
 import ./planner
 import ./samples
+import ./site_file
 
 const rough = Conditions { loss: 40, duplicates: 20, max_delay: 8 }
 
@@ -45,6 +46,35 @@ test "the factory recovers from a crash of any host at any second" {
 
 test "any site gets all that its plan promises, through crashes and lost messages" (seed: u32) {
   _ = expect_recovery(samples.tangled(Int(seed)), stormy, Int(seed))
+}
+
+test "any site does so through outages that outlast a report, with slow services" (seed: u32) {
+  var site = samples.tangled(Int(seed))
+  for edit service in site.services { service.startup_seconds *= 8 }
+  trial = Trial { ..stormy, incident: Incident { ..stormy.incident, max_downtime: 90 } }
+  _ = expect_recovery(site, trial, Int(seed))
+}
+
+test "a service starts on a need that's just been lost, and waits for one that was lost earlier" {
+  slow_seconds = each(15..45)
+  site = site_file.parse("""
+    \{"hosts": [
+      \{"name": "gate", "memory": 1, "disk": ["names"]},
+      \{"name": "floor", "memory": 2, "disk": ["database", "orders"]}],
+     "services": [
+      \{"name": "names", "home": "gate", "memory": 1},
+      \{"name": "database", "home": "floor", "memory": 1, "startup_seconds": {slow_seconds}},
+      \{"name": "orders", "home": "floor", "memory": 1, "needs": ["names", "database"]}]}
+    """)
+
+  // Gate is off from second 10 until 60. Its last report answers floor's of second 8.
+  crashes = List.filled_by(50, at => (HostId(0), u32(10 + at)))
+  trial = Trial { incident: Incident { crashes }, conditions: Conditions {}, timeout: 100 }
+  orders = site.permanent(samples.service_named(site, "orders"))
+  start = expect_recovery(site, trial, 1).events
+    .first_where(event => { event.change is :started(instance, _) and instance == orders })
+
+  expect start?.second == if slow_seconds + 1 <= 8 + 20 { slow_seconds + 1 } else { 63 + 1 }
 }
 
 test "with no crash, nothing starts twice and no replacement is missing" (seed: u32) {
