@@ -88,6 +88,19 @@ pub spec fn has_switched(slot: Slot, view: View) -> Bool {
   }
 }
 
+// The audit and the timeline see only what a copy says that it did.
+spec fn describes(change: Change?, before: Slot, after: Slot) -> Bool {
+  instance = before.duty.instance
+  match (before.phase, after.phase) {
+    (:stopped, :starting(_)) => change == :started(instance, after.providers)
+    (:starting(_), :serving) => change == :became_ready(instance)
+    (:serving, :handing_over(_)) => change == :began_handover(instance)
+    (:handing_over(_), :serving) => change == :paused_handover(instance)
+    (:handing_over(_), :stopped) => change == :retired(instance)
+    else => change is none and after == before
+  }
+}
+
 // A permanent copy is always wanted, and a temporary one until its replacement is known to run.
 pub fn Slot.is_wanted(self, view: View) -> Bool {
   replacement = @duty.replacement else return true
@@ -114,6 +127,7 @@ pub fn Slot.is_due(self, view: View, disk: Set<ServiceId>) -> Bool {
 pub fn Slot.advance(edit self, view: View, disk: Set<ServiceId>, has_room: Bool) -> Change? {
   claim @duty == old @duty and is_next_phase(old self, @phase, view, disk)
   claim adopts_only_ready_providers(old self, self, view)
+  claim describes(result, old self, self)
   claim if not (old self).is_running() {
     @is_running() == (has_room and (old self).is_due(view, disk))
   }
@@ -164,6 +178,9 @@ pub fn Slot.advance(edit self, view: View, disk: Set<ServiceId>, has_room: Bool)
 pub fn Slot.switch_providers(edit self, view: View) -> List<Change> {
   claim @duty == old @duty and @phase == old @phase
   claim adopts_only_ready_providers(old self, self, view) and has_switched(self, view)
+  claim every at, provider in @providers {
+    provider == (old @providers)[at] or result.has(:switched(@duty.instance, provider))
+  }
 
   var changes = List<Change>()
   for at, edit provider in @providers {
