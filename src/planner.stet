@@ -16,7 +16,12 @@ pub data Plan {
 }
 
 // Whether every service gets back to its home.
-pub fn Plan.covers(self, site: Site) -> Bool { count_home(@order) == site.services.size }
+pub fn Plan.covers(self, site: Site) -> Bool {
+  claim result
+    == every service: ServiceId, _ in site.services { @order.has(site.permanent(service)) }
+
+  site.is_recovered_by(Set.of(@order))
+}
 
 fn count_home(order: [Instance]) -> Int { order.count(instance => instance.kind is :permanent) }
 

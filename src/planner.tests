@@ -26,6 +26,18 @@ test "an empty site has an empty plan" {
   expect plan(Site { hosts: [], services: [] }) == Plan { order: [], is_cut_short: false }
 }
 
+test "a copy that comes twice, or away from home, doesn't make up for a missing one" {
+  site = samples.cramped(8)
+  [wiki, store, names] = site.service_ids().map(id => site.permanent(id)) else panic("3 services")
+  last = each(
+    names,
+    store,
+    Instance { ..names, host: store.host },
+    Instance { ..names, kind: :temporary },
+  )
+  expect Plan { order: [wiki, store, last], is_cut_short: false }.covers(site) == (last == names)
+}
+
 test "one hopeless loop after many others is settled without running out of effort" {
   found = plan(samples.many_cramped(List.filled(12, 6) + [5]), effort: 200)
   expect recovered(found) == 12 * 3 + 1 and not found.is_cut_short

@@ -23,9 +23,10 @@ pub type Verdict = recovered | blocked | timed_out
 
 // Recovery is judged by what the audit saw, and not by what the plan or the nodes expected.
 pub fn Run.verdict(self, site: Site) -> Verdict {
+  claim (result is :recovered) == (@unsettled.is_empty() and site.is_recovered_by(@serving))
+
   if not @unsettled.is_empty() { return :timed_out }
-  is_whole = site.service_ids().all(service => @serving.has(site.permanent(service)))
-  if is_whole { :recovered } else { :blocked }
+  if site.is_recovered_by(@serving) { :recovered } else { :blocked }
 }
 
 // The same seed gives the same run. Fails with an `audit.Violation` if a node broke a rule.

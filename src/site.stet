@@ -42,6 +42,15 @@ pub fn Site.permanent(self, service: ServiceId) -> Instance {
   Instance { service, host: @services[service].home, kind: :permanent }
 }
 
+// Whether `copies` has every service's permanent copy, at its home.
+pub fn Site.is_recovered_by(self, copies: Set<Instance>) -> Bool {
+  claim result == every service: ServiceId, entry in @services {
+    copies.has(Instance { service, host: entry.home, kind: :permanent })
+  }
+
+  @service_ids().all(service => copies.has(@permanent(service)))
+}
+
 pub fn Site.mode(self, service: ServiceId, kind: Kind) -> read Mode {
   match kind {
     :permanent => @services[service].normal
