@@ -161,3 +161,19 @@ test "where room for a temporary copy would bring its service home, room is blam
     }
   }
 }
+
+test "room is blamed there too when the effort runs out" (seed: u32) {
+  for variation in 0..50 {
+    site = samples.tangled(Int(seed) * 50 + variation)
+    for effort in [0, 2, 5] {
+      plan = planner.plan(site, effort)
+      for link in explain(site, plan).loops.flat_map(links => links) {
+        if plan.order.any(instance => instance.service == link.service) { continue }
+        roomy = samples.with_room_for(site, link.service)
+        if planner.plan(roomy, effort).order.has(site.permanent(link.service)) {
+          expect link.obstacle is :no_room
+        }
+      }
+    }
+  }
+}
