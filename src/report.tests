@@ -67,6 +67,12 @@ test "the timeline gives back the memory of a copy that gives way" {
     == ["9s  depot  2/6 MB  starts wiki", "9s  depot  0/6 MB  stops wiki for now, to free memory"]
 }
 
+test "the timeline says when a handover is put off" {
+  stand_in = Instance { service: names, host: HostId(0), kind: :temporary }
+  expect describe_change(samples.cramped(6), :paused_handover(stand_in))
+    == "reopens temporary names, as its replacement isn't ready"
+}
+
 test "a loop names each of its services once, and explains each once" (seed: u32) {
   site = samples.tangled(Int(seed))
   for section in describe_blockage(site, planner.plan(site)) {

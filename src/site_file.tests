@@ -19,6 +19,11 @@ test "names are resolved, and an emergency mode inherits what it leaves out" {
     == Mode { memory: 3, needs: [inheriting.service_ids()[0]] }
 }
 
+test "an emergency mode that serves an empty list serves nothing" {
+  described = parse(with_services(`{"name":"a","home":"h","memory":3,"emergency":{"serves":[]}}`))
+  expect described.services[0].emergency == Mode { memory: 3, needs: [], serves: some([]) }
+}
+
 fn with_services(services: Str) -> Text {
   `{"hosts":[{"name":"h","memory":8}],"services":[` + services + "]}"
 }

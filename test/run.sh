@@ -29,6 +29,10 @@ expect_text out 'Blocked loop: names -> store -> names'
 expect_exit 2 "$PROGRAM" plan missing
 expect_text err 'no such file or folder'
 
+# A report that was lost mustn't pass for a recovery.
+expect_exit 2 sh -c '"$PROGRAM" plan "$1" > /dev/full' sh "$sites/factory.json"
+expect_text err 'the report was lost'
+
 expect_exit 0 "$PROGRAM" run "$sites/factory.json" --crash gate=70 --crash floor=70
 expect_text out 'retires temporary names'
 expect_text out 'with 6 of 6 services home.'
