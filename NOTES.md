@@ -32,6 +32,7 @@ None.
 - A host sets aside memory for each of its temporary copies from the beginning until that copy's
   handover, so two never take turns with the same memory. A crash can call for the first again while
   the second may not stop, and both would be stuck.
+- A copy is ready a second after it starts at the earliest, even if its `startup_seconds` is 0.
 - Needs are only for startup. A running service carries on if a need goes down.
 - A site is refused if a host's own services don't fit in its memory together, if a name is unknown
   or used twice, or if the JSON has a field that isn't known. A name is one word.

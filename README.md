@@ -63,28 +63,59 @@ every host that might use the copy, has answered that report.
 
 ## What's proved, and what's tested
 
-Proved for each host, whatever messages it gets and in whatever order:
+Proved of the duties that each host is given, for any site and plan (src/duties.stet):
+
+- A host gets exactly the plan's copies for it, with the site's memory sizes and startup times.
+- The copies that may meet a need or supply software are exactly the planned ones that provide it,
+  within their `serves` limits.
+- A handover waits for exactly the hosts with a need that the temporary copy could meet.
+- A host and each host that it depends on are each other's peers.
+
+Proved for each host, whatever messages it gets and in whatever order (src/node.stet, src/slot.stet
+and src/view.stet). A report is recent if it answers one that this host sent in the last 20 seconds,
+and since it last booted.
 
 - Its running copies never take more memory than it has.
 - It starts a copy only if the software is on its disk, and it holds a recent report that each of
   the copy's needs is ready.
+- A copy becomes ready once its `startup_seconds` have passed, unless it's stopped first, and never
+  sooner.
+- A running copy has a provider on record for each need, from among those that may meet it. It takes
+  a new one only on a recent report that it's ready, and moves to the permanent one as soon as it
+  holds such a report.
 - Short of a crash, it stops a temporary copy only after hearing, in answers written since the
   handover began, that the replacement is ready and that none of the copy's client hosts uses it.
-- A late or repeated report never replaces a newer one.
-- The status that it works out for its reports calls a copy ready only if it's serving, and lists
-  every temporary copy that its own copies rely on.
+- It gains software only from a package. It asks for one only from a copy that may supply it, and
+  sends one only from a copy that's serving.
+- Every second it reports to each peer exactly which of its copies run and are ready, and which
+  temporary copies it relies on. A late or repeated report never replaces a newer one.
 
-Those proofs take a host's duties as given: its memory, each copy's size and needs, and the client
-hosts. Working those out from the site file is only tested, and so is sending the reports.
+Proved for all the hosts together, however they crash, however fast each runs, and however messages
+are lost, delayed, repeated or reordered (src/fleet.stet):
 
-Checked on every run, by an audit that sees all hosts at once and uses none of their code: software,
-needs, emergency limits and memory, and that no temporary copy stops while it's in use or before its
-replacement has served. So the hosts' rules working together is checked and tested, but not proved.
+- Short of its own host's crash, a temporary copy never stops while a copy on any host relies on it.
+  This supposes that no copy comes twice in the plan, which is only tested.
+
+Also proved: the verdict behind exit code 0 is given only if every service's permanent copy is in
+the plan, or for a run, is serving according to the audit. That the plan's order can really be
+followed is tested, and is checked by the audit when it's run, but not by `plan`.
+
+The proofs stop at the simulator, which boots each host with its duties and its disk, carries its
+messages and records what it did. That's only tested, and so are reading the site file, the planner,
+the audit and the wording of the reports. Nothing is proved about a recovery ever finishing.
+
+Checked on every run, by an audit that sees all hosts at once and uses none of their code:
+
+- Software, `serves` limits, memory and startup times.
+- A copy starts on, or switches to, only one that was ready within the last 20 seconds and hasn't
+  retired since.
+- No temporary copy stops while it's in use, or unless its replacement has served both since the
+  handover began and within the last 20 seconds.
 
 Only tested:
 
-- The hosts reach all that the plan promises, on generated sites with crashes, and on a network that
-  may replay any old message.
+- The hosts reach all that the plan promises, on generated sites with short and long outages, and on
+  a network that may replay any old message. That includes which copies give way for memory.
 - The planner recovers a whole site whenever brute force can, on small generated sites, under the
   limit above on taking turns with memory.
 - Every temporary copy in a plan helps some permanent copy to start.
