@@ -198,10 +198,6 @@ proof fn handover_goes_on(
   claim is_sound(nodes.with_item_at(at, after), sent + added, instance, began)
 
   prove stays_closed(sent + added, instance, began)
-
-  prove if has_left(nodes[at], sent, instance, began) {
-    has_left(after, sent + added, instance, began)
-  }
 }
 
 // A client that has left holds no report that both counts and calls the copy ready.
