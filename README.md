@@ -102,7 +102,8 @@ followed is tested, and is checked by the audit when it's run, but not by `plan`
 
 The proofs stop at the simulator, which boots each host with its duties and its disk, carries its
 messages and records what it did. That's only tested, and so are reading the site file, the planner,
-the audit and the wording of the reports. Nothing is proved about a recovery ever finishing.
+the audit, the wording of the reports and the exit codes. Nothing is proved about a recovery ever
+finishing.
 
 Checked on every run, by an audit that sees all hosts at once and uses none of their code:
 
