@@ -64,3 +64,15 @@ for service in site["services"]:
         service["emergency"] = {"memory": 50, "needs": [], "serves": [service["name"]]}
 report = expect(site, ["plan"], 1, "The plan brings 2 of 2,002 services home.")
 assert report.count("can spare 5000 MB") == PLANTS, report[:500]
+
+# Either service of a pair has an emergency mode, but their host has room only for the first's.
+site = {"hosts": [], "services": []}
+for cell in range(300):
+    home, login, database = f"cell{cell}", f"login{cell}", f"database{cell}"
+    site["hosts"].append({"name": home, "memory": 900, "disk": [login, database]})
+    site["services"] += [
+        {"name": name, "home": home, "memory": 400, "needs": [need],
+         "emergency": {"memory": memory, "needs": []}}
+        for name, need, memory in [(login, database, 100), (database, login, 200)]
+    ]
+expect(site, ["run"], 0, "with 600 of 600 services home.")
