@@ -1,7 +1,8 @@
 import graph
+import random
 import ./blockage
 import ./samples
-import ./site { Kind, Mode }
+import ./site { Host, Kind, Mode, Service }
 
 fn temporary_copies(site: Site) -> List<Text> {
   plan(site).order
@@ -47,6 +48,39 @@ test "a search that runs out of effort says so, and still gives a sound plan" {
   site = samples.many_cramped([6, 5, 5, 5, 5])
   found = plan(site, effort: 0)
   expect found.is_cut_short and recovered(found) == 7 and is_sound(site, found.order)
+}
+
+// Each host has one loop of two to four services, and room for just one of their emergency modes.
+fn unrelated_loops(count: Int, seed: Int) -> Site {
+  var rng = random.new(seed), site = Site { hosts: [], services: [] }
+  for host in 0..count {
+    members = List.filled_by(rng.between(2, 4), at => ServiceId(site.services.size + at))
+    smallest = rng.below(members.size)
+    site.hosts.push(Host {
+      name: "h{host}",
+      memory: u32(4 * members.size + 1),
+      disk: Set.of(members),
+    })
+
+    for at, id in members {
+      site.services.push(Service {
+        name: "s{Int(id)}",
+        home: HostId(host),
+        startup_seconds: 1,
+        supplies: [],
+        normal: Mode { memory: 4, needs: [members[(at + 1) % members.size]] },
+        emergency: Mode { memory: if at == smallest { 1 } else { 2 }, needs: [] },
+      })
+    }
+  }
+
+  site
+}
+
+test "unrelated loops recover with an effort in proportion to their number" (seed: u32) {
+  site = unrelated_loops(1 + Int(seed) % 25, Int(seed))
+  found = plan(site, effort: 10 * site.services.size)
+  expect found.covers(site) and not found.is_cut_short and is_sound(site, found.order)
 }
 
 test "a plan is sound, and recovers everything whenever brute force can" (seed: u32) {
