@@ -52,8 +52,9 @@ None.
   than the present one.
 - Each such question has an `--effort` of its own. If that runs out before room is ruled out, room
   is blamed.
-- If the planner runs out of `--effort` with services still down, the report says so, since a better
-  plan may exist. The exit code is still 1.
+- If the planner runs out of `--effort` with services still down, it makes a few quick passes and
+  keeps the best plan. If some are down even then, the report says that the search was cut short,
+  since a better plan may exist. The exit code is still 1.
 - A crash loses everything but the disk, which keeps fetched software. Disks never fill up.
 - A report of readiness counts for 20 seconds after the message that it answers was sent. So a
   service may start on a need that has just crashed, and recovery stalls while round trips take

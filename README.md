@@ -119,6 +119,8 @@ Only tested:
   a network that may replay any old message. That includes which copies give way for memory.
 - The planner recovers a whole site whenever brute force can, on small generated sites, under the
   limit above on taking turns with memory.
+- It recovers many unrelated loops, each with one temporary copy that fits, with an `--effort` in
+  proportion to their number.
 - Every temporary copy in a plan helps some permanent copy to start.
 - A blocked loop is real and explains each of its services once, and the reports say what happened.
 - A service in a loop whose temporary copy doesn't run is said to lack room whenever room for that

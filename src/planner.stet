@@ -35,7 +35,20 @@ pub fn plan(site: Site, effort: Int = default_effort) -> Plan {
   }
 
   // A copy is placed in the hope that it will help, and later choices can dash that hope.
-  best = rehearsal.trim(survey, search.run())
+  var best = rehearsal.trim(survey, search.run())
+
+  // Restarting for each of many troubled services can use up all the effort. After that, a run is
+  // a single pass, which moves them all to the front for the next one. The passes together decide
+  // no more candidates than the effort allowed.
+  for _ in 0..effort / max(search.candidates.size, 1) {
+    if not search.may_have_missed(best) { break }
+    troubled = search.troubled
+    search.best = none
+    found = rehearsal.trim(survey, search.run())
+    if found.recovered > best.recovered { best = found }
+    if search.troubled == troubled { break }
+  }
+
   Plan { order: best.order, is_cut_short: search.may_have_missed(best), effort }
 }
 
@@ -163,10 +176,11 @@ fn Search.explore(edit self, edit placements: Placements, depth: Size, take hope
   }
 
   // Deciding a troubled service first avoids retrying it under every unrelated earlier choice.
-  if is_troubled and depth >= @troubled and not @effort.ran_out {
+  // The later candidates keep their places, so a search that's out of effort can go on from here.
+  if is_troubled and depth >= @troubled {
     @candidates.insert(@troubled, @candidates.remove(depth))
     @troubled += 1
-    fail Restart {}
+    if not @effort.ran_out { fail Restart {} }
   }
 
   for (option, schedule) in setbacks.sorted_by(((_, schedule)) => -schedule.recovered) {
