@@ -3,6 +3,7 @@ import ./planner
 import ./power { Incident }
 import ./samples
 import ./simulation { Trial }
+import ./site_file
 
 // The services of `samples.cramped`.
 const wiki = ServiceId(0)
@@ -40,6 +41,28 @@ test "software that's nowhere is reported without a loop" {
   site.hosts[0].disk = Set.of([store, names])
   expect describe_plan(site, planner.plan(site))
     .contains("\nBlocked:\n  wiki waits for its software, which isn't on depot or in any store.\n")
+}
+
+test "a temporary copy that takes no memory closes no loop through memory" {
+  // All that keeps login from home is temporary names, which stays since gate lacks its software.
+  site = site_file.parse("""
+    \{"hosts": [
+      \{"name": "depot", "memory": 3, "disk": ["names", "login", "wiki"]},
+      \{"name": "gate", "memory": 1}],
+     "services": [
+      \{"name": "names", "home": "gate", "memory": 1, "emergency": \{"memory": 2}},
+      \{"name": "login", "home": "depot", "memory": 2, "needs": ["wiki"],
+       "emergency": \{"memory": 0, "needs": []}},
+      \{"name": "wiki", "home": "depot", "memory": 1, "needs": ["names", "login"]}]}
+    """)
+
+  expect describe_blockage(site, planner.plan(site)) == [
+    [
+      "Blocked:",
+      "  names waits for its software, which isn't on gate or in any store.",
+      "  login waits for memory on depot that's held by temporary names.",
+    ],
+  ]
 }
 
 test "a lack of room is reported, and so is a search that was cut short" {
