@@ -1,6 +1,7 @@
+import random
 import ./planner
 import ./samples
-import ./site { Mode, Service }
+import ./site { Host, HostId, Mode, Service }
 import ./site_file
 
 fn explained(site: Site) -> Blockage { explain(site, planner.plan(site)) }
@@ -138,6 +139,52 @@ test "every link of a loop is a real wait between services that stay down" (seed
   expect found.waits.is_empty()
     or not found.loops.is_empty()
     or found.waits.any((_, waits) => waits.has(:software([])))
+}
+
+test "a wait for memory is real, and each copy that it names holds some" (seed: u32) {
+  for variation in 0..20 {
+    site = crowded(Int(seed) * 20 + variation)
+    plan = planner.plan(site)
+    for service, waits in explain(site, plan).waits {
+      [:memory(holders)] = waits else continue
+      home = site.services[service].home
+      free = free_memory(site, plan.order, home)
+      freed = holders.map(holder => {
+        free_memory(site, plan.order.filter(instance => instance.service != holder), home) - free
+      })
+
+      expect freed.all(memory => memory > 0)
+      expect free < site.services[service].normal.memory <= free + freed.sum()
+    }
+  }
+}
+
+// One full host, with many loops and with copies that may take no memory at all.
+fn crowded(seed: Int) -> Site {
+  var rng = random.new(seed)
+  ids = List.filled_by(rng.between(3, 5), at => ServiceId(at))
+  services = ids.map(id => Service {
+    name: "s{Int(id)}",
+    home: HostId(0),
+    startup_seconds: 1,
+    supplies: [],
+    normal: Mode { memory: u32(rng.below(4)), needs: ids.filter(_ => rng.chance(0.5)) },
+    emergency: Mode { memory: u32(rng.below(3)), needs: [] },
+  })
+
+  memory = u32(services.sum(service => service.normal.memory))
+  Site { hosts: [Host { name: "h", memory, disk: Set.of(ids) }], services }
+}
+
+// What `host` has left once `order` has been followed to its end.
+fn free_memory(site: Site, order: [Instance], host: HostId) -> Int {
+  lasting = order.filter(instance => {
+    instance.host == host
+      and (instance.kind is :permanent or not order.has(site.permanent(instance.service)))
+  })
+
+  site.hosts[host].memory
+    - lasting.sum(instance => Int(site.mode(instance.service, instance.kind).memory))
 }
 
 test "where a loop is blamed on memory alone, more memory starts it" (seed: u32) {
