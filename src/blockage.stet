@@ -104,7 +104,12 @@ fn Outcome.waits(self, service: ServiceId) -> List<Wait> {
   }
 
   if not waits.is_empty() { return waits }
-  holders = @temporaries.filter(held => held.host == home and not @has(held.service, :permanent))
+  holders = @temporaries.filter(held => {
+    held.host == home
+      and not @has(held.service, :permanent)
+      and @site.mode(held.service, :temporary).memory > 0
+  })
+
   [:memory(holders.map(held => held.service))]
 }
 
