@@ -36,6 +36,27 @@ test "a loop through memory is reported with the temporary copy that stays" {
     """
 }
 
+test "software that a temporary copy fetched to its home isn't fetched again" {
+  site = site_file.parse("""
+    \{"hosts": [
+      \{"name": "depot", "memory": 2, "disk": ["store"]},
+      \{"name": "gate", "memory": 3}],
+     "services": [
+      \{"name": "store", "home": "depot", "memory": 2, "supplies": ["login"]},
+      \{"name": "login", "home": "gate", "memory": 2, "needs": ["login"],
+       "emergency": \{"memory": 1, "needs": []}}]}
+    """)
+
+  expect describe_plan(site, planner.plan(site)) == """
+    1. Start store on depot (2 MB)
+    2. Fetch and start temporary login on gate (1 MB)
+    3. Start login on gate (2 MB), then retire temporary login on gate
+
+    The plan brings 2 of 2 services home.
+
+    """
+}
+
 test "software that's nowhere is reported without a loop" {
   var site = samples.cramped(8)
   site.hosts[0].disk = Set.of([store, names])
