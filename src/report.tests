@@ -129,3 +129,21 @@ test "a loop names each of its services once, and explains each once" (seed: u32
     expect section[1..].chunks(2).map(lines => lines[0].words().first() else "") == members
   }
 }
+
+test "a plan fetches each piece of software that a host lacks, and just once" (seed: u32) {
+  for variation in 0..50 {
+    site = samples.tangled(Int(seed) * 50 + variation)
+    plan = planner.plan(site)
+    text = describe_plan(site, plan)
+    fetches = text.replace("temporary ", "").lines().filter_map(line => {
+      [_, "Fetch", "and", "start", service, "on", host, ..] = line.words().list() else return none
+      "{service} to {host}"
+    })
+
+    lacking = plan.order
+      .filter(instance => not site.hosts[instance.host].disk.has(instance.service))
+      .map(instance => "{site.services[instance.service].name} to {site.hosts[instance.host].name}")
+
+    expect fetches == Set.of(lacking).keys()
+  }
+}
