@@ -11,6 +11,7 @@ pub fn describe_plan(site: Site, plan: Plan) -> Text {
   for at, instance in plan.order {
     memory = site.mode(instance.service, instance.kind).memory
     is_on_disk = site.hosts[instance.host].disk.has(instance.service)
+      or temporaries.get(instance.service)?.host == instance.host
     var line = "{at + 1}. {if is_on_disk { "Start" } else { "Fetch and start" }} "
     line.add("{site.label(instance)} ({memory} MB)")
     if instance.kind is :temporary {
