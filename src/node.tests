@@ -96,3 +96,14 @@ test "nothing gives way for a service that comes back by itself" {
   bench.crash(gate)
   expect bench.run(60) == "start login, start names"
 }
+
+test "nor does anything give way for it because another copy has waited long enough" {
+  office = HostId(2)
+  var bench = Bench(samples.lending_twice())
+  _ = bench.run(60)
+  bench.crash(gate)
+  expect bench.run(15) == ""
+  bench.crash(office)
+  expect bench.run(60)
+    == "evict mail, start temporary names, start login, start names, retire temporary names, start mail"
+}

@@ -40,6 +40,26 @@ pub fn lending() -> Site {
     """)
 }
 
+// Depot lends memory to two temporary copies. A crash of gate brings its loop back, but after one
+// of office, login only has to hear that database still runs.
+pub fn lending_twice() -> Site {
+  site_file.parse("""
+    \{"hosts": [
+      \{"name": "depot", "memory": 4, "disk": ["wiki", "mail", "names", "login"]},
+      \{"name": "gate", "memory": 1, "disk": ["names"]},
+      \{"name": "office", "memory": 1, "disk": ["login"]},
+      \{"name": "floor", "memory": 1, "disk": ["database"]}],
+     "services": [
+      \{"name": "wiki", "home": "depot", "memory": 2},
+      \{"name": "mail", "home": "depot", "memory": 2},
+      \{"name": "names", "home": "gate", "memory": 1, "needs": ["names"],
+       "emergency": \{"memory": 2, "needs": []}},
+      \{"name": "login", "home": "office", "memory": 1, "needs": ["database"],
+       "emergency": \{"memory": 2, "needs": []}},
+      \{"name": "database", "home": "floor", "memory": 1, "needs": ["login"]}]}
+    """)
+}
+
 // The same site, but any temporary copy of `service` takes no memory.
 pub fn with_room_for(take site: Site, service: ServiceId) -> Site {
   if edit site.services[service].emergency is some(mode) { mode.memory = 0 }
