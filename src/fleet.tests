@@ -12,13 +12,34 @@ type Adversary {
   events: List<Event> = [],
   now: Int = 0,
   stalls: audit.Stalls = Map(),
+  due_ticks: Map<Instance, Int> = Map(),  // For how many in a row each copy has lacked only memory.
 }
 
 fn Adversary.collect(edit self, host: HostId, changes: [Change]) {
   for change in changes { @events.push(Event { second: @now, host, change }) }
 }
 
-fn Adversary.tick(edit self, host: HostId) { @collect(host, @fleet.tick(host)) }
+// The audit can't see what a copy waits for, so this checks that nothing gives way too soon.
+fn Adversary.tick(edit self, host: HostId) {
+  changes = @fleet.tick(host)
+  node = @fleet.nodes[Int(host)]
+  for slot in node.slots {
+    edit ticks = @due_ticks.get_or_insert(slot.duty.instance, 0)
+    ticks = if slot.is_due(node.view, node.disk.software) { ticks + 1 } else { 0 }
+  }
+
+  if changes.any(change => change is :evicted(_)) {
+    expect node.slots.any(slot => @due_ticks[slot.duty.instance] > 15)
+  }
+
+  @collect(host, changes)
+}
+
+fn Adversary.crash(edit self, host: HostId) {
+  @fleet.crash(host)
+  @collect(host, [:crashed])
+  @due_ticks.retain((instance, _) => instance.host != host)
+}
 
 fn Adversary.deliver(edit self, at: Int) {
   host = @fleet.sent[at].to
@@ -29,10 +50,7 @@ fn Adversary.deliver(edit self, at: Int) {
 fn Adversary.interfere(edit self) {
   hosts = @site.host_ids()
   victim = hosts[@rng.below(hosts.size)]
-  if @rng.chance(0.25) {
-    @fleet.crash(victim)
-    @collect(victim, [:crashed])
-  }
+  if @rng.chance(0.25) { @crash(victim) }
 
   (is_deaf, replays) = (@rng.chance(0.5), @rng.below(4))
   for _ in 0..@rng.between(1, 6) {
@@ -84,5 +102,21 @@ test "no schedule breaks a rule, and the hosts recover from wherever it leaves t
     })
 
     expect audit.check(site, adversary.events, adversary.stalls) == Set.of(lasting)
+  }
+}
+
+test "nothing gives way until some copy has waited 15 seconds, however crashes overlap" (
+  seed: u32,
+) {
+  for site in [samples.lending_twice(), samples.tangled(Int(seed))] {
+    fleet = Fleet(site, planner.plan(site).order)
+    var adversary = Adversary { site, fleet, rng: random.new(seed) }
+    for _ in 0..6 {
+      adversary.relent(60)
+      for _ in 0..3 {
+        adversary.crash(HostId(adversary.rng.below(site.hosts.size)))
+        adversary.relent(adversary.rng.below(20))
+      }
+    }
   }
 }
