@@ -29,7 +29,7 @@ pub type Node {
   pub readonly disk: Disk,
   pub readonly view: View,
   pub readonly slots: List<Slot>,
-  crowded_seconds: Size = 0,  // How long some copy has lacked nothing but memory that it's owed.
+  crowded_seconds: List<Size>,  // How long each copy has lacked nothing but memory that it's owed.
 }
   // The host's memory is never overcommitted.
   claim @slots.sum(slot => if slot.phase is :stopped { 0 } else { slot.duty.memory }) <= @memory
@@ -92,6 +92,7 @@ pub fn Node.boot(charter: Charter, take disk: Disk) -> Node {
     view: View(disk.boots),
     disk,
     slots: charter.duties.map(duty => Slot(duty)),
+    crowded_seconds: List.filled(charter.duties.size, 0),
   }
 }
 
@@ -180,17 +181,14 @@ pub fn Node.tick(edit self) -> Output {
 // After a further crash, a temporary copy may need memory that has gone back to permanent ones.
 // Those that come last in the plan give way, one each second, until there's room.
 fn Node.choose_eviction(edit self, is_entitled: [Bool], free: Int) -> Int? {
-  var is_crowded = false, victim: Int? = none
+  var victim: Int? = none
   for at, slot in @slots {
-    if is_entitled[at] {
-      if slot.duty.memory > free and slot.is_due(@view, @disk.software) { is_crowded = true }
-    } else if slot.is_running() and slot.duty.memory > 0 {
-      victim = at
-    }
+    is_crowded = is_entitled[at] and slot.duty.memory > free and slot.is_due(@view, @disk.software)
+    @crowded_seconds[at] = if is_crowded { @crowded_seconds[at] + 1 } else { 0 }
+    if not is_entitled[at] and slot.is_running() and slot.duty.memory > 0 { victim = at }
   }
 
-  @crowded_seconds = if is_crowded { @crowded_seconds + 1 } else { 0 }
-  if @crowded_seconds > patience_seconds { victim } else { none }
+  if @crowded_seconds.any(seconds => seconds > patience_seconds) { victim } else { none }
 }
 
 // For each copy, whether it may take memory. Temporary copies that are running or wanted come
