@@ -85,6 +85,8 @@ and since it last booted.
   holds such a report.
 - Short of a crash, it stops a temporary copy only after hearing, in answers written since the
   handover began, that the replacement is ready and that none of the copy's client hosts uses it.
+- Short of a crash, it stops a permanent copy only if another copy has had its software and its needs
+  for 15 seconds, and doesn't fit beside the copies that run.
 - It gains software only from a package. It asks for one only from a copy that may supply it, and
   sends one only from a copy that's serving.
 - Every second it reports to each peer exactly which of its copies run and are ready, and which

@@ -2,7 +2,7 @@
 import ./duties { Charter }
 import ./history { Change }
 import ./site { HostId, Instance, ServiceId }
-import ./slot { Slot, is_lawful }
+import ./slot { Slot, is_lawful, may_start }
 import ./view { Report, Status, View, takes_in }
 
 // How long a copy waits for memory before others are stopped for it. A home that has only rebooted
@@ -33,6 +33,7 @@ pub type Node {
 }
   // The host's memory is never overcommitted.
   claim @slots.sum(slot => if slot.phase is :stopped { 0 } else { slot.duty.memory }) <= @memory
+  claim @crowded_seconds.size == @slots.size
 
 pub spec fn Node.runs(self, instance: Instance) -> Bool {
   any slot in @slots {
@@ -83,6 +84,7 @@ pub fn Node.boot(charter: Charter, take disk: Disk) -> Node {
   // Each boot has a new number, so no report from before a crash can pass for a recent one.
   claim result.view.now.boot == result.disk.boots and result.disk.boots == (old disk).boots + 1
   claim every slot in result.slots { not slot.is_running() }
+  claim every seconds in result.crowded_seconds { seconds == 0 }
 
   disk.boots += 1
   Node {
@@ -146,6 +148,25 @@ pub fn Node.tick(edit self) -> Output {
     is_lawful((old @slots)[at], @slots[at], @view, @disk.software)
   }
 
+  // A permanent copy stops only for one that could have started for 15 seconds, and doesn't fit
+  // beside it.
+  claim every at, slot in @slots {
+    if not slot.is_temporary() and (old @slots)[at].is_running() and not slot.is_running() {
+      any other, waiting in @slots {
+        @crowded_seconds[other] > 15
+          and waiting.duty.memory + slot.duty.memory
+            > @memory - @slots.sum(held => held.memory_in_use())
+      }
+    }
+  }
+
+  claim every at, slot in @slots {
+    @crowded_seconds[at] == 0
+      or (@crowded_seconds[at] == (old @crowded_seconds)[at] + 1
+        and not slot.is_running()
+        and may_start(slot.duty, @view, @disk.software))
+  }
+
   // It sends only what it may, and every peer gets a report.
   claim every sent in result.envelopes { @may_send(sent) }
   claim every peer in @peers {
@@ -164,6 +185,9 @@ pub fn Node.tick(edit self) -> Output {
   for at in 0..@slots.size {
     // `free` is exact, so a copy that fits in it can't overcommit the host.
     invariant free == @memory - @slots.sum(slot => slot.memory_in_use()) and free >= 0
+    invariant every done, slot in @slots {
+      slot.is_temporary() or slot.is_running() or not (old @slots)[done].is_running()
+    }
 
     edit slot = @slots[at]
     free += slot.memory_in_use()
@@ -181,6 +205,19 @@ pub fn Node.tick(edit self) -> Output {
 // After a further crash, a temporary copy may need memory that has gone back to permanent ones.
 // Those that come last in the plan give way, one each second, until there's room.
 fn Node.choose_eviction(edit self, is_entitled: [Bool], free: Int) -> Int? {
+  claim identical(self, Node { ..old self, crowded_seconds: @crowded_seconds })
+  claim every at, slot in @slots {
+    @crowded_seconds[at] == 0
+      or (@crowded_seconds[at] == (old @crowded_seconds)[at] + 1
+        and slot.duty.memory > free
+        and not slot.is_running()
+        and may_start(slot.duty, @view, @disk.software))
+  }
+
+  claim if result is not none {
+    any seconds in @crowded_seconds { seconds > 15 }
+  }
+
   var victim: Int? = none
   for at, slot in @slots {
     is_crowded = is_entitled[at] and slot.duty.memory > free and slot.is_due(@view, @disk.software)
