@@ -142,6 +142,14 @@ test "a fault that makes no sense is refused" with scenarios {
   })
 }
 
+test "a fault can name a host that has = in its name" with scenarios {
+  with_tool(() => {
+    write_file("site", `{"hosts": [{"name": "rack=7", "memory": 1}], "services": []}`)
+    expect run_command("run site --wake rack=7=3 --crash rack=7=5 --downtime 1").stdout
+      .starts_with("3s  rack=7    wakes\n5s  rack=7    crashes\n6s  rack=7    wakes\n")
+  })
+}
+
 test "drill sums up many runs, and names a seed that run repeats" with scenarios {
   with_tool(() => {
     faults = "--crashes 3 --loss 30"
