@@ -150,6 +150,18 @@ test "a fault can name a host that has = in its name" with scenarios {
   })
 }
 
+test "a fault can name any host that a site can have" with scenarios {
+  with_tool(() => {
+    pieces: List<Text> = ["", "é", "7", "=", "-", ",", ":"]
+    for first in pieces[1..] {
+      for name in pieces.map(second => first + second) {
+        write_file("site", `{"hosts": [{"name": "` + name + `", "memory": 1}], "services": []}`)
+        expect run_command("run site --wake={name}=3").stdout.starts_with("3s  {name}    wakes\n")
+      }
+    }
+  })
+}
+
 test "drill sums up many runs, and names a seed that run repeats" with scenarios {
   with_tool(() => {
     faults = "--crashes 3 --loss 30"
