@@ -26,13 +26,29 @@ data Drill {
   runs: RunCount = 100,  // how many recoveries to simulate
 }
 
+// As in `gate=30`. A host's name may have an `=` in it, so the last one counts.
+data HostTime { name: Text, second: u32 }
+
+HostTime is Shown {
+  fn text(self) -> Text { "{@name}={@second}" }
+}
+
+HostTime is FromText {
+  misfit = "takes HOST=SECOND, with a second from 0 to 4294967295"
+
+  fn read(text: Str) -> HostTime? {
+    (name, some(digits)) = text.cut_last('=') else return none
+    HostTime { name, second: try u32.of(try digits.to_int()) }
+  }
+}
+
 data Faults {
   seed: Size = 1,                  // the same seed repeats a run
   wake_within: u32 = 20,           // each host wakes at a random second up to this one
-  wake: List<(Text, u32)>,         // wake this host at this second instead
+  wake: List<HostTime>,            // wake this host at this second instead
   crashes: u32 = 0,                // how many times a random host crashes
   crash_within: u32 = 90,          // each of those comes at a random second up to this one
-  crash: List<(Text, u32)>,        // also crash this host at this second
+  crash: List<HostTime>,           // also crash this host at this second
   downtime: PositiveSeconds = 10,  // the longest that a crashed host stays off
   loss: Percent = 10,              // the share of messages that are lost
   duplicates: Percent = 5,         // the share of the others that arrive twice
@@ -68,9 +84,10 @@ fn read_site(path: Path) -> Site {
   site_file.parse(bytes) catch e { fail Failure.refused(e.message) }
 }
 
-fn find_hosts(described: Site, times: [(Text, u32)]) -> List<(HostId, u32)> {
-  times.map(((name, second)) => {
-    (described.host_named(name) else fail Failure.refused("no host is named {name}"), second)
+fn find_hosts(described: Site, times: [HostTime]) -> List<(HostId, u32)> {
+  times.map(time => {
+    host = described.host_named(time.name) else fail Failure.refused("no host is named {time.name}")
+    (host, time.second)
   })
 }
 
