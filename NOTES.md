@@ -2,7 +2,22 @@
 
 ## Open questions about the spec
 
-None.
+- **In a blocked site, who gets the memory that's left?** Where a temporary copy stays for good and
+  its host has room for only some of its own services, the first in the site file usually wins. With
+  room for either wiki or login, and 50 services that need login, 1 of 53 comes home if wiki is
+  listed first, and 51 if login is. The report doesn't say that there was a choice. The alternative
+  is to search for the greatest number, at some cost in `--effort`, or to let a site give
+  priorities.
+- **May a plan stop a permanent copy to lend its memory?** Hosts do so after a crash, but a plan
+  never does. Say that a fills its host, b needs a, and the temporary copy of x can only run on a's
+  host and can't hand over without b. Starting a and b, and then stopping a for a while, would
+  recover the site. It's reported as blocked for lack of room. The alternative is to plan such
+  stops.
+- **Does a service lack room if, given that room, it would still have to win other memory from a
+  rival?** The report says so in the cases that are listed below, which settle a tie either way. So
+  it can blame room though a new plan would favor the rival, or say "wouldn't be enough" though an
+  equally good plan would bring the service home. The alternative is a sentence that names the
+  rival.
 
 ## Rules that must always hold
 
@@ -41,8 +56,11 @@ None.
   service's own home.
 - Hosts with memory to spare are preferred for a temporary copy. Otherwise the host's own services
   wait until the handover, the last in the plan first.
-- In a blocked site, the services that can come back still do, though not always the greatest
-  possible number. A temporary copy that they rely on stays for good.
+- In a blocked site, every service that can start beside the plan's copies does. Other copies, or
+  another order, may bring more home, even if the search wasn't cut short. A temporary copy whose
+  replacement is blocked stays for good.
+- A service is said to wait for memory only if it waits for nothing else, so one of a loop's "other
+  waits" may not be shown.
 - One loop is shown for each group of services that wait for each other. The rest of the group is
   under "Also blocked", where nothing is said about temporary copies.
 - A service in a loop is said to lack room if it would get home were its temporary copy to take no
@@ -61,7 +79,9 @@ None.
   longer than that.
 - A host that has just booted waits up to 10 seconds to hear from a service's home before it starts
   a temporary copy. After it has heard that the service runs, silence alone never starts one.
-- A copy waits 15 seconds for memory before permanent copies are stopped for it.
+- Each copy waits 15 seconds of its own for memory before permanent copies are stopped for it.
 - A handover waits for every host that might use the temporary copy, even one that's still off.
 - A run ends once every outage is over and every copy is in its final state. A crash of a host
   that's already off can only keep it off for longer.
+- If `--wake` names a host twice, the last counts.
+- A closed pipe, as with `| head`, ends the command quietly with exit code 141.

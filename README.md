@@ -18,8 +18,9 @@ blocked, 2 for bad input or lost output, 3 if a run timed out, and 4 if a bug br
 
 One limit can make a recoverable site look blocked: two temporary copies never take turns with the
 same memory. Each has its memory set aside from the beginning until its handover, so a site that
-could only recover by taking turns is reported as blocked. Apart from that, the report says so if
-the search for a plan ran out of `--effort`.
+could only recover by taking turns is reported as blocked. So is one where a permanent copy would
+have to start first and then lend its memory. Apart from that, the report says so if the search for
+a plan ran out of `--effort`, which a crowded site of only ten services can do.
 
 ## Describing a site
 
@@ -85,8 +86,8 @@ and since it last booted.
   holds such a report.
 - Short of a crash, it stops a temporary copy only after hearing, in answers written since the
   handover began, that the replacement is ready and that none of the copy's client hosts uses it.
-- Short of a crash, it stops a permanent copy only if another copy has had its software and its needs
-  for 15 seconds, and doesn't fit beside the copies that run.
+- Short of a crash, it stops a permanent copy only if another copy has had its software and its
+  needs for 15 seconds, and doesn't fit beside the copies that run.
 - It gains software only from a package. It asks for one only from a copy that may supply it, and
   sends one only from a copy that's serving.
 - Every second it reports to each peer exactly which of its copies run and are ready, and which
@@ -103,9 +104,9 @@ the plan, or for a run, is serving according to the audit. That the plan's order
 followed is tested, and is checked by the audit when it's run, but not by `plan`.
 
 The proofs stop at the simulator, which boots each host with its duties and its disk, carries its
-messages and records what it did. That's only tested, and so are reading the site file, the planner,
-the audit, the wording of the reports and the exit codes. Nothing is proved about a recovery ever
-finishing.
+messages and records what it did. That's only tested, and so are a host's passing on every step for
+that record, reading the site file, the planner, the audit, the wording of the reports and the exit
+codes. Nothing is proved about a copy ever starting, or a recovery ever finishing.
 
 Checked on every run, by an audit that sees all hosts at once and uses none of their code:
 
@@ -130,4 +131,5 @@ Only tested:
 
 A site of 200 hosts and 2,002 services is planned and simulated in under a second. Planning 10,000
 services that all have an emergency mode takes about 30 seconds, and explaining a single blocked
-loop of that many takes about 20.
+loop of that many takes about 20. A thousand loops where memory rules out the planner's first choice
+of temporary copy take about 12.
