@@ -92,6 +92,80 @@ test "a plan is sound, and recovers everything whenever brute force can" (seed: 
   }
 }
 
+test "unless it's cut short, a plan brings home as many as brute force can" (seed: u32) {
+  for variation in 0..12 {
+    drawn = Int(seed) * 12 + variation
+    site = samples.shuffled(samples.strained(drawn, 5 + variation % 4), drawn)
+    most = most_home(site, [], 0)
+    for effort in [0, 1, 3, 10, default_effort] {
+      found = plan(site, effort)
+      expect is_sound(site, found.order)
+      expect recovered(found) == most or (found.is_cut_short and effort < default_effort)
+    }
+  }
+}
+
+test "the order of a site's file doesn't change how many get home" (seed: u32) {
+  site = samples.strained(Int(seed), 14)
+  found = plan(site)
+  for variation in 0..4 {
+    other = plan(samples.shuffled(site, variation))
+    expect recovered(other) == recovered(found) or other.is_cut_short or found.is_cut_short
+  }
+}
+
+test "unrelated sites in one file bring home as many as they do apart" (seed: u32) {
+  parts = List.filled_by(12, at => samples.strained(Int(seed) * 12 + at, 6))
+  site = samples.shuffled(samples.joined(parts), Int(seed))
+  found = plan(site, effort: 2_000)
+  expect is_sound(site, found.order) and not found.is_cut_short
+  expect recovered(found) == parts.sum(part => recovered(plan(part)))
+}
+
+// Services of these sizes fill office, and need names. That has no software at home, so its
+// temporary copy stays on office for good.
+fn full_office(sizes: [Int], lent: Int) -> Site {
+  (gate, office, names) = (HostId(0), HostId(1), ServiceId(0))
+  template = Service {
+    name: "names",
+    home: gate,
+    startup_seconds: 1,
+    supplies: [],
+    normal: Mode { memory: 1, needs: [] },
+    emergency: Mode { memory: u32(lent), needs: [] },
+  }
+
+  services = [template] + List.filled_by(sizes.size, at => Service {
+    ..template,
+    name: "s{at}",
+    home: office,
+    normal: Mode { memory: u32(sizes[at]), needs: [names] },
+    emergency: none,
+  })
+
+  disk = Set.of(List.filled_by(services.size, at => ServiceId(at)))
+  Site {
+    hosts: [
+      Host { name: "gate", memory: 1, disk: Set() },
+      Host { name: "office", memory: u32(sizes.sum()), disk },
+    ],
+    services,
+  }
+}
+
+test "of 40 services that nothing needs, the smallest get home without a long search" (seed: u32) {
+  var rng = random.new(seed)
+  largest = rng.between(1, 500)
+  sizes = List.filled_by(40, _ => rng.between(1, largest))
+  lent = rng.between(1, sizes.sum())
+  found = plan(full_office(sizes, lent), effort: 20)
+
+  smallest = sizes.sorted()
+  expect smallest[..recovered(found)].sum() + lent <= sizes.sum()
+  expect smallest[..recovered(found) + 1].sum() + lent > sizes.sum()
+  expect not found.is_cut_short
+}
+
 test "a plan can't do without any of its temporary copies" (seed: u32) {
   for variation in 0..50 {
     site = samples.tangled(Int(seed) * 50 + variation)
@@ -185,12 +259,34 @@ fn can_recover(site: Site, wanted: [ServiceId], temporaries: [Instance], first: 
 }
 
 fn has_full_order(site: Site, wanted: [ServiceId], temporaries: [Instance]) -> Bool {
+  outcomes(site, temporaries)
+    .any(started => wanted.all(service => has_kind(started, service, :permanent)))
+}
+
+// The most services that can get home, by the same means.
+fn most_home(site: Site, temporaries: [Instance], first: Int) -> Int {
+  if first == site.services.size {
+    counts = outcomes(site, temporaries)
+      .map(started => started.count(instance => instance.kind is :permanent))
+    return counts.max() else panic("starting nothing is an outcome")
+  }
+
+  var most = most_home(site, temporaries, first + 1)
+  if site.services[first].emergency is none { return most }
+  for host in site.host_ids() {
+    added = Instance { service: ServiceId(first), host, kind: :temporary }
+    most = max(most, most_home(site, temporaries + [added], first + 1))
+  }
+
+  most
+}
+
+// Every set of copies that can be started in some order.
+fn outcomes(site: Site, temporaries: [Instance]) -> Set<List<Instance>> {
   copies = site.service_ids().map(service => site.permanent(service)) + temporaries
-  states = graph.reachable([List<Instance>()], started => {
+  graph.reachable([List<Instance>()], started => {
     copies
       .filter(next => may_start(site, temporaries, started, next))
       .map(next => copies.filter(instance => instance == next or started.has(instance)))
   })
-
-  states.any(started => wanted.all(service => has_kind(started, service, :permanent)))
 }

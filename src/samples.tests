@@ -103,31 +103,99 @@ pub fn tangled(seed: Int) -> Site {
   Site { hosts, services }
 }
 
+// A site whose hosts are full, and whose first service often can't get home. The others mostly need
+// earlier ones, so it matters who gets the memory beside a temporary copy.
+pub fn strained(seed: Int, size: Int) -> Site {
+  var rng = random.new(seed)
+  host_count = rng.between(2, 2 + size / 6)
+  ids = List.filled_by(size, at => ServiceId(at))
+
+  services = ids.map(id => Service {
+    name: "s{Int(id)}",
+    home: HostId(if Int(id) == 0 { 0 } else { rng.between(1, host_count) % host_count }),
+    startup_seconds: 1,
+    supplies: if rng.chance(0.08) { ids.filter(_ => rng.chance(0.5)) } else { [] },
+    normal: Mode {
+      memory: u32(rng.below(9)),
+      needs: ids.filter(need => {
+        rng.chance(if need >= id { 0.04 } else if Int(need) == 0 { 0.7 } else { 0.25 })
+      }),
+    },
+    emergency: if Int(id) == 0 or rng.chance(0.2) {
+      Mode {
+        memory: u32(rng.below(7)),
+        needs: ids.filter(need => need < id and rng.chance(0.1)),
+        serves: if rng.chance(0.15) { ids.filter(_ => rng.chance(0.6)) } else { none },
+      }
+    } else {
+      none
+    },
+  })
+
+  hosts = List.filled_by(host_count, at => {
+    own = services.filter(service => Int(service.home) == at).sum(service => service.normal.memory)
+    Host {
+      name: "h{at}",
+      memory: u32(own),
+      disk: Set.of(ids.filter(id => {
+        service = services[Int(id)]
+        service.emergency is none or rng.chance(if Int(service.home) == at { 0.4 } else { 0.8 })
+      })),
+    }
+  })
+
+  Site { hosts, services }
+}
+
 // Copies of `cramped`, with a host and its memory for each, that have nothing to do with each
 // other.
-pub fn many_cramped(memories: [Int]) -> Site {
-  var site = Site { hosts: [], services: [] }
-  for at, memory in memories {
-    part = cramped(memory)
-    (first_host, first_service) = (site.hosts.size, site.services.size)
-    site.hosts.append(part.hosts.map(host => Host {
-      ..host,
-      name: "{host.name}{at}",
-      disk: Set.of(shifted(host.disk.keys(), first_service)),
-    }))
+pub fn many_cramped(memories: [Int]) -> Site { joined(memories.map(memory => cramped(memory))) }
 
-    site.services.append(part.services.map(service => Service {
-      ..service,
-      name: "{service.name}{at}",
-      home: HostId(Int(service.home) + first_host),
-      supplies: shifted(service.supplies, first_service),
-      normal: Mode { ..service.normal, needs: shifted(service.normal.needs, first_service) },
-    }))
+// One site made of unrelated ones.
+pub fn joined(parts: [Site]) -> Site {
+  var site = Site { hosts: [], services: [] }
+  for at, part in parts {
+    moved = renumbered(
+      part,
+      part.host_ids().map(id => HostId(Int(id) + site.hosts.size)),
+      part.service_ids().map(id => ServiceId(Int(id) + site.services.size)),
+    )
+
+    site.hosts.append(moved.hosts.map(host => Host { ..host, name: "{host.name}{at}" }))
+    site.services.append(moved.services.map(entry => Service { ..entry, name: "{entry.name}{at}" }))
   }
 
   site
 }
 
-fn shifted(ids: [ServiceId], offset: Int) -> List<ServiceId> {
-  ids.map(id => ServiceId(Int(id) + offset))
+// The same site, with its hosts and its services listed in another order.
+pub fn shuffled(site: Site, seed: Int) -> Site {
+  var rng = random.new(seed), hosts = site.host_ids(), services = site.service_ids()
+  rng.shuffle(edit hosts)
+  rng.shuffle(edit services)
+  moved = renumbered(site, hosts, services)
+  Site {
+    hosts: site.host_ids().sorted_by(id => hosts[Int(id)]).map(id => moved.hosts[id]),
+    services: site.service_ids().sorted_by(id => services[Int(id)]).map(id => moved.services[id]),
+  }
+}
+
+// Replaces each mention of a host or a service by its entry in `hosts` or `services`.
+fn renumbered(take site: Site, hosts: [HostId], services: [ServiceId]) -> Site {
+  for edit host in site.hosts { host.disk = Set.of(looked_up(host.disk.keys(), services)) }
+  for edit service in site.services {
+    service.home = hosts[Int(service.home)]
+    service.supplies = looked_up(service.supplies, services)
+    service.normal.needs = looked_up(service.normal.needs, services)
+    if edit service.emergency is some(mode) {
+      mode.needs = looked_up(mode.needs, services)
+      mode.serves = mode.serves.map(clients => looked_up(clients, services))
+    }
+  }
+
+  site
+}
+
+fn looked_up(ids: [ServiceId], services: [ServiceId]) -> List<ServiceId> {
+  ids.map(id => services[Int(id)])
 }
