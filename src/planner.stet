@@ -91,10 +91,7 @@ pub fn Plan.lacks_only_room(self, survey: Survey, service: ServiceId) -> Bool {
 // Whether `subject` would get home if every temporary copy found room.
 fn has_hope(survey: Survey, subject: ServiceId) -> Bool {
   var effort = Effort.new(0)  // Nothing competes for memory, so there are no alternatives to try.
-  placements = Placements.filled_by(survey.site.services, service => {
-    if service.emergency is none { :nowhere } else { :undecided }
-  })
-
+  placements = rehearsal.all_undecided(survey.site)
   rehearsal.rehearse(survey, placements, 1, edit effort, subject)?.recovered == 1
 }
 

@@ -3,6 +3,9 @@
 // A temporary copy's memory is set aside from the very beginning until its replacement starts, and
 // not just while it runs. A further crash can call for any temporary copy again, and none may be
 // stopped early, so two that took turns with the same memory could block each other for good.
+part contest
+
+import graph { UnionFind }
 import ./site { HostId, Instance, Kind, ServiceId, Site }
 import ./survey { Survey }
 
@@ -11,6 +14,12 @@ import ./survey { Survey }
 pub type Placement = undecided | nowhere | on(HostId)
 
 pub type Placements = SideTable<ServiceId, Placement>
+
+pub fn all_undecided(site: Site) -> Placements {
+  Placements.filled_by(site.services, service => {
+    if service.emergency is none { :nowhere } else { :undecided }
+  })
+}
 
 // The copies in the order that they start, and how many services they recover.
 pub data Schedule { order: List<Instance> = [], recovered: Int = 0 }
@@ -116,8 +125,8 @@ pub fn placements_in(site: Site, order: [Instance]) -> Placements {
 type Stage {
   survey: read Survey,
   placements: read Placements,
-  urgent: Set<ServiceId>,
-  goal: Int,
+  urgent: Set<ServiceId> = Set(),
+  goal: Int = 0,
   subject: ServiceId? = none,
 }
 

@@ -61,3 +61,36 @@ test "a host's temporary copies have to fit together" {
 
   expect order_with(site, [("a", "h"), ("b", "h")]) == "no room"
 }
+
+// The services that are sure to get home, and then each contest.
+fn divided(site: Site) -> List<Text> {
+  (certain, contests) = divide(narrow_refuges(Survey(site)))
+  groups =
+    [certain.map(instance => instance.service)] + contests.map(contest => contest.services.keys())
+  groups.map(group => group.map(service => site.services[service].name).join(" "))
+}
+
+test "a service is sure to get home only if no temporary copy can take its memory" {
+  expect divided(samples.cramped(8)) == ["wiki", "store names"]
+  expect divided(samples.cramped(7)) == ["", "wiki store names"]
+}
+
+test "a service that can't start any copy is in no contest" {
+  var site = samples.cramped(7)
+  site.hosts[0].disk.swap_remove(samples.service_named(site, "names"))
+  expect divided(site) == ["wiki"]
+}
+
+test "sites are contested apart, even if both need a service that's sure to get home" {
+  var site = samples.many_cramped([8, 7, 7])
+  for edit service in site.services[1..] { service.normal.needs.push(ServiceId(0)) }
+  expect divided(site) == ["wiki0", "store0 names0", "wiki1 store1 names1", "wiki2 store2 names2"]
+}
+
+test "a temporary copy that can fetch its software may take any host's memory" {
+  var site = samples.many_cramped([8, 7])
+  site.services[samples.service_named(site, "wiki1")].supplies = [
+    samples.service_named(site, "names1"),
+  ]
+  expect divided(site) == ["", "wiki0 store0 names0 wiki1 store1 names1"]
+}

@@ -43,6 +43,10 @@ pub fn Survey.new(site: Site) -> Survey {
   Survey { site, stores, prerequisites, dependents, residents, refuges }
 }
 
+pub fn Survey.keep_refuges_with_software(edit self, service: ServiceId) {
+  @refuges[service].retain(host => @site.hosts[host].disk.has(service))
+}
+
 // Returns `services`, and every service that one of them may wait for, however indirectly.
 pub fn Survey.upstream(self, services: [ServiceId]) -> Set<ServiceId> {
   graph.reachable(services, service => @prerequisites[service])
