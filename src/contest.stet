@@ -82,7 +82,8 @@ fn State.outlook(
     open[service] = hosts
   }
 
-  contested = Set.of(demand.keys().filter(host => demand[host] > @free[host]))
+  var contested = Set.of(demand.keys().filter(host => demand[host] > @free[host]))
+  for service in @passed_over { contested.add(site.services[service].home) }
   Outlook { hope, open, contested }
 }
 

@@ -3,7 +3,7 @@
 // A temporary copy's memory is set aside from the very beginning until its replacement starts, and
 // not just while it runs. A further crash can call for any temporary copy again, and none may be
 // stopped early, so two that took turns with the same memory could block each other for good.
-part contest
+part allotment, contest
 
 import graph { UnionFind }
 import ./site { HostId, Instance, Kind, ServiceId, Site }
@@ -137,6 +137,7 @@ type State {
   progress: SideTable<ServiceId, Progress>,
   free: SideTable<HostId, Int>,
   urgent_demand: SideTable<HostId, Int>,  // The memory of urgent services that haven't started.
+  passed_over: Set<ServiceId> = Set(),    // These wait for the next handover on their host.
 }
 
 // Nothing has started, and the memory of each placed copy is set aside.
@@ -223,6 +224,7 @@ fn State.go_home(edit self, stage: Stage, service: ServiceId) -> List<ServiceId>
 
   :on(refuge) = stage.placements[service] else return stage.survey.dependents[service]
   @free[refuge] += site.mode(service, :temporary).memory
+  @passed_over.retain(waiting => site.services[waiting].home != refuge)
   stage.survey.dependents[service] + stage.survey.residents[refuge]
 }
 
@@ -234,7 +236,10 @@ fn State.can_go_home(self, stage: Stage, service: ServiceId, admission: Admissio
     :whatever_fits => site.mode(service, :permanent).memory <= @free[home]
   }
 
-  @progress[service] is not :at_home and has_room and @can_start(stage, service, :permanent, [home])
+  @progress[service] is not :at_home
+    and has_room
+    and not @passed_over.has(service)
+    and @can_start(stage, service, :permanent, [home])
 }
 
 fn State.can_enter_emergency(self, stage: Stage, service: ServiceId) -> Bool {

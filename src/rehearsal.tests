@@ -1,15 +1,21 @@
 import ./samples
-import ./site { Site }
+import ./site { Mode, Site }
 import ./site_file
 
-// Rehearses with the given temporary copies, each as a service and a host, and no others.
-fn order_with(site: Site, copies: [(Str, Str)]) -> Text {
-  var placements = Placements.filled(site.services, :nowhere), effort = Effort.new(100)
+// The given temporary copies, each as a service and a host, and no others.
+fn placed(site: Site, copies: [(Str, Str)]) -> Placements {
+  var placements = Placements.filled(site.services, :nowhere)
   for (service, host) in copies {
     placements[samples.service_named(site, service)] =
       :on(site.host_named(host) else panic("no such host"))
   }
 
+  placements
+}
+
+fn order_with(site: Site, copies: [(Str, Str)]) -> Text {
+  var effort = Effort.new(100)
+  placements = placed(site, copies)
   schedule =
     rehearse(Survey(site), placements, site.services.size, edit effort) else return "no room"
 
@@ -93,4 +99,61 @@ test "a temporary copy that can fetch its software may take any host's memory" {
     samples.service_named(site, "names1"),
   ]
   expect divided(site) == ["", "wiki0 store0 names0 wiki1 store1 names1"]
+}
+
+// The best order for a site's only contest.
+fn best_order_with(site: Site, copies: [(Str, Str)], to_beat: Int = -1) -> Text {
+  survey = narrow_refuges(Survey(site))
+  (_, [contest]) = divide(survey) else panic("one contest")
+  var effort = Effort.new(100)
+  schedule = contest.rehearse(survey, placed(site, copies), to_beat, edit effort) else return "none"
+  schedule.order.map(instance => site.title(instance)).join(", ")
+}
+
+test "a contest has no schedule if its copies don't fit, or it can't beat the best so far" {
+  copies = [("names", "depot")]
+  expect best_order_with(samples.cramped(6), copies, 2) == "temporary names, store, names, wiki"
+  expect best_order_with(samples.cramped(6), copies, 3) == "none"
+
+  var site = samples.lending_twice()
+  site.services[samples.service_named(site, "names")].emergency = Mode { memory: 3, needs: [] }
+  expect best_order_with(site, [("names", "depot"), ("login", "depot")]) == "none"
+}
+
+test "a service that's passed over starts once a handover frees its memory" {
+  // x is the smaller and so is tried first, but only y leads to a handover alone.
+  site = site_file.parse("""
+    \{"hosts": [
+      \{"name": "h", "memory": 4, "disk": ["a", "b", "x", "y"]},
+      \{"name": "k", "memory": 2, "disk": ["a", "b"]}],
+     "services": [
+      \{"name": "a", "home": "k", "memory": 1, "needs": ["x", "b"], "emergency": \{"needs": []}},
+      \{"name": "b", "home": "k", "memory": 1, "needs": ["y"],
+       "emergency": \{"needs": [], "serves": ["y"]}},
+      \{"name": "x", "home": "h", "memory": 1, "needs": ["a"]},
+      \{"name": "y", "home": "h", "memory": 2, "needs": ["b"]}]}
+    """)
+
+  expect best_order_with(site, [("a", "h"), ("b", "h")]) == "temporary a, temporary b, y, b, x, a"
+}
+
+test "no choice of services to leave out loses less than the least loss" (
+  drawn: [(u8, u8); 6],
+  lack: u8,
+) {
+  var bids = List.filled_by(drawn.size, at => Bid {
+    service: ServiceId(at),
+    home: HostId(0),
+    memory: drawn[at].0 % 16,
+    stake: 1 + drawn[at].1 % 4,
+  })
+
+  bids.sort_by(bid => F64(bid.memory) / F64(bid.stake))
+  shortfall = Int(lack) % (bids.sum(bid => bid.memory) + 1)
+  for choice in 0..1 << bids.size {
+    left_out = bids.filter(bid => (choice >> Int(bid.service)) % 2 == 1)
+    if left_out.sum(bid => bid.memory) >= shortfall {
+      expect left_out.sum(bid => bid.stake) >= least_loss(bids, shortfall)
+    }
+  }
 }
