@@ -2,7 +2,7 @@
 //
 // The plan depends only on the site's description, so every host can work it out from its own copy
 // of that. There's no coordinator, which would itself need services that are down.
-import ./rehearsal { Effort, Placement, Placements, Schedule }
+import ./rehearsal { Contest, Effort, Placement, Placements, Schedule }
 import ./site { HostId, Instance, Mode, ServiceId, Site }
 import ./survey { Survey }
 
@@ -24,6 +24,10 @@ pub fn Plan.covers(self, site: Site) -> Bool {
 }
 
 fn count_home(order: [Instance]) -> Int { order.count(instance => instance.kind is :permanent) }
+
+fn at_home(order: [Instance]) -> Set<Instance> {
+  Set.of(order.filter(instance => instance.kind is :permanent))
+}
 
 pub fn plan(site: Site, effort: Int = default_effort) -> Plan {
   survey = Survey(site)
@@ -49,7 +53,35 @@ pub fn plan(site: Site, effort: Int = default_effort) -> Plan {
     if search.troubled == troubled { break }
   }
 
-  Plan { order: best.order, is_cut_short: search.may_have_missed(best), effort }
+  if best.recovered == search.ceiling {
+    return Plan { order: best.order, is_cut_short: false, effort }
+  }
+
+  // Some services are down for lack of memory, and that search didn't weigh which ones.
+  weighed = weigh_contests(survey, effort)
+  is_better = if weighed.is_cut_short {
+    count_home(weighed.order) > best.recovered
+  } else {
+    at_home(weighed.order) != at_home(best.order)
+  }
+
+  if is_better { weighed } else { Plan { ..weighed, order: best.order } }
+}
+
+// Brings the most services home. Small contests go first, so that a hard one can't starve them.
+fn weigh_contests(whole: Survey, effort: Int) -> Plan {
+  survey = rehearsal.narrow_refuges(whole)
+  (certain, contests) = rehearsal.divide(survey)
+  var order = certain, left = Effort.new(effort), is_cut_short = false
+  for contest in contests.sorted_by(contest => contest.services.size) {
+    var search = Search.for_contest(survey, contest, left)
+    found = search.run()
+    if search.may_have_missed(found) { is_cut_short = true }
+    order.append(found.order)
+    left = search.effort
+  }
+
+  Plan { order: rehearsal.trim(survey, Schedule { order }).order, is_cut_short, effort }
 }
 
 // Whether a service that this plan leaves down would get home if its temporary copy took no memory.
@@ -102,6 +134,7 @@ type Search {
   settled: Placements,          // For the services that aren't candidates.
   candidates: List<ServiceId>,  // The services that may get a temporary copy.
   subject: ServiceId? = none,   // See `rehearsal.rehearse`.
+  contest: Contest? = none,     // If there is one, only its services are planned.
   troubled: Size = 0,           // How many candidates have been moved to the front.
   ceiling: Int = 0,             // No plan recovers more services than this.
   best: Schedule? = none,
@@ -118,6 +151,24 @@ fn Search.for_subject(
 ) -> Search {
   settled[subject] = :undecided
   Search { survey, effort: Effort.new(effort), settled, candidates, subject, best: Schedule {} }
+}
+
+// A search for the best that a contest's services can do.
+fn Search.for_contest(survey: Survey, contest: Contest, effort: Effort) -> Search {
+  Search {
+    survey,
+    effort,
+    settled: Placements.filled(survey.site.services, :nowhere),
+    candidates: contest.services.keys().filter(service => not survey.refuges[service].is_empty()),
+    contest,
+  }
+}
+
+fn Search.rehearse(edit self, placements: Placements, goal: Int) -> Schedule? {
+  match @contest {
+    some(contest) => contest.rehearse(@survey, placements, @best?.recovered else -1, edit @effort)
+    none => rehearsal.rehearse(@survey, placements, goal, edit @effort, @subject)
+  }
 }
 
 fn Search.run(edit self) -> Schedule {
@@ -139,10 +190,8 @@ fn Search.start(edit self) {
   for service in @candidates { placements[service] = :undecided }
 
   goal = if @subject is none { placements.items.size } else { 1 }
-  hope = rehearsal.rehearse(@survey, placements, goal, edit @effort, @subject) else {
-    panic("the settled copies fit together")
-  }
-
+  hope =
+    @rehearse(placements, goal) else panic("the settled copies fit, and there's room to improve")
   @ceiling = hope.recovered
   @explore(edit placements, 0, hope)
 }
@@ -163,7 +212,7 @@ fn Search.explore(edit self, edit placements: Placements, depth: Size, take hope
   for option in options {
     if not @is_worth_trying(bound) or not @may_go_on() { break }
     placements[service] = option
-    schedule = rehearsal.rehearse(@survey, placements, bound, edit @effort, @subject) else continue
+    schedule = @rehearse(placements, bound) else continue
     if schedule.recovered < bound {
       setbacks.push((option, schedule))
     } else {

@@ -115,7 +115,13 @@ test "the order of a site's file doesn't change how many get home" (seed: u32) {
 }
 
 test "unrelated sites in one file bring home as many as they do apart" (seed: u32) {
-  parts = List.filled_by(12, at => samples.strained(Int(seed) * 12 + at, 6))
+  var parts = List.filled_by(12, at => samples.strained(Int(seed) * 12 + at, 6))
+
+  // A store would relate them, as it lets a temporary copy run on another site's host.
+  for edit part in parts {
+    for edit service in part.services { service.supplies = [] }
+  }
+
   site = samples.shuffled(samples.joined(parts), Int(seed))
   found = plan(site, effort: 2_000)
   expect is_sound(site, found.order) and not found.is_cut_short

@@ -63,7 +63,7 @@ pub fn rehearse(
 pub fn trim(survey: Survey, schedule: Schedule) -> Schedule {
   order = without_idle_copies(survey, schedule.order)
   placements = placements_in(survey.site, order)
-  stage = Stage { survey, placements, urgent: Set(), goal: schedule.recovered }
+  stage = Stage { survey, placements }
   var state = State(stage)
   for instance in order {
     match instance.kind {

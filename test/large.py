@@ -76,3 +76,28 @@ for cell in range(300):
         for name, need, memory in [(login, database, 100), (database, login, 200)]
     ]
 expect(site, ["run"], 0, "with 600 of 600 services home.")
+
+
+def offices(count):
+    """Each temporary names stays for good, beside wiki or login. Two more services need login."""
+    hosts, services = [], []
+    for at in range(count):
+        gate, office, floor, names, wiki, login, orders, payroll = (
+            f"{name}{at}" for name in "gate office floor names wiki login orders payroll".split())
+        hosts += [
+            {"name": gate, "memory": 1024},
+            {"name": office, "memory": 2048, "disk": [names, wiki, login]},
+            {"name": floor, "memory": 1024, "disk": [orders, payroll]},
+        ]
+        services += [
+            {"name": names, "home": gate, "memory": 1024, "emergency": {"memory": 256}},
+            {"name": wiki, "home": office, "memory": 1024, "needs": [names]},
+            {"name": login, "home": office, "memory": 1024, "needs": [names]},
+            {"name": orders, "home": floor, "memory": 512, "needs": [login]},
+            {"name": payroll, "home": floor, "memory": 512, "needs": [orders]},
+        ]
+    return {"hosts": hosts, "services": services}
+
+
+report = expect(offices(300), ["run"], 1, "with 900 of 1,500 services home.")
+assert "cut short" not in report
