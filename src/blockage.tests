@@ -112,6 +112,12 @@ test "where loops compete for a host, room is blamed only if the new plan would 
   expect first_obstacle(rivals(3)) == :not_enough_alone
 }
 
+test "each of many unrelated loops is judged by its own rivals" {
+  site = samples.joined(List.filled_by(40, at => rivals(at % 2 * 3)))
+  obstacles = explained(site).loops.map(links => links[0].obstacle)
+  expect obstacles == List.filled_by(40, at => first_obstacle(rivals(at % 2 * 3)))
+}
+
 test "a search that runs out of effort doesn't rule out room" {
   expect first_obstacle(rivals(3, attic_disk: `["mail"]`), each(0..20)) == :no_room
 }
@@ -196,14 +202,15 @@ test "where a loop is blamed on memory alone, more memory starts it" (seed: u32)
 }
 
 test "where room for a temporary copy would bring its service home, room is blamed" (seed: u32) {
-  for variation in 0..50 {
-    site = samples.tangled(Int(seed) * 50 + variation)
-    order = planner.plan(site).order
-    for link in explained(site).loops.flat_map(links => links) {
-      if order.any(instance => instance.service == link.service) { continue }
-      roomy = samples.with_room_for(site, link.service)
-      if planner.plan(roomy).order.has(site.permanent(link.service)) {
-        expect link.obstacle is :no_room
+  for drawn in Int(seed) * 50..Int(seed) * 50 + 50 {
+    for site in [samples.tangled(drawn), samples.strained(drawn, 10)] {
+      order = planner.plan(site).order
+      for link in explained(site).loops.flat_map(links => links) {
+        if order.any(instance => instance.service == link.service) { continue }
+        roomy = samples.with_room_for(site, link.service)
+        if planner.plan(roomy).order.has(site.permanent(link.service)) {
+          expect link.obstacle is :no_room
+        }
       }
     }
   }

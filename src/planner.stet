@@ -57,7 +57,8 @@ pub fn plan(site: Site, effort: Int = default_effort) -> Plan {
     return Plan { order: best.order, is_cut_short: false, effort }
   }
 
-  // Some services are down for lack of memory, and that search didn't weigh which ones.
+  // Some services are down for lack of memory, and that search didn't weigh which ones. A tie goes
+  // the new way, since that's the way that `lacks_only_room` foresees.
   weighed = weigh_contests(survey, effort)
   is_better = if weighed.is_cut_short {
     count_home(weighed.order) > best.recovered
@@ -69,11 +70,13 @@ pub fn plan(site: Site, effort: Int = default_effort) -> Plan {
 }
 
 // Brings the most services home. Small contests go first, so that a hard one can't starve them.
-fn weigh_contests(whole: Survey, effort: Int) -> Plan {
+// With a `subject`, only the contest that it's in is searched.
+fn weigh_contests(whole: Survey, effort: Int, subject: ServiceId? = none) -> Plan {
   survey = rehearsal.narrow_refuges(whole)
   (certain, contests) = rehearsal.divide(survey)
   var order = certain, left = Effort.new(effort), is_cut_short = false
   for contest in contests.sorted_by(contest => contest.services.size) {
+    if subject is some(service) and not contest.services.has(service) { continue }
     var search = Search.for_contest(survey, contest, left)
     found = search.run()
     if search.may_have_missed(found) { is_cut_short = true }
@@ -87,7 +90,7 @@ fn weigh_contests(whole: Survey, effort: Int) -> Plan {
 // Whether a service that this plan leaves down would get home if its temporary copy took no memory.
 // The answer is yes if the effort runs out before that's been ruled out.
 //
-// Planning the whole site again for each service in a loop would be slow, so that comes last. The
+// Planning a whole contest again for each service in a loop would be slow, so that comes last. The
 // searches before it only place the copies that this service may wait for.
 pub fn Plan.lacks_only_room(self, survey: Survey, service: ServiceId) -> Bool {
   if not has_hope(survey, service) { return false }
@@ -112,11 +115,11 @@ pub fn Plan.lacks_only_room(self, survey: Survey, service: ServiceId) -> Bool {
   found = search.run()
   if found.recovered == 0 and not search.may_have_missed(found) { return false }
 
-  // It competes with other services for memory, and only a whole plan can tell who wins.
+  // It competes with other services for memory, and only its whole contest can tell who wins.
   if @is_cut_short { return true }
   var roomy = copy site
   roomy.services[service].emergency = Mode { ..site.mode(service, :temporary), memory: 0 }
-  replanned = plan(roomy, @effort)
+  replanned = weigh_contests(Survey(roomy), @effort, service)
   replanned.is_cut_short or replanned.order.has(site.permanent(service))
 }
 
