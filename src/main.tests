@@ -535,3 +535,12 @@ test "the choices on two hosts are made together" with scenarios {
     }
   })
 }
+
+test "a drill whose last seed is too large for run is refused" with scenarios {
+  with_tool(() => {
+    expect run_command("drill factory --seed 72057594037927936 --runs 5") == CommandResult {
+      exit_code: 2,
+      stderr: "coldstart: --seed is too large for 5 runs, as no seed may be above 72057594037927936\n",
+    }
+  })
+}
