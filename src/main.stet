@@ -5,7 +5,7 @@ import ./network { Conditions, Percent, PositiveSeconds }
 import ./planner { Plan }
 import ./power { Incident }
 import ./report { RunSummary }
-import ./simulation { Run, Trial, Verdict }
+import ./simulation { Run, Seed, Trial, Verdict }
 import ./site { HostId, Site }
 import ./site_file
 
@@ -43,7 +43,7 @@ HostTime is FromText {
 }
 
 data Faults {
-  seed: Size = 1,                  // the same seed repeats a run
+  seed: Seed = 1,                  // the same seed repeats a run
   wake_within: u32 = 20,           // each host wakes at a random second up to this one
   wake: List<HostTime>,            // wake this host at this second instead
   crashes: u32 = 0,                // how many times a random host crashes
@@ -106,7 +106,7 @@ fn Faults.trial(self, described: Site) -> Trial {
   }
 }
 
-fn simulate_once(described: Site, plan: Plan, trial: Trial, seed: Int) -> Run {
+fn simulate_once(described: Site, plan: Plan, trial: Trial, seed: Seed) -> Run {
   simulation.run(described, plan.order, trial, seed) catch violation {
     fail Failure.rule_broken(
       "a bug broke a rule, with seed {seed} at {violation.event.second}s on "

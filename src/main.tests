@@ -544,3 +544,20 @@ test "a drill whose last seed is too large for run is refused" with scenarios {
     }
   })
 }
+
+test "a drill runs just if run accepts its last seed, and names only seeds that repeat"
+    with scenarios {
+  with_tool(() => {
+    (first, runs) = (72057594037927936 - each(0..4), each(1..5))
+    drill = run_command("drill factory --seed {first} --runs {runs}")
+    if run_command("run factory --seed {first + runs - 1}").exit_code == 2 {
+      expect drill.exit_code == 2 and drill.stdout.is_empty()
+      expect drill.stderr.contains("--seed") and drill.stderr.lines().size == 1
+    } else {
+      [.., slowest, "at", "worst", "(seed", seed] =
+        drill.stdout.words().list() else panic("a summary")
+      repeated = run_command("run factory --seed {seed.trim_suffix(").")}")
+      expect repeated.stdout.ends_with("Settled after {slowest}, with 6 of 6 services home.\n")
+    }
+  })
+}

@@ -3,7 +3,7 @@ import unicode
 import ./blockage { Link, Wait }
 import ./history { Change, Event }
 import ./planner { Plan }
-import ./simulation { Run, Verdict }
+import ./simulation { Run, Seed, Verdict }
 import ./site { HostId, Instance, ServiceId, Site }
 
 pub fn describe_plan(site: Site, plan: Plan) -> Text {
@@ -48,7 +48,7 @@ pub fn describe_run(site: Site, plan: Plan, run: Run) -> Text {
   join_sections([timeline(site, run.events)] + describe_blockage(site, plan) + [summary])
 }
 
-pub data RunSummary { seed: Int, seconds: Int, verdict: Verdict }
+pub data RunSummary { seed: Seed, seconds: Int, verdict: Verdict }
 
 pub fn describe_drill(site: Site, plan: Plan, runs: [RunSummary]) -> Text {
   counts = Verdict.all.map(verdict => {

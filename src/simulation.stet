@@ -11,6 +11,9 @@ import ./site { HostId, Instance, Site }
 // A run gives up `timeout` seconds after the last outage has ended.
 pub data Trial { incident: Incident, conditions: Conditions, timeout: u32 }
 
+// What `--seed` accepts. A run with any other seed couldn't be repeated.
+pub type Seed = Size
+
 pub data Run {
   events: List<Event>,
   seconds: Int,
@@ -30,7 +33,7 @@ pub fn Run.verdict(self, site: Site) -> Verdict {
 }
 
 // The same seed gives the same run. Fails with an `audit.Violation` if a node broke a rule.
-pub fn run(site: Site, order: [Instance], trial: Trial, seed: Int) -> Run {
+pub fn run(site: Site, order: [Instance], trial: Trial, seed: Seed) -> Run {
   var rng = random.stream(seed, 0)
   var grid = Grid(site, trial.incident.draw_outages(site, edit rng))
   var cluster = Cluster {
