@@ -133,6 +133,12 @@ fn answer(options: Options) -> Answer {
       Answer { text: report.describe_run(described, plan, run), verdict: run.verdict(described) }
     }
     :drill(file, drill, faults) => {
+      if Seed.of(faults.seed + drill.runs - 1) is none {
+        fail Failure.refused(
+          "--seed is too large for {drill.runs} runs, as no seed may be above {1 << 56}"
+        )
+      }
+
       described = read_site(file.path())
       trial = faults.trial(described)
       plan = planner.plan(described, options.effort)
