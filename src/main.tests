@@ -561,3 +561,12 @@ test "a drill runs just if run accepts its last seed, and names only seeds that 
     }
   })
 }
+
+test "a slip of the finger is refused before anything runs" with scenarios {
+  with_tool(() => {
+    expect run_command("run factory --wake gate=604801") == CommandResult {
+      exit_code: 2,
+      stderr: "coldstart: --wake takes HOST=SECOND, with a second from 0 to 604800 (see --help)\n",
+    }
+  })
+}

@@ -42,3 +42,13 @@ expect_text out 'Timed out'
 
 expect_exit 0 "$PROGRAM" drill "$sites/factory.json" --runs 2000 --crashes 8 --loss 50 --delay 10
 expect_text out '2,000 runs: 2,000 recovered'
+
+# A site file that's too large is refused, though all that it has too much of is blank space.
+empty_site_of() {
+  printf '%s' '{"hosts": [], "services": []}'
+  tr '\0' ' ' < /dev/zero | head -c $(($1 - 29))
+}
+
+empty_site_of 67108865 > over.json
+expect_exit 2 "$PROGRAM" plan over.json
+expect_text err 'over.json'
