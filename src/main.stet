@@ -3,7 +3,7 @@ import io
 import system
 import ./network { Conditions, Percent, PositiveSeconds }
 import ./planner { Plan }
-import ./power { Incident }
+import ./power { Incident, Second }
 import ./report { RunSummary }
 import ./simulation { Run, Seed, Trial, Verdict }
 import ./site { HostId, Site }
@@ -84,10 +84,10 @@ fn read_site(path: Path) -> Site {
   site_file.parse(bytes) catch e { fail Failure.refused(e.message) }
 }
 
-fn find_hosts(described: Site, times: [HostTime]) -> List<(HostId, u32)> {
+fn find_hosts(described: Site, times: [HostTime]) -> List<(HostId, Second)> {
   times.map(time => {
     host = described.host_named(time.name) else fail Failure.refused("no host is named {time.name}")
-    (host, time.second)
+    (host, Second(time.second))
   })
 }
 

@@ -570,3 +570,27 @@ test "a slip of the finger is refused before anything runs" with scenarios {
     }
   })
 }
+
+test "every time and count of an incident is accepted up to its limit, and no further"
+    with scenarios {
+  with_tool(() => {
+    (option, prefix, limit) = each(
+      ("--wake", "gate=", 604_800),
+      ("--crash", "gate=", 604_800),
+      ("--wake-within", "", 604_800),
+      ("--crash-within", "", 604_800),
+      ("--downtime", "", 604_800),
+      ("--crashes", "", 1_000_000),
+    )
+
+    command = each("run", "drill")
+    for value in [limit + 1, 4_000_000_000, 1 << 40] {
+      refused = run_command("{command} factory {option} {prefix}{value}")
+      expect refused.exit_code == 2 and refused.stdout.is_empty()
+      expect refused.stderr.starts_with("coldstart: {option} ") and refused.stderr.lines().size == 1
+    }
+
+    // The site is read only once the options are accepted. test/run.sh runs the limits in full.
+    expect run_command("{command} x {option} {prefix}{limit}").stderr.contains("no such file")
+  })
+}

@@ -1,18 +1,22 @@
 // When each host is off: before it wakes from the blackout, and after each further crash.
 import random { Rng }
-import ./network { PositiveSeconds }
 import ./site { HostId, Site }
 
 // The host is off at `from`, and on again at `until`, unless another outage overlaps this one.
 pub data Outage { host: HostId, from: Int, until: Int }
 
+// A run lasts until every outage is over, and holds them all in memory. So no time is over a week.
+pub type Second = u32 where it <= 604_800
+pub type Downtime = u32 where 1 <= it <= 604_800
+pub type CrashCount = u32 where it <= 1_000_000
+
 pub data Incident {
-  wake_within: u32 = 0,
-  wakes: Map<HostId, u32> = Map(),  // These hosts wake at a set second, and not at a random one.
-  random_crashes: u32 = 0,
-  crash_within: u32 = 0,
-  crashes: List<(HostId, u32)> = [],
-  max_downtime: PositiveSeconds = 1,
+  wake_within: Second = 0,
+  wakes: Map<HostId, Second> = Map(),  // These hosts wake at a set second, and not at a random one.
+  random_crashes: CrashCount = 0,
+  crash_within: Second = 0,
+  crashes: List<(HostId, Second)> = [],
+  max_downtime: Downtime = 1,
 }
 
 pub fn Incident.draw_outages(self, site: Site, edit rng: Rng) -> List<Outage> {

@@ -1,4 +1,5 @@
 import ./planner
+import ./power { Second }
 import ./samples
 import ./site_file
 
@@ -28,7 +29,7 @@ fn expect_recovery(site: Site, trial: Trial, seed: Int) -> Run {
 test "the factory recovers in every order of waking" {
   site = samples.factory()
   seconds = [each(0..4), each(0..4), each(0..4), each(0..4)]
-  wakes = Map.of(site.host_ids(), host => (host, u32(seconds[Int(host)] * 25)))
+  wakes = Map.of(site.host_ids(), host => (host, Second(seconds[Int(host)] * 25)))
   trial = Trial { incident: Incident { wakes }, conditions: Conditions {}, timeout: 100 }
   expect expect_recovery(site, trial, 1).serving.size == 6
 }
@@ -68,7 +69,7 @@ test "a service starts on a need that's just been lost, and waits for one that w
     """)
 
   // Gate is off from second 10 until 60. Its last report answers floor's of second 8.
-  crashes = List.filled_by(50, at => (HostId(0), u32(10 + at)))
+  crashes = List.filled_by(50, at => (HostId(0), Second(10 + at)))
   trial = Trial { incident: Incident { crashes }, conditions: Conditions {}, timeout: 100 }
   orders = site.permanent(samples.service_named(site, "orders"))
   start = expect_recovery(site, trial, 1).events
