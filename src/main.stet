@@ -3,7 +3,7 @@ import io
 import system
 import ./network { Conditions, Percent, PositiveSeconds }
 import ./planner { Plan }
-import ./power { Incident, Second }
+import ./power { CrashCount, Downtime, Incident, Second }
 import ./report { RunSummary }
 import ./simulation { Run, Seed, Trial, Verdict }
 import ./site { HostId, Site }
@@ -27,33 +27,33 @@ data Drill {
 }
 
 // As in `gate=30`. A host's name may have an `=` in it, so the last one counts.
-data HostTime { name: Text, second: u32 }
+data HostTime { name: Text, second: Second }
 
 HostTime is Shown {
   fn text(self) -> Text { "{@name}={@second}" }
 }
 
 HostTime is FromText {
-  misfit = "takes HOST=SECOND, with a second from 0 to 4294967295"
+  misfit = "takes HOST=SECOND, with a second from 0 to 604800"
 
   fn read(text: Str) -> HostTime? {
     (name, some(digits)) = text.cut_last('=') else return none
-    HostTime { name, second: try u32.of(try digits.to_int()) }
+    HostTime { name, second: try Second.of(try digits.to_int()) }
   }
 }
 
 data Faults {
-  seed: Seed = 1,                  // the same seed repeats a run
-  wake_within: u32 = 20,           // each host wakes at a random second up to this one
-  wake: List<HostTime>,            // wake this host at this second instead
-  crashes: u32 = 0,                // how many times a random host crashes
-  crash_within: u32 = 90,          // each of those comes at a random second up to this one
-  crash: List<HostTime>,           // also crash this host at this second
-  downtime: PositiveSeconds = 10,  // the longest that a crashed host stays off
-  loss: Percent = 10,              // the share of messages that are lost
-  duplicates: Percent = 5,         // the share of the others that arrive twice
-  delay: PositiveSeconds = 3,      // the longest that a message takes
-  timeout: u32 = 3600,             // give up this long after the last host is back
+  seed: Seed = 1,              // the same seed repeats a run
+  wake_within: Second = 20,    // each host wakes at a random second up to this one
+  wake: List<HostTime>,        // wake this host at this second instead
+  crashes: CrashCount = 0,     // how many times a random host crashes
+  crash_within: Second = 90,   // each of those comes at a random second up to this one
+  crash: List<HostTime>,       // also crash this host at this second
+  downtime: Downtime = 10,     // the longest that a crashed host stays off
+  loss: Percent = 10,          // the share of messages that are lost
+  duplicates: Percent = 5,     // the share of the others that arrive twice
+  delay: PositiveSeconds = 3,  // the longest that a message takes
+  timeout: u32 = 3600,         // give up this long after the last host is back
 }
 
 Options is cli.Cli { command as "COMMAND" }
@@ -79,15 +79,17 @@ table exit_code(verdict: Verdict) -> u8 {
   :timed_out => 3
 }
 
+const max_site_bytes = 67_108_864
+
 fn read_site(path: Path) -> Site {
-  bytes = io.read(path) catch e { fail Failure.refused("{e}") }
+  bytes = io.read(path, max_site_bytes) catch e { fail Failure.refused("{e}") }
   site_file.parse(bytes) catch e { fail Failure.refused(e.message) }
 }
 
 fn find_hosts(described: Site, times: [HostTime]) -> List<(HostId, Second)> {
   times.map(time => {
     host = described.host_named(time.name) else fail Failure.refused("no host is named {time.name}")
-    (host, Second(time.second))
+    (host, time.second)
   })
 }
 

@@ -6,9 +6,9 @@ import ./site { HostId, Site }
 pub data Outage { host: HostId, from: Int, until: Int }
 
 // A run lasts until every outage is over, and holds them all in memory. So no time is over a week.
-pub type Second = u32 where it <= 604_800
-pub type Downtime = u32 where 1 <= it <= 604_800
-pub type CrashCount = u32 where it <= 1_000_000
+pub type Second = Int where 0 <= it <= 604_800
+pub type Downtime = Int where 1 <= it <= 604_800
+pub type CrashCount = Int where 0 <= it <= 1_000_000
 
 pub data Incident {
   wake_within: Second = 0,
@@ -23,10 +23,10 @@ pub fn Incident.draw_outages(self, site: Site, edit rng: Rng) -> List<Outage> {
   hosts = site.host_ids()
   var outages = hosts.map(host => {
     drawn = rng.between(0, @wake_within)
-    Outage { host, from: 0, until: @wakes.get(host).map(second => Int(second)) else drawn }
+    Outage { host, from: 0, until: @wakes.get(host) else drawn }
   })
 
-  var crashes = @crashes.map(((host, second)) => (host, Int(second)))
+  var crashes = copy @crashes
   for _ in 0..@random_crashes {
     host = rng.choice(hosts) else break
     crashes.push((host, rng.between(0, @crash_within)))

@@ -22,7 +22,7 @@ test "a host is on exactly when no outage covers it" (spans: List<(Bool, u8, u8)
 test "set times are kept, and drawn ones stay in range" (seed: u32) {
   incident = Incident {
     wake_within: 5,
-    wakes: Map.of_pairs([(HostId(1), u32(70))]),
+    wakes: Map.of_pairs([(HostId(1), Second(70))]),
     random_crashes: 1,
     crash_within: 9,
     crashes: [(HostId(0), 80)],

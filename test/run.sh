@@ -52,3 +52,16 @@ empty_site_of() {
 empty_site_of 67108865 > over.json
 expect_exit 2 "$PROGRAM" plan over.json
 expect_text err 'over.json'
+
+expect_exit 2 sh -c 'yes | "$PROGRAM" plan /dev/stdin'
+expect_text err '/dev/stdin'
+
+# The limits themselves are accepted.
+empty_site_of 67108864 > largest.json
+expect_exit 0 "$PROGRAM" plan largest.json
+
+echo '{"hosts": [{"name": "gate", "memory": 1, "disk": ["names"]}],
+  "services": [{"name": "names", "home": "gate", "memory": 1}]}' > one.json
+expect_exit 0 "$PROGRAM" run one.json --wake gate=604800 --crash gate=604800 \
+  --wake-within 604800 --crash-within 604800 --downtime 604800 --crashes 1000000
+expect_text out 'with 1 of 1 service home.'
