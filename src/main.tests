@@ -594,3 +594,60 @@ test "every time and count of an incident is accepted up to its limit, and no fu
     expect run_command("{command} x {option} {prefix}{limit}").stderr.contains("no such file")
   })
 }
+
+test "a service that holds no memory isn't stopped to free some" with scenarios {
+  with_tool(() => {
+    write_file(
+      "site",
+      """
+        \{"hosts": [
+          \{"name": "gate", "memory": 1536, "disk": ["names", "store"]},
+          \{"name": "office", "memory": 1024, "disk": ["names", "wiki", "probe"]}],
+         "services": [
+          \{"name": "names", "home": "gate", "memory": 1024, "needs": ["store"],
+           "emergency": \{"memory": 256, "needs": []}},
+          \{"name": "store", "home": "gate", "memory": 512, "needs": ["names"]},
+          \{"name": "wiki", "home": "office", "memory": 1024},
+          \{"name": "probe", "home": "office", "memory": 0, "needs": ["wiki"]}]}
+        """,
+    )
+
+    expect run_command("run site {calm} --downtime 1 --crash gate=40") == CommandResult {
+      stdout: """
+         0s  gate                  wakes
+         0s  office                wakes
+         1s  office   256/1024 MB  starts temporary names
+         4s  office                temporary names is ready
+         5s  gate     512/1536 MB  starts store, using temporary names on office
+         8s  gate                  store is ready
+         9s  gate    1536/1536 MB  starts names, using store on gate
+        12s  gate                  names is ready
+        13s  gate                  switches store to names on gate
+        13s  office                begins the handover of temporary names
+        15s  office     0/1024 MB  retires temporary names
+        16s  office  1024/1024 MB  starts wiki
+        19s  office                wiki is ready
+        20s  office                starts probe, using wiki on office
+        23s  office                probe is ready
+        40s  gate       0/1536 MB  crashes
+        41s  gate                  wakes
+        57s  office     0/1024 MB  stops wiki for now, to free memory
+        58s  office   256/1024 MB  starts temporary names
+        61s  office                temporary names is ready
+        62s  gate     512/1536 MB  starts store, using temporary names on office
+        65s  gate                  store is ready
+        66s  gate    1536/1536 MB  starts names, using store on gate
+        69s  gate                  names is ready
+        70s  gate                  switches store to names on gate
+        70s  office                begins the handover of temporary names
+        72s  office     0/1024 MB  retires temporary names
+        73s  office  1024/1024 MB  starts wiki
+        76s  office                wiki is ready
+
+        Messages: 153 sent, 0 lost, 0 duplicated.
+        Settled after 76s, with 4 of 4 services home.
+
+        """,
+    }
+  })
+}

@@ -160,6 +160,13 @@ pub fn Node.tick(edit self) -> Output {
     }
   }
 
+  // And it stops only if that frees some memory.
+  claim every at, slot in @slots {
+    if not slot.is_temporary() and (old @slots)[at].is_running() and not slot.is_running() {
+      slot.duty.memory > 0
+    }
+  }
+
   claim every at, slot in @slots {
     @crowded_seconds[at] == 0
       or (@crowded_seconds[at] == (old @crowded_seconds)[at] + 1
@@ -217,6 +224,8 @@ fn Node.choose_eviction(edit self, is_entitled: [Bool], free: Int) -> Int? {
   claim if result is not none {
     any seconds in @crowded_seconds { seconds > 15 }
   }
+
+  claim if result is some(at) { @slots.get(at) is some(slot) and slot.memory_in_use() > 0 }
 
   var victim: Int? = none
   for at, slot in @slots {
