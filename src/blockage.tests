@@ -112,6 +112,14 @@ test "where loops compete for a host, room is blamed only if the new plan would 
   expect first_obstacle(rivals(3)) == :not_enough_alone
 }
 
+test "where they tie, room is blamed just if the new plan would favor this one" {
+  site = samples.shuffled(rivals(1), each(0..20))
+  subject = samples.service_named(site, "names")
+  link = explained(site).loops.flat_map(links => links).first_where(link => link.service == subject)
+  is_favored = planner.plan(samples.with_room_for(site, subject)).order.has(site.permanent(subject))
+  expect link?.obstacle == if is_favored { :no_room } else { :not_enough_alone }
+}
+
 test "each of many unrelated loops is judged by its own rivals" {
   site = samples.joined(List.filled_by(40, at => rivals(at % 2 * 3)))
   obstacles = explained(site).loops.map(links => links[0].obstacle)

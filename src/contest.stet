@@ -83,6 +83,8 @@ fn State.outlook(
   }
 
   var contested = Set.of(demand.keys().filter(host => demand[host] > @free[host]))
+
+  // A service that's passed over has to stay in one group with the handovers that it waits for.
   for service in @passed_over { contested.add(site.services[service].home) }
   Outlook { hope, open, contested }
 }

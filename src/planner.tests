@@ -172,6 +172,43 @@ test "of 40 services that nothing needs, the smallest get home without a long se
   expect not found.is_cut_short
 }
 
+test "so do the best of 40 services that others need" (seed: u32) {
+  var rng = random.new(seed)
+  sizes = List.filled_by(40, _ => rng.between(20, 200))
+  lent = rng.between(1, sizes.sum())
+  spread = rng.below(4)
+  readers = sizes.map(_ => 1 + rng.between(-min(spread, 1), spread))
+
+  var site = full_office(sizes, lent)
+  for at, count in readers {
+    for _ in 0..count {
+      site.hosts[0].disk.add(ServiceId(site.services.size))
+      site.services.push(Service {
+        ..site.services[0],
+        normal: Mode { memory: 0, needs: [ServiceId(1 + at)] },
+        emergency: none,
+      })
+    }
+  }
+
+  // The least memory that brings each number of services home, by the usual knapsack table.
+  var least = [0] + List.filled(site.services.size, sizes.sum())
+  for at, size in sizes {
+    for count in reverse 1 + readers[at]..least.size {
+      least[count] = min(least[count], least[count - 1 - readers[at]] + size)
+    }
+  }
+
+  found = plan(site)
+  expect recovered(found) == least.find_last_where(memory => memory + lent <= sizes.sum())
+  expect not found.is_cut_short
+}
+
+test "a search that's cut short still gives the best plan that it found" {
+  found = plan(full_office([6, 2, 2, 2], 6), effort: 0)
+  expect found.is_cut_short and recovered(found) == 3
+}
+
 test "a plan can't do without any of its temporary copies" (seed: u32) {
   for variation in 0..50 {
     site = samples.tangled(Int(seed) * 50 + variation)

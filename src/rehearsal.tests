@@ -1,3 +1,4 @@
+import random
 import ./samples
 import ./site { Mode, Site }
 import ./site_file
@@ -154,6 +155,24 @@ test "no choice of services to leave out loses less than the least loss" (
     left_out = bids.filter(bid => (choice >> Int(bid.service)) % 2 == 1)
     if left_out.sum(bid => bid.memory) >= shortfall {
       expect left_out.sum(bid => bid.stake) >= least_loss(bids, shortfall)
+    }
+  }
+}
+
+test "the best schedule is still found when there's one just short of it to beat" (seed: u32) {
+  var rng = random.new(seed)
+  for variation in 0..20 {
+    survey = narrow_refuges(Survey(samples.strained(Int(seed) * 20 + variation, 14)))
+    for contest in divide(survey).1 {
+      var placements = Placements.filled(survey.site.services, :nowhere)
+      for service in contest.services {
+        if rng.choice(survey.refuges[service]) is some(host) { placements[service] = :on(host) }
+      }
+
+      var effort = Effort.new(Int.max_value())
+      best = contest.rehearse(survey, placements, -1, edit effort)?.recovered else continue
+      expect contest.rehearse(survey, placements, best - 1, edit effort)?.recovered == best
+      expect contest.rehearse(survey, placements, best, edit effort) is none
     }
   }
 }
