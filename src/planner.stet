@@ -60,13 +60,16 @@ pub fn plan(site: Site, effort: Int = default_effort) -> Plan {
   // Some services are down for lack of memory, and that search didn't weigh which ones. A tie goes
   // the new way, since that's the way that `lacks_only_room` foresees.
   weighed = weigh_contests(survey, effort)
-  is_better = if weighed.is_cut_short {
+  is_preferred = if weighed.is_cut_short {
     count_home(weighed.order) > best.recovered
   } else {
     at_home(weighed.order) != at_home(best.order)
   }
 
-  if is_better { weighed } else { Plan { ..weighed, order: best.order } }
+  // If the first search finished, it did show that at least one of them has to stay down.
+  ceiling = if search.effort.ran_out { search.ceiling } else { search.ceiling - 1 }
+  order = if is_preferred { weighed.order } else { best.order }
+  Plan { order, is_cut_short: weighed.is_cut_short and count_home(order) < ceiling, effort }
 }
 
 // Brings the most services home. Small contests go first, so that a hard one can't starve them.

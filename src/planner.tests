@@ -209,6 +209,22 @@ test "a search that's cut short still gives the best plan that it found" {
   expect found.is_cut_short and recovered(found) == 3
 }
 
+test "a plan that's one short of a site that can't recover in full isn't cut short" {
+  // Every service needs every other, so any one of them may be the one that stays down.
+  var site = unrelated_loops(1, 0)
+  ids = List.filled_by(6, at => ServiceId(at))
+  site.hosts[0] = Host { name: "h", memory: 24, disk: Set.of(ids) }
+  site.services = ids.map(_ => Service {
+    ..site.services[0],
+    normal: Mode { memory: 4, needs: ids },
+    emergency: Mode { memory: 1, needs: [] },
+  })
+
+  found = plan(site, effort: 400)
+  expect weigh_contests(Survey(site), found.effort).is_cut_short
+  expect recovered(found) == 5 and not found.is_cut_short
+}
+
 test "a plan can't do without any of its temporary copies" (seed: u32) {
   for variation in 0..50 {
     site = samples.tangled(Int(seed) * 50 + variation)
