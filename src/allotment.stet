@@ -50,7 +50,7 @@ fn best_schedule(
   schedule
 }
 
-// Follows the ranking. If that may not be the best, it tries starting the first service now, and
+// Follows the ranking. If that may not be the best, it tries starting one service now, and
 // passing it over until a handover frees memory on its host. That leaves out no better plan: until
 // then the host only fills up, so any earlier start might as well be now.
 fn best_for_group(
@@ -62,7 +62,6 @@ fn best_for_group(
 ) -> Schedule? {
   var ranked = copy state
   ranked.spread(stage, ranking.services, _ => true)
-  first = ranked.schedule.order.first()?.service
   var best: Schedule? = if ranked.schedule.recovered > to_beat {
     take ranked.schedule
   } else {
@@ -73,13 +72,24 @@ fn best_for_group(
     bar = best?.recovered else to_beat
     if bar >= ranking.ceiling or not effort.try_spend() { break }
 
-    service = first else panic("a group with any hope has a service that can start")
+    service = state.next_choice(stage, ranking)
     var next = copy state
     if starts_now { _ = next.go_home(stage, service) } else { next.passed_over.add(service) }
     best = best_schedule(stage, next, ranking.services, bar, edit effort) else best
   }
 
   best
+}
+
+// The services that nothing waits for come last, since the ranking alone is right for those.
+fn State.next_choice(self, stage: Stage, ranking: Ranking) -> ServiceId {
+  ready = ranking.services.keys().filter(service => @can_go_home(stage, service, :whatever_fits))
+  awaited = ready.first_where(service => {
+    stage.placements[service] is :on(_)
+      or stage.survey.dependents[service].any(client => ranking.services.has(client))
+  })
+
+  (awaited else ready.first()) else panic("a group with any hope has a service that can start")
 }
 
 // A group's services with the most promising first, and how many of them could get home at most.

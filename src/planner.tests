@@ -172,7 +172,9 @@ test "of 40 services that nothing needs, the smallest get home without a long se
   expect not found.is_cut_short
 }
 
-test "so do the best of 40 services that others need" (seed: u32) {
+test "of 40 services that others need, the best get home without running out of effort" (
+  seed: u32,
+) {
   var rng = random.new(seed)
   sizes = List.filled_by(40, _ => rng.between(20, 200))
   lent = rng.between(1, sizes.sum())
@@ -202,6 +204,24 @@ test "so do the best of 40 services that others need" (seed: u32) {
   found = plan(site)
   expect recovered(found) == least.find_last_where(memory => memory + lent <= sizes.sum())
   expect not found.is_cut_short
+}
+
+test "40 unneeded services don't drag out the choice of one that others need" (seed: u32) {
+  var rng = random.new(seed)
+  sizes = List.filled_by(40, _ => rng.between(20, 200))
+  (large, lent) = (rng.between(300, 1000), rng.between(1, sizes.sum()))
+  var site = full_office([large, 1, 1, 1] + sizes, lent)
+  for edit small in site.services[2..5] { small.normal.needs = [ServiceId(1)] }
+
+  room = large + 3 + sizes.sum() - lent
+  most = max(count_fitting(sizes, room), 1 + count_fitting([1, 1, 1] + sizes, room - large))
+  found = plan(site, effort: 50)
+  expect recovered(found) == most and not found.is_cut_short
+}
+
+fn count_fitting(sizes: [Int], room: Int) -> Int {
+  smallest = sizes.sorted()
+  List.filled_by(sizes.size, at => smallest[..at + 1].sum()).count(total => total <= room)
 }
 
 test "a search that's cut short still gives the best plan that it found" {
