@@ -2,22 +2,7 @@
 
 ## Open questions about the spec
 
-- **In a blocked site, who gets the memory that's left?** Where a temporary copy stays for good and
-  its host has room for only some of its own services, the first in the site file usually wins. With
-  room for either wiki or login, and 50 services that need login, 1 of 53 comes home if wiki is
-  listed first, and 51 if login is. The report doesn't say that there was a choice. The alternative
-  is to search for the greatest number, at some cost in `--effort`, or to let a site give
-  priorities.
-- **May a plan stop a permanent copy to lend its memory?** Hosts do so after a crash, but a plan
-  never does. Say that a fills its host, b needs a, and the temporary copy of x can only run on a's
-  host and can't hand over without b. Starting a and b, and then stopping a for a while, would
-  recover the site. It's reported as blocked for lack of room. The alternative is to plan such
-  stops.
-- **Does a service lack room if, given that room, it would still have to win other memory from a
-  rival?** The report says so in the cases that are listed below, which settle a tie either way. So
-  it can blame room though a new plan would favor the rival, or say "wouldn't be enough" though an
-  equally good plan would bring the service home. The alternative is a sentence that names the
-  rival.
+None.
 
 ## Rules that must always hold
 
@@ -34,6 +19,10 @@
    temporary copies.
 10. The report never says that a temporary copy wouldn't be enough when room for that copy alone
     would bring its service home.
+11. Unless the report says that the search was cut short, no plan within README.md's two limits on
+    memory brings more services home, in whatever order the file lists things.
+12. Any seed that `drill` names can be repeated by `run`.
+13. A service is stopped for memory only if stopping it frees some.
 
 ## Other rules that a user would notice
 
@@ -56,9 +45,10 @@
   service's own home.
 - Hosts with memory to spare are preferred for a temporary copy. Otherwise the host's own services
   wait until the handover, the last in the plan first.
-- In a blocked site, every service that can start beside the plan's copies does. Other copies, or
-  another order, may bring more home, even if the search wasn't cut short. A temporary copy whose
-  replacement is blocked stays for good.
+- In a blocked site, every service that can start beside the plan's copies does, even if the search
+  was cut short. A temporary copy whose replacement is blocked stays for good.
+- Between plans that bring equally many home, the choice may go either way, and may change with the
+  file's order. The same file and `--effort` always give the same plan.
 - A service is said to wait for memory only if it waits for nothing else, so one of a loop's "other
   waits" may not be shown.
 - One loop is shown for each group of services that wait for each other. The rest of the group is
@@ -67,12 +57,14 @@
   memory, with the other temporary copies planned afresh. That comes before any other reason, unless
   the copy already runs. Where it competes with other services for memory, it's enough that the
   planner would then bring it home, or that a plan is found that does so and recovers more services
-  than the present one.
+  than the present one. So where services tie for memory, the report may blame room or say that a
+  copy wouldn't be enough. It names no rival.
 - Each such question has an `--effort` of its own. If that runs out before room is ruled out, room
   is blamed.
-- If the planner runs out of `--effort` with services still down, it makes a few quick passes and
-  keeps the best plan. If some are down even then, the report says that the search was cut short,
-  since a better plan may exist. The exit code is still 1.
+- The planner first tries to get every service home, and then, if memory keeps some down, to get the
+  most home. Each search has an `--effort` of its own, and finishes with quick choices if that runs
+  out. The best plan is kept, and the report says that the search was cut short unless a better one
+  has been ruled out. The exit code is still 1.
 - A crash loses everything but the disk, which keeps fetched software. Disks never fill up.
 - A report of readiness counts for 20 seconds after the message that it answers was sent. So a
   service may start on a need that has just crashed, and recovery stalls while round trips take

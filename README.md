@@ -16,11 +16,25 @@ the recovery sequence, or the loop that stays blocked and why.
 and `run --help` lists the faults. The exit code is 0 if every service got home, 1 if some are
 blocked, 2 for bad input or lost output, 3 if a run timed out, and 4 if a bug broke a rule.
 
-One limit can make a recoverable site look blocked: two temporary copies never take turns with the
-same memory. Each has its memory set aside from the beginning until its handover, so a site that
-could only recover by taking turns is reported as blocked. So is one where a permanent copy would
-have to start first and then lend its memory. Apart from that, the report says so if the search for
-a plan ran out of `--effort`, which a crowded site of only ten services can do.
+In a blocked site, the plan brings home as many services as any plan can, and each counts as one.
+That's within two limits on memory, which can also make a recoverable site look blocked:
+
+- Two temporary copies never take turns with the same memory. Each has its memory set aside from the
+  beginning until its handover.
+- A plan never stops a permanent copy to lend its memory.
+
+If the search runs out of `--effort`, the report gives the best plan found and says that it was cut
+short. A crowded site of only ten services can do that, and so can many choices that hang together,
+as when they all wait for the same temporary copy.
+
+Input past these limits is refused:
+
+| What | At most |
+|-|-|
+| `--wake`, `--crash`, `--wake-within`, `--crash-within`, `--downtime` | 604,800 seconds (a week) |
+| `--crashes` | 1,000,000 |
+| `--seed`, and a drill's last seed | 72,057,594,037,927,936 |
+| The site file | 67,108,864 bytes |
 
 ## Describing a site
 
@@ -57,6 +71,9 @@ It says where the temporary copies go, and who comes first for each host's memor
 host follows the same rules (src/node.stet and src/slot.stet), and knows only its own duties, its
 disk and the messages that reach it.
 
+If memory keeps some services down, the planner splits the site into unrelated contests for memory
+(src/contest.stet), and searches each for the most that can get home (src/allotment.stet).
+
 Every second, a host sends its whole status to the hosts that it deals with. Each report echoes the
 last one heard from the receiver, which shows how recent it is and what its sender had seen. To hand
 over, a temporary copy first closes to new dependents. It stops once the replacement's host, and
@@ -87,7 +104,8 @@ and since it last booted.
 - Short of a crash, it stops a temporary copy only after hearing, in answers written since the
   handover began, that the replacement is ready and that none of the copy's client hosts uses it.
 - Short of a crash, it stops a permanent copy only if another copy has had its software and its
-  needs for 15 seconds, and doesn't fit beside the copies that run.
+  needs for 15 seconds, and doesn't fit beside the copies that run. The one that it stops always
+  holds some memory.
 - It gains software only from a package. It asks for one only from a copy that may supply it, and
   sends one only from a copy that's serving.
 - Every second it reports to each peer exactly which of its copies run and are ready, and which
@@ -120,16 +138,19 @@ Only tested:
 
 - The hosts reach all that the plan promises, on generated sites with short and long outages, and on
   a network that may replay any old message. That includes which copies give way for memory.
-- The planner recovers a whole site whenever brute force can, on small generated sites, under the
-  limit above on taking turns with memory.
+- Unless it's cut short, the planner brings home as many services as brute force can, on small
+  generated sites, under the two limits on memory above. The file's order doesn't change the number.
+- It isn't cut short by a full host of 40 services, or by 300 unrelated easy choices.
 - It recovers many unrelated loops, each with one temporary copy that fits, with an `--effort` in
   proportion to their number.
 - Every temporary copy in a plan helps some permanent copy to start.
 - A blocked loop is real and explains each of its services once, and the reports say what happened.
 - A service in a loop whose temporary copy doesn't run is said to lack room whenever room for that
   copy would bring it home.
+- Input is refused just past the limits above, and a seed that `drill` names can be repeated.
 
 A site of 200 hosts and 2,002 services is planned and simulated in under a second. Planning 10,000
 services that all have an emergency mode takes about 30 seconds, and explaining a single blocked
 loop of that many takes about 20. A thousand loops where memory rules out the planner's first choice
-of temporary copy take about 12.
+of temporary copy take about 12. Three hundred unrelated choices of who gets a host's memory take
+about 2, and three thousand about 25.
