@@ -15,14 +15,18 @@ None.
    crashing and enough messages get through.
 7. The report never calls a site recovered when it isn't, and a loop that it names is really there.
 8. A loop in the report explains each of its services exactly once.
-9. Every temporary copy in a plan helps some permanent copy to start, directly or through other
-   temporary copies.
+9. Every temporary copy in a plan, other than a stand-in, helps some permanent copy to start,
+   directly or through other temporary copies.
 10. The report never says that a temporary copy wouldn't be enough when room for that copy alone
     would bring its service home.
 11. Unless the report says that the search was cut short, no plan within README.md's two limits on
     memory brings more services home, in whatever order the file lists things.
 12. Any seed that `drill` names can be repeated by `run`.
 13. A service is stopped for memory only if stopping it frees some.
+14. Nothing runs on a dead host, and the living hosts never wait for one.
+15. A stand-in never keeps another service from getting home.
+16. Each line of `risks` agrees with `plan` for the same dead hosts.
+17. A lost service is in no loop, and isn't listed as blocked.
 
 ## Other rules that a user would notice
 
@@ -31,8 +35,15 @@ None.
   stop, and is started again when the loss is reported.
 - After a further crash, a temporary copy may need memory that has since gone back to the host's own
   services. Those are stopped for a while, since the loop would otherwise stay blocked for good.
-- Every host is taken to wake in the end. Recovery waits for a silent host and doesn't plan around
-  it. To plan without a host, take it out of the site file.
+- Every host that `--dead` doesn't name is taken to wake in the end. Recovery waits for a silent one
+  and doesn't plan around it.
+- A seed repeats a run only with the same dead hosts.
+- Stand-ins come last in the plan, and where they compete, the file's order comes first. Each goes
+  to a host that already has its software if it can, and among those to the one with the most room.
+- If a search was cut short, a stand-in may turn out to let a blocked service start. That service
+  then joins the plan, along with the copies that it needs, and the stand-ins are chosen again.
+- A blocked service that a stand-in serves no longer waits for it. It may be said to wait for the
+  memory that this stand-in holds, though it would stay down without the stand-in too.
 - A host sets aside memory for each of its temporary copies from the beginning until that copy's
   handover, so two never take turns with the same memory. A crash can call for the first again while
   the second may not stop, and both would be stuck.
@@ -69,8 +80,9 @@ None.
 - A report of readiness counts for 20 seconds after the message that it answers was sent. So a
   service may start on a need that has just crashed, and recovery stalls while round trips take
   longer than that.
-- A host that has just booted waits up to 10 seconds to hear from a service's home before it starts
-  a temporary copy. After it has heard that the service runs, silence alone never starts one.
+- A host that has just booted waits up to 10 seconds to hear from a service's home, unless that's
+  dead, before it starts a temporary copy. After it has heard that the service runs, silence alone
+  never starts one.
 - Each copy waits 15 seconds of its own for memory before permanent copies are stopped for it.
 - A handover waits for every host that might use the temporary copy, even one that's still off.
 - A run ends once every outage is over and every copy is in its final state. A crash of a host
