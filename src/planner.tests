@@ -281,6 +281,25 @@ test "where room is blamed, brute force gets the service home once it has that r
   }
 }
 
+test "a temporary copy goes elsewhere if its host is dead" {
+  var site = samples.factory()
+  site.hosts.push(Host { name: "spare", memory: 4096, disk: site.hosts[2].disk })
+  expect temporary_copies(site)[0] == "temporary names on spare"
+  expect temporary_copies(site.with_dead([HostId(4)]))[0] == "temporary names on office"
+}
+
+test "with dead hosts, a plan is sound and brings home as many as brute force can" (seed: u32) {
+  for variation in 0..6 {
+    site = samples.bereaved(Int(seed) * 6 + variation)
+    most = most_home(site, [], 0)
+    for effort in [0, 3, default_effort] {
+      found = plan(site, effort)
+      expect is_sound(site, found.order)
+      expect recovered(found) == most or (found.is_cut_short and effort < default_effort)
+    }
+  }
+}
+
 // What follows is a slow model, which shares no code with the planner.
 
 fn model_mode(site: Site, instance: Instance) -> Mode {
@@ -309,7 +328,8 @@ fn may_start(site: Site, temporaries: [Instance], started: [Instance], next: Ins
     .filter(holder => holder.host == next.host)
     .sum(holder => model_mode(site, holder).memory)
 
-  has_software
+  not site.hosts[next.host].is_dead
+    and has_software
     and has_needs
     and used <= site.hosts[next.host].memory
     and not has_kind(started, next.service, :permanent)

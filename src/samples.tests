@@ -147,6 +147,21 @@ pub fn strained(seed: Int, size: Int) -> Site {
   Site { hosts, services }
 }
 
+// A tangled or a strained site, with one of its hosts dead, and now and then more.
+pub fn bereaved(seed: Int) -> Site {
+  var rng = random.stream(seed, 1)
+  var site = if rng.chance(0.5) { tangled(seed) } else { strained(seed, rng.between(4, 7)) }
+  site.hosts.push(Host {
+    name: "spare",
+    memory: u32(rng.below(6)),
+    disk: Set.of(site.service_ids().filter(_ => rng.chance(0.6))),
+  })
+
+  victim = HostId(rng.below(site.hosts.size))
+  dead = site.host_ids().filter(host => host == victim or rng.chance(0.1))
+  site.with_dead(dead)
+}
+
 // Copies of `cramped`, with a host and its memory for each, that have nothing to do with each
 // other.
 pub fn many_cramped(memories: [Int]) -> Site { joined(memories.map(memory => cramped(memory))) }

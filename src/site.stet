@@ -6,7 +6,8 @@ pub type ServiceId = index of Site.services
 pub data Site { hosts: List<Host>, services: List<Service> }
 
 // Memory is in megabytes. Each service has one piece of software, which goes by the service's id.
-pub data Host { name: Text, memory: u32, disk: Set<ServiceId> }
+// A dead host never wakes, so it runs nothing and its disk is out of reach.
+pub data Host { name: Text, memory: u32, disk: Set<ServiceId>, is_dead: Bool = false }
 
 pub data Service {
   name: Text,
@@ -29,6 +30,18 @@ pub data Instance { service: ServiceId, host: HostId, kind: Kind }
 pub fn Site.host_ids(self) -> List<HostId> {
   List.filled_by(@hosts.size, at => HostId.at(@hosts, at))
 }
+
+pub fn Site.living_hosts(self) -> List<HostId> {
+  @host_ids().filter(host => not @hosts[host].is_dead)
+}
+
+pub fn Site.with_dead(take self, dead: [HostId]) -> Site {
+  for host in dead { @hosts[host].is_dead = true }
+  self
+}
+
+// A lost service can't get home, as its home is dead.
+pub fn Site.is_lost(self, service: ServiceId) -> Bool { @hosts[@services[service].home].is_dead }
 
 pub fn Site.service_ids(self) -> List<ServiceId> {
   List.filled_by(@services.size, at => ServiceId.at(@services, at))

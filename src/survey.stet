@@ -15,7 +15,8 @@ pub type Survey {
   // The services whose home this is.
   pub readonly residents: SideTable<HostId, List<ServiceId>>,
 
-  // The hosts that are large enough for a temporary copy, and have or might get its software.
+  // The living hosts that are large enough for a temporary copy, and have or might get its
+  // software.
   pub readonly refuges: SideTable<ServiceId, List<HostId>>,
 }
 
@@ -31,7 +32,7 @@ pub fn Survey.new(site: Site) -> Survey {
     prerequisites[id] = service.normal.needs + stores[id]
     if service.emergency is some(mode) {
       prerequisites[id].extend(mode.needs)
-      refuges[id] = site.host_ids().filter(host => {
+      refuges[id] = site.living_hosts().filter(host => {
         mode.memory <= site.hosts[host].memory
           and (site.hosts[host].disk.has(id) or not stores[id].is_empty())
       })
@@ -52,7 +53,8 @@ pub fn Survey.upstream(self, services: [ServiceId]) -> Set<ServiceId> {
   graph.reachable(services, service => @prerequisites[service])
 }
 
-// Whether the service's needs are up, and one of `hosts` has or can fetch its software.
+// Whether the service's needs are up, and one of `hosts` is alive and has or can fetch its
+// software.
 pub fn Survey.can_start(
   self,
   service: ServiceId,
@@ -61,6 +63,9 @@ pub fn Survey.can_start(
   is_up: fn(ServiceId) -> Bool,
 ) -> Bool {
   is_supplied = @stores[service].any(is_up)
-  hosts.any(host => is_supplied or @site.hosts[host].disk.has(service))
-    and @site.mode(service, kind).needs.all(is_up)
+  can_run = hosts.any(host => {
+    not @site.hosts[host].is_dead and (is_supplied or @site.hosts[host].disk.has(service))
+  })
+
+  can_run and @site.mode(service, kind).needs.all(is_up)
 }
