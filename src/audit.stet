@@ -7,6 +7,7 @@ import ./site { HostId, Instance, Mode, ServiceId, Site }
 const grace_seconds = 20
 
 pub table Breach     | description: Str {
+  dead_host          | "something happened on a dead host"
   no_software        | "a copy started without its software"
   bad_source         | "software came from a copy that couldn't supply it"
   unmet_need         | "a copy relied on one that wasn't ready for it"
@@ -63,6 +64,7 @@ type World {
 }
 
 fn World.apply(edit self, host: HostId, change: Change) {
+  if @site.hosts[host].is_dead { fail Breach.dead_host }
   if not @is_possible(host, change) { fail Breach.impossible_step }
 
   match change {

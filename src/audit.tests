@@ -195,3 +195,10 @@ test "software comes only from a store that supplies it, and that serves its ser
   expect breach_in(recovery[..2] + [(gate, :fetched(store.service, stand_in))], site) is none
   expect breach_in(recovery[..2] + [(gate, :fetched(wiki.service, stand_in))], site) == :bad_source
 }
+
+test "nothing may happen on a dead host" {
+  site = samples.cramped(6).with_dead([gate])
+  expect breach_in(recovery[..4], site) is none
+  expect breach_in(recovery, site) == :dead_host
+  expect breach_in([(gate, each(Change.woke, :crashed))], site) == :dead_host
+}

@@ -7,9 +7,9 @@ pub data Duty {
   memory: u32,
   startup_seconds: u32,
   needs: List<List<Instance>>,  // For each startup need, the copies that can meet it.
-  stores: List<Instance>,       // The copies that can supply its software.
-  replacement: Instance?,       // A temporary copy has one, even if it can never start.
-  clients: List<HostId>,        // For a temporary copy, the hosts that might rely on it.
+  stores: List<Instance>,  // The copies that can supply its software.
+  replacement: Instance?,  // A temporary copy has one, blocked or not, unless its home is dead.
+  clients: List<HostId>,  // For a temporary copy, the hosts that might rely on it.
 }
 
 pub data Charter {
@@ -41,11 +41,13 @@ pub spec fn follows_site(duty: Duty, site: Site, order: [Instance]) -> Bool {
   client = duty.instance.service
   service = site.services.get(Int(client)) else return false
   mode = mode_of(site, duty.instance) else return false
+  home = site.hosts.get(Int(service.home)) else return false
   home_copy = Instance { service: client, host: service.home, kind: :permanent }
+  is_replaceable = duty.instance.kind is :temporary and not home.is_dead
 
   duty.memory == mode.memory
     and duty.startup_seconds == service.startup_seconds
-    and duty.replacement == (if duty.instance.kind is :temporary { some(home_copy) } else { none })
+    and duty.replacement == (if is_replaceable { some(home_copy) } else { none })
     and duty.needs.size == mode.needs.size
     and every at, options in duty.needs {
       has_permanent_first(options) and every provider: Instance {
@@ -180,13 +182,14 @@ fn draft_duties(site: Site, order: [Instance]) -> List<Duty> {
       }
     }
 
+    is_replaceable = not site.is_lost(service) and instance.kind is :temporary
     Duty {
       instance,
       memory: mode.memory,
       startup_seconds: site.services[service].startup_seconds,
       needs: mode.needs.map(need => providers(site, copies[need], service)),
       stores: providers(site, suppliers, service),
-      replacement: if instance.kind is :temporary { site.permanent(service) } else { none },
+      replacement: if is_replaceable { site.permanent(service) } else { none },
       clients: [],
     }
   })

@@ -33,3 +33,14 @@ test "a host that might rely on a temporary copy is its client and its peer" (se
     }
   }
 }
+
+test "a dead host has no duties, and is nobody's peer, client or replacement" (seed: u32) {
+  site = samples.bereaved(Int(seed))
+  for charter in assign(site, planner.plan(site).order).items {
+    expect charter.duties.is_empty() or not site.hosts[charter.host].is_dead
+    awaited = charter.peers.keys()
+      + charter.duties.flat_map(duty => duty.clients)
+      + charter.duties.filter_map(duty => duty.replacement?.host)
+    expect not awaited.any(host => site.hosts[host].is_dead)
+  }
+}

@@ -48,8 +48,8 @@ fn Adversary.deliver(edit self, at: Int) {
 
 // Runs a few rounds with old messages mixed in. One host may crash first, or hear only old ones.
 fn Adversary.interfere(edit self) {
-  hosts = @site.host_ids()
-  victim = hosts[@rng.below(hosts.size)]
+  hosts = @site.living_hosts()
+  victim = @rng.choice(hosts) else return
   if @rng.chance(0.25) { @crash(victim) }
 
   (is_deaf, replays) = (@rng.chance(0.5), @rng.below(4))
@@ -77,7 +77,7 @@ fn Adversary.relent(edit self, seconds: Int) {
   var next = @fleet.sent.size
   for _ in 0..seconds {
     @now += 1
-    for host in @site.host_ids() { @tick(host) }
+    for host in @site.living_hosts() { @tick(host) }
     while next < @fleet.sent.size {
       @deliver(next)
       next += 1
@@ -91,6 +91,7 @@ test "no schedule breaks a rule, and the hosts recover from wherever it leaves t
     samples.cramped(6),
     samples.lending(),
     samples.tangled(Int(seed)),
+    samples.bereaved(Int(seed)),
   ] {
     order = planner.plan(site).order
     var adversary = Adversary { site, fleet: Fleet(site, order), rng: random.new(seed) }

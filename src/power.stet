@@ -1,4 +1,4 @@
-// When each host is off: before it wakes from the blackout, and after each further crash.
+// When each living host is off: before it wakes from the blackout, and after each further crash.
 import random { Rng }
 import ./site { HostId, Site }
 
@@ -20,7 +20,7 @@ pub data Incident {
 }
 
 pub fn Incident.draw_outages(self, site: Site, edit rng: Rng) -> List<Outage> {
-  hosts = site.host_ids()
+  hosts = site.living_hosts()
   var outages = hosts.map(host => {
     drawn = rng.between(0, @wake_within)
     Outage { host, from: 0, until: @wakes.get(host) else drawn }
@@ -43,7 +43,7 @@ pub fn Incident.draw_outages(self, site: Site, edit rng: Rng) -> List<Outage> {
 pub type Grid {
   pending: List<Edge>,  // The latest is first.
   active: SideTable<HostId, Int>,
-  pub readonly calm_from: Int,  // Every host is on from this second.
+  pub readonly calm_from: Int,  // Every living host is on from this second.
 }
 
 type Edge { second: Int, host: HostId, change: Int }

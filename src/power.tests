@@ -35,3 +35,13 @@ test "set times are kept, and drawn ones stay in range" (seed: u32) {
   expect set == Outage { host: HostId(0), from: 80, until: 81 }
   expect 0 <= drawn.from <= 9 and drawn.until == drawn.from + 1
 }
+
+test "outages fall only on living hosts, and all the random crashes still come" (seed: u32) {
+  incident = Incident { wake_within: 50, random_crashes: 20, crash_within: 9 }
+  var rng = random.new(seed)
+  outages = incident.draw_outages(samples.cramped(8).with_dead([HostId(0)]), edit rng)
+  expect outages.map(outage => outage.host) == List.filled(21, HostId(1))
+
+  deserted = samples.cramped(8).with_dead([HostId(0), HostId(1)])
+  expect incident.draw_outages(deserted, edit rng).is_empty()
+}

@@ -1,4 +1,4 @@
-// Runs a node on each host, a second at a time, through outages and an unreliable network.
+// Runs a node on each living host, a second at a time, through outages and an unreliable network.
 import random
 import ./audit
 import ./duties { Charter }
@@ -38,7 +38,9 @@ pub fn run(site: Site, order: [Instance], trial: Trial, seed: Seed) -> Run {
   var grid = Grid(site, trial.incident.draw_outages(site, edit rng))
   var cluster = Cluster {
     charters: duties.assign(site, order),
-    machines: SideTable.filled_by(site.hosts, host => :off(Disk { software: host.disk })),
+    machines: SideTable.filled_by(site.hosts, host => {
+      if host.is_dead { :dead } else { :off(Disk { software: host.disk }) }
+    }),
     network: Network(trial.conditions, random.stream(seed, 1)),
   }
 
@@ -59,7 +61,7 @@ pub fn run(site: Site, order: [Instance], trial: Trial, seed: Seed) -> Run {
   }
 }
 
-// What should be serving in the end. A temporary copy is, if its replacement is blocked.
+// What should be serving in the end. A temporary copy is, if its service is blocked or lost.
 fn lasting_copies(site: Site, order: [Instance]) -> Set<Instance> {
   planned = Set.of(order)
   Set.of(order.filter(instance => {
@@ -67,7 +69,7 @@ fn lasting_copies(site: Site, order: [Instance]) -> Set<Instance> {
   }))
 }
 
-type Machine = off(Disk) | on(Node)
+type Machine = dead | off(Disk) | on(Node)
 
 type Cluster {
   charters: SideTable<HostId, Charter>,
@@ -93,6 +95,7 @@ fn Cluster.step(edit self, grid: Grid) {
 
 fn Cluster.set_power(edit self, host: HostId, is_on: Bool) {
   match @machines[host] {
+    :dead => {}
     :off(disk) => if is_on {
       @machines[host] = :on(Node.boot(@charters[host], disk))
       @record(host, :woke)
@@ -116,6 +119,7 @@ fn Cluster.record(edit self, host: HostId, take change: Change) {
 fn Cluster.unsettled(self, lasting: Set<Instance>) -> List<Instance> {
   var unsettled = List<Instance>()
   for machine in @machines.items {
+    if machine is :dead { continue }
     :on(node) = machine else panic("every outage has ended")
     for slot in node.slots {
       is_settled = if lasting.has(slot.duty.instance) {

@@ -49,6 +49,15 @@ test "any site gets all that its plan promises, through crashes and lost message
   _ = expect_recovery(samples.tangled(Int(seed)), stormy, Int(seed))
 }
 
+test "any site does so with dead hosts, and a lost service's copy never gives way" (seed: u32) {
+  site = samples.bereaved(Int(seed))
+  for event in expect_recovery(site, stormy, Int(seed)).events {
+    if event.change is :began_handover(instance) | :retired(instance) | :evicted(instance) {
+      expect not site.is_lost(instance.service)
+    }
+  }
+}
+
 test "any site does so through outages that outlast a report, with slow services" (seed: u32) {
   var site = samples.tangled(Int(seed))
   for edit service in site.services { service.startup_seconds *= 8 }

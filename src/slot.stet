@@ -23,7 +23,7 @@ pub type Slot {
 pub fn Slot.new(take duty: Duty) -> Slot { Slot { duty } }
 
 pub fn Slot.is_running(self) -> Bool { @phase is not :stopped }
-pub fn Slot.is_temporary(self) -> Bool { @duty.replacement is not none }
+pub fn Slot.is_temporary(self) -> Bool { @duty.instance.kind is :temporary }
 
 pub fn Slot.memory_in_use(self) -> u32 {
   if @is_running() { @duty.memory } else { 0 }
@@ -50,7 +50,7 @@ pub spec fn may_retire(slot: Slot, view: View) -> Bool {
 
 // The rules for one second in the life of one copy.
 pub spec fn is_lawful(before: Slot, after: Slot, view: View, disk: Set<ServiceId>) -> Bool {
-  gives_way = before.duty.replacement is none and after.phase is :stopped
+  gives_way = before.duty.instance.kind is :permanent and after.phase is :stopped
   after.duty == before.duty
     and (gives_way or is_next_phase(before, after.phase, view, disk))
     and adopts_only_ready_providers(before, after, view)
@@ -101,7 +101,7 @@ spec fn describes(change: Change?, before: Slot, after: Slot) -> Bool {
   }
 }
 
-// A permanent copy is always wanted, and a temporary one until its replacement is known to run.
+// A copy is wanted until its replacement is known to run, and for good if it has none.
 pub fn Slot.is_wanted(self, view: View) -> Bool {
   replacement = @duty.replacement else return true
   view.was_running(replacement) != true
@@ -110,7 +110,9 @@ pub fn Slot.is_wanted(self, view: View) -> Bool {
 // Whether it would start now, if it had the memory.
 pub fn Slot.is_due(self, view: View, disk: Set<ServiceId>) -> Bool {
   claim if result { may_start(@duty, view, disk) }
-  claim if not @is_running() and not @is_temporary() { result == may_start(@duty, view, disk) }
+  claim if not @is_running() and @duty.replacement is none {
+    result == may_start(@duty, view, disk)
+  }
 
   is_listening = @duty.replacement is some(replacement)
     and view.was_running(replacement) is none

@@ -74,6 +74,11 @@ test "a temporary copy listens first, and then doesn't wait for a silent home" {
   expect not slot.is_due(view, full_disk)
 }
 
+test "a lost service's copy starts without listening, and is still a temporary one" {
+  slot = Slot(Duty { ..temporary_duty, replacement: none })
+  expect slot.is_due(View(1), full_disk) and slot.is_temporary()
+}
+
 test "a handover waits for new answers from the replacement and the dependents" {
   var slot = Slot { duty: temporary_duty, phase: :serving }, view = View(1)
 
