@@ -1,13 +1,17 @@
 // Explains why a plan leaves some services down.
 import graph { Graph }
 import ./planner { Plan }
-import ./site { Instance, Kind, ServiceId, Site }
+import ./site { HostId, Instance, Kind, ServiceId, Site }
 import ./survey { Survey }
 
 pub data Blockage {
-  waits: Map<ServiceId, List<Wait>>,  // For each service that stays down.
-  loops: List<List<Link>>,            // One for each group of services that wait for each other.
+  fates: Map<ServiceId, Fate> = Map(),  // For each lost service.
+  waits: Map<ServiceId, List<Wait>>,    // For each other service that stays down.
+  loops: List<List<Link>>,              // One for each group of services that wait for each other.
 }
+
+// Where a lost service's temporary copy runs, or why it has none.
+pub type Fate = runs_on(HostId) | no_emergency_mode | needs(ServiceId) | no_software | no_room
 
 pub type Wait =
   | need(ServiceId)
@@ -43,13 +47,18 @@ pub fn explain(site: Site, plan: Plan) -> Blockage {
     temporaries: plan.order.filter(instance => instance.kind is :temporary),
   }
 
-  blocked = site.service_ids().filter(service => not outcome.has(service, :permanent))
+  lost = site.service_ids().filter(service => site.is_lost(service))
+  fates = Map.of(lost, service => (service, outcome.fate(service)))
+  blocked = site.service_ids().filter(service => {
+    not site.is_lost(service) and not outcome.has(service, :permanent)
+  })
+
   waits = Map.of(blocked, service => (service, outcome.waits(service)))
   loops = find_loops(site, waits).map(members => {
     members.map(service => Link { service, obstacle: outcome.obstacle(service, members, waits) })
   })
 
-  Blockage { waits, loops }
+  Blockage { fates, waits, loops }
 }
 
 // Returns a shortest loop through the first service of each strongly connected component.
@@ -95,6 +104,25 @@ fn Outcome.is_supplied(self, service: ServiceId) -> Bool {
   @survey.stores[service].any(store => @is_up_for(store, service))
 }
 
+// Whether some living host has the software, or can fetch it.
+fn Outcome.is_obtainable(self, service: ServiceId) -> Bool {
+  is_supplied = @is_supplied(service)
+  @site.hosts.any(host => not host.is_dead and (is_supplied or host.disk.has(service)))
+}
+
+fn Outcome.fate(self, service: ServiceId) -> Fate {
+  if @temporaries.first_where(held => held.service == service) is some(running) {
+    return :runs_on(running.host)
+  }
+
+  mode = @site.services[service].emergency else return :no_emergency_mode
+  for need in mode.needs {
+    if not @is_up_for(need, service) { return :needs(need) }
+  }
+
+  if @is_obtainable(service) { :no_room } else { :no_software }
+}
+
 fn Outcome.waits(self, service: ServiceId) -> List<Wait> {
   home = @site.services[service].home
   unmet = @site.mode(service, :permanent).needs.filter(need => not @is_up_for(need, service))
@@ -135,9 +163,5 @@ fn Outcome.obstacle(
     if not @is_up_for(need, service) { return :also_needs(need) }
   }
 
-  if not @is_supplied(service) and not @site.hosts.any(host => host.disk.has(service)) {
-    return :no_software
-  }
-
-  :not_enough_alone
+  if @is_obtainable(service) { :not_enough_alone } else { :no_software }
 }

@@ -239,3 +239,48 @@ test "room is blamed there too when the effort runs out" (seed: u32) {
     }
   }
 }
+
+// Changes the roomy version of `samples.cramped` with gate dead, and returns the fate of names.
+fn fate_after(change: fn(edit Site)) -> Fate {
+  var site = samples.cramped(8).with_dead([HostId(1)])
+  change(edit site)
+  explained(site).fates[names]
+}
+
+test "each fate of a lost service is told from the others" {
+  expect fate_after(_ => {}) == :runs_on(HostId(0))
+  expect fate_after(site => site.services[names].emergency = none) == :no_emergency_mode
+  expect fate_after(site => site.services[names].emergency = Mode { memory: 9, needs: [] })
+    == :no_room
+  expect fate_after(site => {
+    site.services[names].emergency = Mode { memory: 9, needs: [wiki, names, store] }
+  }) == :needs(names)
+
+  expect fate_after(site => {
+    site.hosts[0].disk = Set.of([wiki, store])
+    site.hosts[1].disk = Set.of([names])
+  }) == :no_software
+}
+
+test "each service is home, lost or blocked, and no lost one is in a loop" (seed: u32) {
+  for variation in 0..20 {
+    site = samples.bereaved(Int(seed) * 20 + variation)
+    plan = planner.plan(site)
+    found = explain(site, plan)
+    for id: ServiceId, service in site.services {
+      is_lost = site.hosts[service.home].is_dead
+      expect found.fates.has(id) == is_lost
+      expect found.waits.has(id) == (not is_lost and not plan.order.has(site.permanent(id)))
+    }
+
+    expect found.loops.all(links => links.all(link => found.waits.has(link.service)))
+  }
+}
+
+test "room on a dead host, or software there, isn't what a loop lacks" {
+  var site = samples.cramped(8)
+  site.hosts[0].disk = Set.of([wiki, store])
+  site.hosts.push(Host { name: "spare", memory: u32(each(1, 9)), disk: Set.of([names]) })
+  expect explained(site.with_dead([HostId(2)])).loops[0][1]
+    == Link { service: names, obstacle: :no_software }
+}

@@ -1,6 +1,6 @@
 // Puts plans and runs into words.
 import unicode
-import ./blockage { Link, Wait }
+import ./blockage { Fate, Link, Wait }
 import ./history { Change, Event }
 import ./planner { Plan }
 import ./simulation { Run, Seed, Verdict }
@@ -126,7 +126,7 @@ fn describe_change(site: Site, change: Change) -> Text {
 // Explains any services that the plan leaves down.
 fn describe_blockage(site: Site, plan: Plan) -> List<List<Text>> {
   found = blockage.explain(site, plan)
-  var sections = List<List<Text>>(), listed = Set<ServiceId>()
+  var sections = describe_losses(site, found.fates), listed = Set<ServiceId>()
   for links in found.loops {
     names = links.map(link => site.services[link.service].name)
     var lines: List<Text> = ["Blocked loop: {names.join(" -> ")} -> {names[0]}"]
@@ -153,6 +153,31 @@ fn describe_blockage(site: Site, plan: Plan) -> List<List<Text>> {
   }
 
   sections
+}
+
+// A section for each dead host that has services.
+fn describe_losses(site: Site, fates: Map<ServiceId, Fate>) -> List<List<Text>> {
+  lost = fates.keys().group_by(service => site.services[service].home)
+  site.host_ids().filter_map(host => {
+    lines = (try lost.get(host)).map(service => describe_fate(site, service, fates[service]))
+    heading: Text = "Lost with {site.hosts[host].name}:"
+    [heading] + lines
+  })
+}
+
+fn describe_fate(site: Site, service: ServiceId, fate: Fate) -> Text {
+  state: Text = match fate {
+    :runs_on(host) => "runs on {site.hosts[host].name} in emergency mode"
+    :no_emergency_mode => "is down, as it has no emergency mode"
+    :needs(need) => "is down, as its emergency mode needs {site.services[need].name}"
+    :no_software => "is down, as no living host can get its software"
+    :no_room => {
+      memory = site.mode(service, :temporary).memory
+      "is down, as no host that could run it can spare {memory} MB"
+    }
+  }
+
+  "  {site.services[service].name} {state}."
 }
 
 fn describe_waits(site: Site, service: ServiceId, waits: [Wait]) -> Text {

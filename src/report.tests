@@ -3,6 +3,7 @@ import ./planner
 import ./power { Incident }
 import ./samples
 import ./simulation { Trial }
+import ./site { Host }
 import ./site_file
 
 // The services of `samples.cramped`.
@@ -146,4 +147,22 @@ test "a plan fetches each piece of software that a host lacks, and just once" (s
 
     expect fetches == Set.of(lacking).keys()
   }
+}
+
+test "each dead host that has services gets a section, in the file's order" {
+  var site = samples.cramped(8)
+  site.services[wiki].home = HostId(1)
+  site.hosts.push(Host { name: "spare", memory: 9, disk: Set() })
+  deserted = site.with_dead(site.host_ids())
+  expect describe_plan(deserted, planner.plan(deserted)) == """
+    Lost with depot:
+      store is down, as it has no emergency mode.
+
+    Lost with gate:
+      wiki is down, as it has no emergency mode.
+      names is down, as no living host can get its software.
+
+    The plan brings 0 of 3 services home.
+
+    """
 }
