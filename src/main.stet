@@ -12,6 +12,7 @@ import ./site_file
 // Brings a site's services back after a blackout, on simulated hosts.
 data Options {
   effort: u32 = planner.default_effort,  // how many alternatives the planner may try
+  dead: List<Text>,                      // this host never wakes, and the others know it
   command: Command,
 }
 
@@ -56,7 +57,7 @@ data Faults {
   timeout: u32 = 3600,         // give up this long after the last host is back
 }
 
-Options is cli.Cli { command as "COMMAND" }
+Options is cli.Cli { dead as "--dead HOST", command as "COMMAND" }
 
 Faults is cli.Cli {
   wake_within as "--wake-within SECONDS"
@@ -81,14 +82,24 @@ table exit_code(verdict: Verdict) -> u8 {
 
 const max_site_bytes = 67_108_864
 
-fn read_site(path: Path) -> Site {
+fn read_site(path: Path, dead: [Text]) -> Site {
   bytes = io.read(path, max_site_bytes) catch e { fail Failure.refused("{e}") }
-  site_file.parse(bytes) catch e { fail Failure.refused(e.message) }
+  described = site_file.parse(bytes) catch e { fail Failure.refused(e.message) }
+  hosts = dead.map(name => find_host(described, name))
+  described.with_dead(hosts)
+}
+
+fn find_host(described: Site, name: Str) -> HostId {
+  described.host_named(name) else fail Failure.refused("no host is named {name}")
 }
 
 fn find_hosts(described: Site, times: [HostTime]) -> List<(HostId, Second)> {
   times.map(time => {
-    host = described.host_named(time.name) else fail Failure.refused("no host is named {time.name}")
+    host = find_host(described, time.name)
+    if described.hosts[host].is_dead {
+      fail Failure.refused("{time.name} is dead, so it can't wake or crash")
+    }
+
     (host, time.second)
   })
 }
@@ -120,7 +131,7 @@ fn simulate_once(described: Site, plan: Plan, trial: Trial, seed: Seed) -> Run {
 fn answer(options: Options) -> Answer {
   match options.command {
     :plan(file) => {
-      described = read_site(file.path())
+      described = read_site(file.path(), options.dead)
       plan = planner.plan(described, options.effort)
       Answer {
         text: report.describe_plan(described, plan),
@@ -128,7 +139,7 @@ fn answer(options: Options) -> Answer {
       }
     }
     :run(file, faults) => {
-      described = read_site(file.path())
+      described = read_site(file.path(), options.dead)
       trial = faults.trial(described)
       plan = planner.plan(described, options.effort)
       run = simulate_once(described, plan, trial, faults.seed)
@@ -141,7 +152,7 @@ fn answer(options: Options) -> Answer {
         )
       }
 
-      described = read_site(file.path())
+      described = read_site(file.path(), options.dead)
       trial = faults.trial(described)
       plan = planner.plan(described, options.effort)
       results = List.filled_by(drill.runs, at => {
