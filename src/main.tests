@@ -870,3 +870,48 @@ test "every host may be dead" with scenarios {
     }
   })
 }
+
+test "lost services get stand-ins where they can, and a reason where they can't" with scenarios {
+  with_tool(() => {
+    write_file(
+      "site",
+      """
+        \{"hosts": [
+          \{"name": "gate", "memory": 512, "disk": ["mail"]},
+          \{"name": "floor", "memory": 4096, "disk": ["orders", "labels", "print", "badges"]},
+          \{"name": "office", "memory": 1024, "disk": ["login", "orders", "labels", "print", "badges"]}],
+         "services": [
+          \{"name": "login", "home": "office", "memory": 512},
+          \{"name": "labels", "home": "floor", "memory": 1024,
+           "emergency": \{"memory": 256, "needs": ["orders"]}},
+          \{"name": "orders", "home": "floor", "memory": 1024, "needs": ["login"],
+           "emergency": \{"memory": 256}},
+          \{"name": "print", "home": "floor", "memory": 1024, "emergency": \{"memory": 513}},
+          \{"name": "badges", "home": "floor", "memory": 1024,
+           "emergency": \{"memory": 0, "needs": ["login", "print", "mail"]}},
+          \{"name": "mail", "home": "gate", "memory": 512, "emergency": \{"memory": 0}}]}
+        """,
+    )
+
+    expect run_command("plan site --dead floor --dead gate --dead floor") == CommandResult {
+      exit_code: 1,
+      stdout: """
+        1. Start login on office (512 MB)
+        2. Start temporary orders on office (256 MB)
+        3. Start temporary labels on office (256 MB)
+
+        Lost with gate:
+          mail is down, as no living host can get its software.
+
+        Lost with floor:
+          labels runs on office in emergency mode.
+          orders runs on office in emergency mode.
+          print is down, as no host that could run it can spare 513 MB.
+          badges is down, as its emergency mode needs print.
+
+        The plan brings 1 of 6 services home.
+
+        """,
+    }
+  })
+}

@@ -4,6 +4,7 @@
 // of that. There's no coordinator, which would itself need services that are down.
 import ./rehearsal { Contest, Effort, Placement, Placements, Schedule }
 import ./site { HostId, Instance, Mode, ServiceId, Site }
+import ./stand_ins
 import ./survey { Survey }
 
 // Placing copies is a packing problem, so a crowded site could otherwise take years.
@@ -54,7 +55,8 @@ pub fn plan(site: Site, effort: Int = default_effort) -> Plan {
   }
 
   if best.recovered == search.ceiling {
-    return Plan { order: best.order, is_cut_short: false, effort }
+    order = best.order + stand_ins.choose(survey, best.order)
+    return Plan { order, is_cut_short: false, effort }
   }
 
   // Some services are down for lack of memory, and that search didn't weigh which ones. A tie goes
@@ -69,7 +71,8 @@ pub fn plan(site: Site, effort: Int = default_effort) -> Plan {
   // If the first search finished, it did show that at least one of them has to stay down.
   ceiling = if search.effort.ran_out { search.ceiling } else { search.ceiling - 1 }
   order = if is_preferred { weighed.order } else { best.order }
-  Plan { order, is_cut_short: weighed.is_cut_short and count_home(order) < ceiling, effort }
+  is_cut_short = weighed.is_cut_short and count_home(order) < ceiling
+  Plan { order: order + stand_ins.choose(survey, order), is_cut_short, effort }
 }
 
 // Brings the most services home. Small contests go first, so that a hard one can't starve them.

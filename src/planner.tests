@@ -300,6 +300,35 @@ test "with dead hosts, a plan is sound and brings home as many as brute force ca
   }
 }
 
+// Splits a plan after its last permanent copy. What follows that can't help one, so it's stand-ins.
+fn split_off_stand_ins(order: [Instance]) -> (List<Instance>, List<Instance>) {
+  end = (order.find_last_where(instance => instance.kind is :permanent) else -1) + 1
+  (order[..end], order[end..])
+}
+
+test "only stand-ins help nothing, each fits beside every copy, and no more would" (seed: u32) {
+  for variation in 0..50 {
+    site = samples.bereaved(Int(seed) * 50 + variation)
+    for effort in [0, default_effort] {
+      order = plan(site, effort).order
+      expect is_sound(site, order)
+
+      (rest, added) = split_off_stand_ins(order)
+      for temporary in rest.filter(instance => instance.kind is :temporary) {
+        expect not is_sound(site, rest.filter(instance => instance != temporary))
+      }
+
+      expect added.all(stand_in => may_stand_in(site, order, stand_in))
+      for service in site.service_ids() {
+        for host in site.host_ids() {
+          another = Instance { service, host, kind: :temporary }
+          expect not may_stand_in(site, order + [another], another)
+        }
+      }
+    }
+  }
+}
+
 // What follows is a slow model, which shares no code with the planner.
 
 fn model_mode(site: Site, instance: Instance) -> Mode {
@@ -344,6 +373,16 @@ fn is_sound(site: Site, order: [Instance]) -> Bool {
   }
 
   true
+}
+
+// Whether `stand_in`, which is in `order`, may be one.
+fn may_stand_in(site: Site, order: [Instance], stand_in: Instance) -> Bool {
+  service = site.services[stand_in.service]
+  neighbors = order.filter(instance => instance.host == stand_in.host)
+  site.hosts[service.home].is_dead
+    and service.emergency is not none
+    and neighbors.sum(other => model_mode(site, other).memory) <= site.hosts[stand_in.host].memory
+    and is_sound(site, order)
 }
 
 // Whether all of `wanted` can get home. Tries every placement of the services from `first` on, and

@@ -1,0 +1,35 @@
+// Gives temporary copies to the lost services that a plan has no need of.
+import ./site { HostId, Instance, ServiceId }
+import ./survey { Survey }
+
+// The stand-ins that can follow `order`, in an order in which they can start. Each fits beside all
+// of its host's copies at once, so no copy ever has to wait for its memory.
+pub fn choose(survey: Survey, order: [Instance]) -> List<Instance> {
+  site = survey.site
+  var room = SideTable<HostId, Int>.filled_by(site.hosts, host => Int(host.memory))
+  for instance in order {
+    room[instance.host] -= site.mode(instance.service, instance.kind).memory
+  }
+
+  // A permanent copy comes after its temporary one, and so takes its place here.
+  var kinds = Map.of(order, instance => (instance.service, instance.kind))
+  var chosen = List<Instance>(), candidates = site.service_ids(), next = 0
+  while candidates.get(next) is some(service) {
+    next += 1
+    if not site.is_lost(service) or kinds.has(service) { continue }
+    mode = site.services[service].emergency else continue
+    hosts = site.living_hosts().filter(host => {
+      mode.memory <= room[host] and survey.can_start(service, :temporary, [host], provider => {
+        kinds.get(provider) is some(kind) and site.mode(provider, kind).is_open_to(service)
+      })
+    })
+
+    host = hosts.min_by(host => (not site.hosts[host].disk.has(service), -room[host])) else continue
+    chosen.push(Instance { service, host, kind: :temporary })
+    room[host] -= mode.memory
+    kinds[service] = :temporary
+    candidates.extend(survey.dependents[service])
+  }
+
+  chosen
+}
