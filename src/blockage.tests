@@ -284,3 +284,27 @@ test "room on a dead host, or software there, isn't what a loop lacks" {
   expect explained(site.with_dead([HostId(2)])).loops[0][1]
     == Link { service: names, obstacle: :no_software }
 }
+
+test "room is blamed there too when hosts are dead, and waits for memory are real" (seed: u32) {
+  for variation in 0..50 {
+    site = samples.bereaved(Int(seed) * 50 + variation)
+    for effort in [0, planner.default_effort] {
+      plan = planner.plan(site, effort)
+      found = explain(site, plan)
+      for service, waits in found.waits {
+        if waits is [:memory(_)] {
+          free = free_memory(site, plan.order, site.services[service].home)
+          expect free < site.services[service].normal.memory
+        }
+      }
+
+      for link in found.loops.flat_map(links => links) {
+        if plan.order.any(instance => instance.service == link.service) { continue }
+        roomy = samples.with_room_for(site, link.service)
+        if planner.plan(roomy, effort).order.has(site.permanent(link.service)) {
+          expect link.obstacle is :no_room
+        }
+      }
+    }
+  }
+}

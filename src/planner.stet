@@ -70,7 +70,8 @@ pub fn plan(site: Site, effort: Int = default_effort) -> Plan {
 
   // If the first search finished, it did show that at least one of them has to stay down.
   ceiling = if search.effort.ran_out { search.ceiling } else { search.ceiling - 1 }
-  order = if is_preferred { weighed.order } else { best.order }
+  var order = if is_preferred { weighed.order } else { best.order }
+  if weighed.is_cut_short { order = stand_ins.put_to_use(survey, order) }
   is_cut_short = weighed.is_cut_short and count_home(order) < ceiling
   Plan { order: order + stand_ins.choose(survey, order), is_cut_short, effort }
 }

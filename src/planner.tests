@@ -3,6 +3,7 @@ import random
 import ./blockage
 import ./samples
 import ./site { Host, Kind, Mode, Service }
+import ./site_file
 
 fn temporary_copies(site: Site) -> List<Text> {
   plan(site).order
@@ -327,6 +328,42 @@ test "only stand-ins help nothing, each fits beside every copy, and no more woul
       }
     }
   }
+}
+
+test "no service is left down that could start with the help of some stand-ins" (seed: u32) {
+  for variation in 0..50 {
+    site = samples.bereaved(Int(seed) * 50 + variation)
+    for effort in [0, 2, default_effort] {
+      expect not leaves_one_down(site, plan(site, effort).order)
+    }
+  }
+}
+
+fn leaves_one_down(site: Site, order: [Instance]) -> Bool {
+  (rest, added) = split_off_stand_ins(order)
+  var choices: List<List<Instance>> = [rest]
+  for stand_in in added { choices.append(choices.map(choice => choice + [stand_in])) }
+  choices.any(choice => site.service_ids().any(id => is_sound(site, choice + [site.permanent(id)])))
+}
+
+test "a search that's cut short still brings home what a stand-in lets start" {
+  // With no effort, the search gives office's memory to a temporary wiki, which can't start alone.
+  site = site_file.parse("""
+    \{"hosts": [
+      \{"name": "office", "memory": 4, "disk": ["wiki", "names"]},
+      \{"name": "floor", "memory": 2, "disk": ["login"]},
+      \{"name": "gate", "memory": 2}],
+     "services": [
+      \{"name": "wiki", "home": "office", "memory": 1, "needs": ["wiki", "login"],
+       "emergency": \{"memory": 3, "needs": ["login"]}},
+      \{"name": "names", "home": "gate", "memory": 2, "emergency": \{"memory": 3}},
+      \{"name": "login", "home": "floor", "memory": 2, "needs": ["names"]}]}
+    """)
+    .with_dead([HostId(2)])
+
+  expect weigh_contests(Survey(site), 0).order.is_empty()
+  expect plan(site, effort: 0).order.map(instance => site.label(instance))
+    == ["temporary names on office", "login on floor"]
 }
 
 // What follows is a slow model, which shares no code with the planner.

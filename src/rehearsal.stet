@@ -64,16 +64,20 @@ pub fn trim(survey: Survey, schedule: Schedule) -> Schedule {
   order = without_idle_copies(survey, schedule.order)
   placements = placements_in(survey.site, order)
   stage = Stage { survey, placements }
-  var state = State(stage)
-  for instance in order {
-    match instance.kind {
-      :permanent => _ = state.go_home(stage, instance.service)
-      :temporary => state.enter_emergency(stage, instance.service)
-    }
-  }
-
+  var state = State.after(stage, order)
   state.advance(stage, survey.site.service_ids(), :whatever_fits)
   state.schedule
+}
+
+// A trimmed schedule in which `service` gets home after `order`, or none if it can't. The temporary
+// copies that nothing needs give up their memory for that.
+pub fn extend(survey: Survey, order: [Instance], service: ServiceId) -> Schedule? {
+  longer = without_idle_copies(survey, order + [survey.site.permanent(service)])
+  placements = placements_in(survey.site, longer)
+  stage = Stage { survey, placements }
+  state = State.after(stage, longer[..longer.size - 1])
+  if not state.can_go_home(stage, service, :whatever_fits) { return none }
+  trim(survey, Schedule { order: longer })
 }
 
 // It goes backward, so that a copy that only helps an idle one is found to be idle too.
@@ -152,6 +156,18 @@ fn State.new(stage: Stage) -> State {
   for id: ServiceId, service in site.services {
     if stage.placements[id] is :on(host) { state.free[host] -= site.mode(id, :temporary).memory }
     if stage.urgent.has(id) { state.urgent_demand[service.home] += service.normal.memory }
+  }
+
+  state
+}
+
+fn State.after(stage: Stage, order: [Instance]) -> State {
+  var state = State(stage)
+  for instance in order {
+    match instance.kind {
+      :permanent => _ = state.go_home(stage, instance.service)
+      :temporary => state.enter_emergency(stage, instance.service)
+    }
   }
 
   state

@@ -1,4 +1,5 @@
 // Gives temporary copies to the lost services that a plan has no need of.
+import ./rehearsal
 import ./site { HostId, Instance, ServiceId }
 import ./survey { Survey }
 
@@ -32,4 +33,21 @@ pub fn choose(survey: Survey, order: [Instance]) -> List<Instance> {
   }
 
   chosen
+}
+
+// A search that was cut short may have missed that a lost service's copy would bring others home.
+// This adds those, so that the stand-ins chosen afterward take no memory that they could have used.
+pub fn put_to_use(survey: Survey, take order: List<Instance>) -> List<Instance> {
+  loop { order = with_one_more_home(survey, order) else return order }
+}
+
+fn with_one_more_home(survey: Survey, order: [Instance]) -> List<Instance>? {
+  added = choose(survey, order)
+  (whole, started) = (order + added, Set.of(order))
+  for client in Set.of(added.flat_map(stand_in => survey.dependents[stand_in.service])) {
+    if started.has(survey.site.permanent(client)) { continue }
+    if rehearsal.extend(survey, whole, client) is some(longer) { return longer.order }
+  }
+
+  none
 }
