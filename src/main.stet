@@ -5,6 +5,7 @@ import ./network { Conditions, Percent, PositiveSeconds }
 import ./planner { Plan }
 import ./power { CrashCount, Downtime, Incident, Second }
 import ./report { RunSummary }
+import ./risks
 import ./simulation { Run, Seed, Trial, Verdict }
 import ./site { HostId, Site }
 import ./site_file
@@ -17,9 +18,10 @@ data Options {
 }
 
 type Command =
-  | plan(site: cli.File)                  // print the order of recovery, or the loop that blocks it
-  | run(site: cli.File, Faults)           // simulate one recovery, and print what each host does
+  | plan(site: cli.File)  // print the order of recovery, or the loop that blocks it
+  | run(site: cli.File, Faults)  // simulate one recovery, and print what each host does
   | drill(site: cli.File, Drill, Faults)  // simulate many, with one seed after another
+  | risks(site: cli.File)  // plan without each host in turn, and count what gets home
 
 type RunCount = u32 where it >= 1, "must be at least 1"
 
@@ -163,6 +165,14 @@ fn answer(options: Options) -> Answer {
 
       worst = results.max_by(summary => exit_code(summary.verdict)) else panic("there's a run")
       Answer { text: report.describe_drill(described, plan, results), verdict: worst.verdict }
+    }
+    :risks(file) => {
+      described = read_site(file.path(), options.dead)
+      found = risks.assess(described, options.effort)
+      Answer {
+        text: report.describe_risks(described, found),
+        verdict: if found.has_blocked() { :blocked } else { :recovered },
+      }
     }
   }
 }

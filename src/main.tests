@@ -830,7 +830,7 @@ test "a drill says what's lost, and no handover waits for a dead host" with scen
 test "a dead host has to exist, and can't wake or crash" with scenarios {
   with_tool(() => {
     write_file("site", spare_json)
-    for command in ["plan", "run", "drill"] {
+    for command in ["plan", "run", "drill", "risks"] {
       expect run_command("{command} site --dead spare --dead attic")
         == CommandResult { exit_code: 2, stderr: "coldstart: no host is named attic\n" }
     }
@@ -912,6 +912,84 @@ test "lost services get stand-ins where they can, and a reason where they can't"
         The plan brings 1 of 6 services home.
 
         """,
+    }
+  })
+}
+
+test "risks puts first the hosts that the most hangs on" with scenarios {
+  with_tool(() => {
+    write_file(
+      "site",
+      """
+        \{"hosts": [
+          \{"name": "depot", "memory": 4096, "disk": ["store"]},
+          \{"name": "gate", "memory": 2048, "disk": ["login"]},
+          \{"name": "office", "memory": 4096, "disk": ["names", "payroll"]},
+          \{"name": "floor", "memory": 8192, "disk": ["database"]},
+          \{"name": "spare", "memory": 512, "disk": ["names"]}],
+         "services": [
+          \{"name": "names", "home": "gate", "memory": 1024,
+           "emergency": \{"memory": 256, "serves": ["store"]}},
+          \{"name": "store", "home": "depot", "memory": 2048, "startup_seconds": 8,
+           "needs": ["names"], "supplies": ["names", "orders"]},
+          \{"name": "login", "home": "gate", "memory": 512, "needs": ["names", "database"],
+           "emergency": \{"memory": 128, "needs": [], "serves": ["database"]}},
+          \{"name": "database", "home": "floor", "memory": 4096, "startup_seconds": 10,
+           "needs": ["names", "login"]},
+          \{"name": "orders", "home": "floor", "memory": 2048, "needs": ["login", "database"]},
+          \{"name": "payroll", "home": "office", "memory": 4000}]}
+        """,
+    )
+
+    expect run_command("risks site") == CommandResult {
+      exit_code: 1,
+      stdout: """
+        As it stands: 6 home, 0 lost, 0 blocked.
+        Without depot: 1 home, 1 lost, 4 blocked.
+        Without gate: 2 home, 2 lost, 2 blocked.
+        Without floor: 3 home, 2 lost, 1 blocked.
+        Without office: 5 home, 1 lost, 0 blocked.
+        Without spare: 6 home, 0 lost, 0 blocked.
+
+        """,
+    }
+  })
+}
+
+test "risks passes over dead hosts, and succeeds unless some line has a service blocked"
+    with scenarios {
+  with_tool(() => {
+    write_file("site", spare_json)
+    expect run_command("risks site --dead depot --dead office") == CommandResult {
+      exit_code: 1,
+      stdout: """
+        As it stands: 0 home, 2 lost, 1 blocked.
+        Without gate: 0 home, 3 lost, 0 blocked.
+        Without spare: 0 home, 2 lost, 1 blocked.
+
+        """,
+    }
+
+    expect run_command("risks site --dead gate --dead office") == CommandResult {
+      exit_code: 1,
+      stdout: """
+        As it stands: 1 home, 2 lost, 0 blocked.
+        Without depot: 0 home, 3 lost, 0 blocked.
+        Without spare: 0 home, 2 lost, 1 blocked.
+
+        """,
+    }
+
+    write_file("small", small_json)
+    expect run_command("risks small --dead depot --dead gate")
+      == CommandResult { stdout: "As it stands: 0 home, 2 lost, 0 blocked.\n" }
+    expect run_command("risks small --dead gate") == CommandResult {
+      stdout: "As it stands: 1 home, 1 lost, 0 blocked.\nWithout depot: 0 home, 2 lost, 0 blocked.\n",
+    }
+
+    expect run_command("risks small --dead depot") == CommandResult {
+      exit_code: 1,
+      stdout: "As it stands: 0 home, 1 lost, 1 blocked.\nWithout gate: 0 home, 2 lost, 0 blocked.\n",
     }
   })
 }

@@ -24,7 +24,7 @@ pub fn Plan.covers(self, site: Site) -> Bool {
   site.is_recovered_by(Set.of(@order))
 }
 
-fn count_home(order: [Instance]) -> Int { order.count(instance => instance.kind is :permanent) }
+pub fn count_home(order: [Instance]) -> Int { order.count(instance => instance.kind is :permanent) }
 
 fn at_home(order: [Instance]) -> Set<Instance> {
   Set.of(order.filter(instance => instance.kind is :permanent))

@@ -3,6 +3,7 @@ import unicode
 import ./blockage { Fate, Link, Wait }
 import ./history { Change, Event }
 import ./planner { Plan }
+import ./risks { Risks, Tally }
 import ./simulation { Run, Seed, Verdict }
 import ./site { HostId, Instance, ServiceId, Site }
 
@@ -72,6 +73,18 @@ pub fn describe_drill(site: Site, plan: Plan, runs: [RunSummary]) -> Text {
   }
 
   join_sections(describe_blockage(site, plan) + [lines])
+}
+
+pub fn describe_risks(site: Site, found: Risks) -> Text {
+  without =
+    found.without.map(((host, left)) => { describe_tally("Without {site.hosts[host].name}", left) })
+
+  join_sections([[describe_tally("As it stands", found.as_it_stands)] + without])
+}
+
+fn describe_tally(heading: Str, tally: Tally) -> Text {
+  "{heading}: {tally.home.with_commas()} home, {tally.lost.with_commas()} lost, "
+    + "{tally.blocked.with_commas()} blocked.{if tally.is_cut_short { " Cut short." } else { "" }}"
 }
 
 fn services_home(site: Site, copies: [Instance]) -> Text {

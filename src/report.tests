@@ -166,3 +166,38 @@ test "each dead host that has services gets a section, in the file's order" {
 
     """
 }
+
+test "a line of risks has commas, and says if its search was cut short" {
+  tally = Tally { home: 1000, lost: 20_000, blocked: 3000, is_cut_short: true }
+  expect describe_tally("Without gate", tally)
+    == "Without gate: 1,000 home, 20,000 lost, 3,000 blocked. Cut short."
+}
+
+// What `risks` should say of a site, going only by the words of its plan.
+fn line_from_plan(heading: Str, site: Site, effort: Int) -> Text {
+  text = describe_plan(site, planner.plan(site, effort))
+  lines = text.lines()
+  [.., home, "of", _, _, "home."] = text.words().list() else panic("a summary")
+  lost = lines.count(line => line.contains(" is down, ") or line.contains(" runs on "))
+  blocked = lines.count(line => line.contains(" waits for "))
+  ending = if text.contains("cut short") { " Cut short." } else { "" }
+  "{heading}: {home} home, {lost} lost, {blocked} blocked.{ending}\n"
+}
+
+test "each line of risks agrees with the plan for the same dead hosts" (seed: u32) {
+  for site in [samples.bereaved(Int(seed)), samples.strained(Int(seed), 9)] {
+    for effort in [0, 3, planner.default_effort] {
+      var lines = List<Text>()
+      for at, host in site.hosts {
+        if host.is_dead { continue }
+        var smaller = copy site
+        smaller.hosts[at].is_dead = true
+        lines.push(line_from_plan("Without {host.name}", smaller, effort))
+      }
+
+      lines.sort_by(line => line.words().get(2)?.to_int() else panic("a count"))
+      expect describe_risks(site, risks.assess(site, effort))
+        == line_from_plan("As it stands", site, effort) + lines.join("")
+    }
+  }
+}
