@@ -3,14 +3,15 @@
 import json
 import os
 import subprocess
+import time
 
 PLANTS = 100
 
 
-def large_site():
+def large_site(plants=PLANTS):
     """Each plant has two full hosts and a login loop, and gets its software from the one store."""
     hosts, services = [], []
-    for plant in range(PLANTS):
+    for plant in range(plants):
         front, back = f"front{plant}", f"back{plant}"
         login, database = f"login{plant}", f"database{plant}"
         hosts += [{"name": name, "memory": 1000, "disk": []} for name in (front, back)]
@@ -21,7 +22,7 @@ def large_site():
         ]
         services += [
             {"name": f"app{plant}-{app}", "home": (front, back)[app % 2], "memory": 100,
-             "needs": [login, f"database{(plant + app) % PLANTS}"]}
+             "needs": [login, f"database{(plant + app) % plants}"]}
             for app in range(18)
         ]
 
@@ -101,3 +102,29 @@ def offices(count):
 
 report = expect(offices(300), ["run"], 1, "with 900 of 1,500 services home.")
 assert "cut short" not in report
+
+# Without front0, temporary names stays for good. It serves only the store, so little else starts.
+expect(large_site(), ["run", "--dead", "front0", *faults], 1, "names runs on back0 in emergency")
+
+# Every service has an emergency mode that serves all, and a spare host has room for the stand-ins.
+site = large_site()
+site["hosts"].append({"name": "spare", "memory": 10_000})
+for service in site["services"]:
+    service.setdefault("emergency", {"memory": 50}).pop("serves", None)
+report = expect(site, ["run", "--dead", "front7", "--dead", "back7", *faults], 1, "Settled after")
+assert report.count("runs on spare in emergency mode.") == 20, report[-3000:]
+
+report = expect(large_site(), ["risks"], 1, "As it stands: 2,002 home, 0 lost, 0 blocked.")
+assert report.splitlines()[1] == "Without back0: 0 home, 11 lost, 1,991 blocked."
+assert len(report.splitlines()) == 201
+
+# Fifty hosts with 500 services have to take under ten seconds.
+site = large_site(plants=25)
+for host in site["hosts"]:
+    host["memory"] += 200
+    host["disk"] += ["names", "store"]
+for service in site["services"]:
+    service.setdefault("emergency", {"memory": 50})
+began = time.monotonic()
+report = expect(site, ["risks"], 1, "As it stands: 502 home, 0 lost, 0 blocked.")
+assert time.monotonic() - began < 10 and "Cut short" not in report
