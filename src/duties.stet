@@ -10,7 +10,7 @@ pub data Duty {
   stores: List<Instance>,  // The copies that can supply its software.
   replacement: Instance?,  // A temporary copy has one, blocked or not, unless its home is dead.
   clients: List<HostId>,  // For a temporary copy, the hosts that might rely on it.
-}
+} where instance.kind is :temporary or replacement is none
 
 pub data Charter {
   host: HostId,

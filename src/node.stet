@@ -275,6 +275,8 @@ fn Node.reports(self) -> List<Envelope> {
 }
 
 fn Node.fetches(self) -> List<Envelope> {
+  claim every sent in result { @may_send(sent) }
+
   @slots.filter_map(slot => {
     software = slot.duty.instance.service
     if @disk.software.has(software) or not slot.is_wanted(@view) { return none }

@@ -22,7 +22,6 @@ spec fn are_coherent(charters: [Charter]) -> Bool {
 spec fn is_coherent(charter: Charter) -> Bool {
   every at, duty in charter.duties {
     duty.instance.host == charter.host
-      and (duty.instance.kind is :temporary or duty.replacement is none)
       and every other in 0..at { charter.duties[other].instance != duty.instance }
   }
 }
