@@ -80,6 +80,28 @@ spec fn are_peers(charters: [Charter], first: HostId, second: HostId) -> Bool {
     and other.peers.has(first)
 }
 
+spec fn is_alive(site: Site, host: HostId) -> Bool {
+  site.hosts.get(Int(host)) is some(entry) and not entry.is_dead
+}
+
+spec fn are_alive(site: Site, hosts: Set<HostId>) -> Bool {
+  every host: HostId {
+    if hosts.has(host) { is_alive(site, host) }
+  }
+}
+
+// Each duty's own host is alive, and so are those of its providers, its replacement and its
+// clients.
+spec fn keep_to_the_living(site: Site, duties: [Duty]) -> Bool {
+  every duty in duties {
+    is_alive(site, duty.instance.host)
+      and (every other: Instance {
+        if duty.depends_on(other) { is_alive(site, other.host) }
+      })
+      and every client in duty.clients { is_alive(site, client) }
+  }
+}
+
 pub fn assign(site: Site, order: [Instance]) -> SideTable<HostId, Charter> {
   // Each host has its own memory, and the plan's copies for it in the plan's order.
   claim result.items.size == site.hosts.size
@@ -114,6 +136,13 @@ pub fn assign(site: Site, order: [Instance]) -> SideTable<HostId, Charter> {
     }
   }
 
+  // If the plan keeps off the dead hosts, none of them is reported to, depended on or waited for.
+  claim if order.all(instance => is_alive(site, instance.host)) {
+    every charter in result.items {
+      are_alive(site, charter.peers) and keep_to_the_living(site, charter.duties)
+    }
+  }
+
   drafts = draft_duties(site, order)
   clients = find_clients(drafts)
   duties = drafts.map(duty => Duty { ..duty, clients: clients.get(duty.instance)?.keys() else [] })
@@ -136,6 +165,8 @@ pub fn assign(site: Site, order: [Instance]) -> SideTable<HostId, Charter> {
       duty.clients.has(host) == is_client(duties, duty.instance, host)
     }
   }
+
+  prove if order.all(instance => is_alive(site, instance.host)) { keep_to_the_living(site, duties) }
 
   charters = distribute(site, duties)
   prove every charter in charters.items {
@@ -269,6 +300,10 @@ fn distribute(site: Site, duties: [Duty]) -> SideTable<HostId, Charter> {
     }
   }
 
+  claim if keep_to_the_living(site, duties) {
+    every charter in result.items { are_alive(site, charter.peers) }
+  }
+
   peers = find_peers(site, duties)
   var charters = SideTable<HostId, Charter>.new()
   for id: HostId, host in site.hosts {
@@ -307,8 +342,16 @@ fn find_peers(site: Site, duties: [Duty]) -> SideTable<HostId, Set<HostId>> {
     }
   }
 
+  claim if keep_to_the_living(site, duties) {
+    every hosts in result.items { are_alive(site, hosts) }
+  }
+
   var peers = SideTable<HostId, Set<HostId>>.filled(site.hosts, Set())
   for at, duty in duties {
+    invariant if keep_to_the_living(site, duties) {
+      every hosts in peers.items { are_alive(site, hosts) }
+    }
+
     invariant every earlier in duties[..at] {
       every other: Instance {
         if earlier.depends_on(other) { are_linked(peers.items, earlier.instance.host, other.host) }
@@ -318,6 +361,10 @@ fn find_peers(site: Site, duties: [Duty]) -> SideTable<HostId, Set<HostId>> {
     spec before = peers.items
     contacts = duty.contacts()
     for done, contact in contacts {
+      invariant if keep_to_the_living(site, duties) {
+        every hosts in peers.items { are_alive(site, hosts) }
+      }
+
       invariant every first: HostId {
         every second: HostId {
           if are_linked(before, first, second) { are_linked(peers.items, first, second) }

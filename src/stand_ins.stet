@@ -1,14 +1,35 @@
 // Gives temporary copies to the lost services that a plan has no need of.
 import ./rehearsal
-import ./site { HostId, Instance, ServiceId }
+import ./site { HostId, Instance, ServiceId, Site }
 import ./survey { Survey }
+
+// What `copies` would take on `host` if they all ran at once.
+spec fn load(site: Site, copies: [Instance], host: HostId) -> Int {
+  copies.sum(held => if held.host == host {
+    Int(site.mode(held.service, held.kind).memory)
+  } else {
+    0
+  })
+}
 
 // The stand-ins that can follow `order`, in an order in which they can start. Each fits beside all
 // of its host's copies at once, so no copy ever has to wait for its memory.
 pub fn choose(survey: Survey, order: [Instance]) -> List<Instance> {
+  claim every stand_in in result {
+    stand_in.kind is :temporary
+      and survey.site.is_lost(stand_in.service)
+      and not survey.site.hosts[stand_in.host].is_dead
+      and load(survey.site, order, stand_in.host) + load(survey.site, result, stand_in.host)
+        <= survey.site.hosts[stand_in.host].memory
+  }
+
   site = survey.site
   var room = SideTable<HostId, Int>.filled_by(site.hosts, host => Int(host.memory))
-  for instance in order {
+  for done, instance in order {
+    invariant every host: HostId, entry in site.hosts {
+      room[host] == entry.memory - load(site, order[..done], host)
+    }
+
     room[instance.host] -= site.mode(instance.service, instance.kind).memory
   }
 
@@ -16,6 +37,17 @@ pub fn choose(survey: Survey, order: [Instance]) -> List<Instance> {
   var kinds = Map.of(order, instance => (instance.service, instance.kind))
   var chosen = List<Instance>(), candidates = site.service_ids(), next = 0
   while candidates.get(next) is some(service) {
+    invariant every host: HostId, entry in site.hosts {
+      room[host] == entry.memory - load(site, order, host) - load(site, chosen, host)
+    }
+
+    invariant every stand_in in chosen {
+      stand_in.kind is :temporary
+        and site.is_lost(stand_in.service)
+        and not site.hosts[stand_in.host].is_dead
+        and room[stand_in.host] >= 0
+    }
+
     next += 1
     if not site.is_lost(service) or kinds.has(service) { continue }
     mode = site.services[service].emergency else continue
