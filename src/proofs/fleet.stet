@@ -238,6 +238,8 @@ proof fn retires_unused(
     slot => slot.duty.instance == instance and may_retire(slot, after.view)
   ) is some(slot) and slot.phase is :handing_over(since) {
     began = Stamp { boot: after.view.now.boot, second: since }
+
+    // The copy's handover was under way before this tick, so what's known of handovers applies.
     prove Int(instance.host) == at and is_handing_over(nodes[at], instance, began)
     prove is_sound(nodes, sent, instance, began)
     prove every node in nodes {
