@@ -38,8 +38,11 @@ None.
 - Every host that `--dead` doesn't name is taken to wake in the end. Recovery waits for a silent one
   and doesn't plan around it.
 - A seed repeats a run only with the same dead hosts.
-- Stand-ins come last in the plan, and where they compete, the file's order comes first. Each goes
-  to a host that already has its software if it can, and among those to the one with the most room.
+- Stand-ins come last in the plan. They're tried in the file's order, and one that waits for another
+  is tried again afterward. Each goes to a host that already has its software if it can, and among
+  those to the one with the most room.
+- A host that lends memory until a handover may have more copies in the plan than fit at once. It
+  then takes no stand-in, not even one of 0 MB.
 - If a search was cut short, a stand-in may turn out to let a blocked service start. That service
   then joins the plan, along with the copies that it needs, and the stand-ins are chosen again.
 - A blocked service that a stand-in serves no longer waits for it. It may be said to wait for the

@@ -11,10 +11,12 @@ the recovery sequence, or the loop that stays blocked and why.
     tmp/coldstart plan sites/blocked.json    # the loops that stay blocked
     tmp/coldstart run sites/factory.json --wake gate=30 --crash gate=90 --crash floor=90
     tmp/coldstart drill sites/factory.json --runs 1000 --crashes 8 --loss 50 --delay 10
+    tmp/coldstart plan sites/factory.json --dead gate    # recover without a host
+    tmp/coldstart risks sites/factory.json               # the hosts that recovery hangs on
 
 `run` prints a timeline of one simulated recovery, and `drill` sums up many. A seed repeats its run,
 and `run --help` lists the faults. The exit code is 0 if every service got home, 1 if some are
-blocked, 2 for bad input or lost output, 3 if a run timed out, and 4 if a bug broke a rule.
+blocked or lost, 2 for bad input or lost output, 3 if a run timed out, and 4 if a bug broke a rule.
 
 In a blocked site, the plan brings home as many services as any plan can, and each counts as one.
 That's within two limits on memory, which can also make a recoverable site look blocked:
@@ -35,6 +37,27 @@ Input past these limits is refused:
 | `--crashes` | 1,000,000 |
 | `--seed`, and a drill's last seed | 72,057,594,037,927,936 |
 | The site file | 67,108,864 bytes |
+
+## Dead hosts
+
+`--dead HOST` says that a host never comes back. Every command takes it, as often as you like, and
+the living hosts know it from the start. A dead host runs nothing, gets no messages, and its disk is
+out of reach. It can't be named in `--wake` or `--crash`.
+
+Its services are *lost*. They can't get home, but count in the total, and their temporary copies
+stay for good. The plan first brings home as many other services as it can. Then each lost service
+with an emergency mode and no copy yet gets a *stand-in*: a temporary copy on a living host where it
+can start, and fits together with all of the plan's other copies for that host. The report says of
+each lost service where it runs, or why it's down.
+
+`risks` plans the site as it stands, and again with each living host dead as well:
+
+    As it stands: 6 home, 0 lost, 0 blocked.
+    Without depot: 1 home, 1 lost, 4 blocked.
+
+After the first line, the fewest home come first. Each plan has its own `--effort`, and its line
+ends with `Cut short.` if its search was. The exit code is 0 if no line has any blocked, and
+otherwise 1.
 
 ## Describing a site
 
@@ -66,10 +89,10 @@ In this site the store needs names, whose host needs software from the store:
 
 ## How it works
 
-The plan (src/planner.stet) depends only on the site file, so no host has to coordinate the others.
-It says where the temporary copies go, and who comes first for each host's memory. From there each
-host follows the same rules (src/node.stet and src/slot.stet), and knows only its own duties, its
-disk and the messages that reach it.
+The plan (src/planner.stet) depends only on the site file and on which hosts are dead, so no host
+has to coordinate the others. It says where the temporary copies go, and who comes first for each
+host's memory. From there each host follows the same rules (src/node.stet and src/slot.stet), and
+knows only its own duties, its disk and the messages that reach it.
 
 If memory keeps some services down, the planner splits the site into unrelated contests for memory
 (src/contest.stet), and searches each for the most that can get home (src/allotment.stet).
@@ -88,6 +111,13 @@ Proved of the duties that each host is given, for any site and plan (src/duties.
   within their `serves` limits.
 - A handover waits for exactly the hosts with a need that the temporary copy could meet.
 - A host and each host that it depends on are each other's peers.
+- If the plan puts no copy on a dead host, then no host has a dead one as a peer, as a provider, as
+  the home to hand over to, or as a client that a handover waits for. That the plan keeps off dead
+  hosts is only tested, and checked by the audit when it's run.
+
+Proved of the stand-ins chosen for any plan (src/stand_ins.stet): each is a temporary copy of a lost
+service on a living host, and fits there together with all the other copies. That it can start, and
+that none is left out, is only tested.
 
 Proved for each host, whatever messages it gets and in whatever order (src/node.stet, src/slot.stet
 and src/view.stet). A report is recent if it answers one that this host sent in the last 20 seconds,
@@ -128,7 +158,7 @@ codes. Nothing is proved about a copy ever starting, or a recovery ever finishin
 
 Checked on every run, by an audit that sees all hosts at once and uses none of their code:
 
-- Software, `serves` limits, memory and startup times.
+- Software, `serves` limits, memory and startup times, and that nothing happens on a dead host.
 - A copy starts on, or switches to, only one that was ready within the last 20 seconds and hasn't
   retired since.
 - No temporary copy stops while it's in use, or unless its replacement has served both since the
@@ -136,14 +166,19 @@ Checked on every run, by an audit that sees all hosts at once and uses none of t
 
 Only tested:
 
-- The hosts reach all that the plan promises, on generated sites with short and long outages, and on
-  a network that may replay any old message. That includes which copies give way for memory.
+- The hosts reach all that the plan promises, on generated sites with short and long outages or dead
+  hosts, and on a network that may replay any old message. That includes which copies give way for
+  memory.
 - Unless it's cut short, the planner brings home as many services as brute force can, on small
-  generated sites, under the two limits on memory above. The file's order doesn't change the number.
+  generated sites with and without dead hosts, under the two limits on memory above. The file's
+  order doesn't change the number.
 - It isn't cut short by a full host of 40 services, or by 300 unrelated easy choices.
 - It recovers many unrelated loops, each with one temporary copy that fits, with an `--effort` in
   proportion to their number.
-- Every temporary copy in a plan helps some permanent copy to start.
+- Every temporary copy in a plan, other than a stand-in, helps some permanent copy to start.
+- No further stand-in would fit, and leaving some out would let no other service get home.
+- A lost service is in no loop and isn't listed as blocked, and each line of `risks` agrees with
+  `plan` for the same dead hosts.
 - A blocked loop is real and explains each of its services once, and the reports say what happened.
 - A service in a loop whose temporary copy doesn't run is said to lack room whenever room for that
   copy would bring it home.
@@ -154,3 +189,7 @@ services that all have an emergency mode takes about 30 seconds, and explaining 
 loop of that many takes about 20. A thousand loops where memory rules out the planner's first choice
 of temporary copy take about 12. Three hundred unrelated choices of who gets a host's memory take
 about 2, and three thousand about 25.
+
+`risks` plans on all cores. On four, 50 hosts with 500 services usually take under a second. If
+every service has an emergency mode and no host has memory to spare, they take 3 to 8 seconds, or
+15 or more where searches run out of `--effort`.

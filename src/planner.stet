@@ -1,7 +1,8 @@
 // Chooses which services get a temporary copy, and where.
 //
-// The plan depends only on the site's description, so every host can work it out from its own copy
-// of that. There's no coordinator, which would itself need services that are down.
+// The plan depends only on the site's description, dead hosts included, so every host can work it
+// out from its own copy of that. There's no coordinator, which would itself need services that are
+// down.
 import ./rehearsal { Contest, Effort, Placement, Placements, Schedule }
 import ./site { HostId, Instance, Mode, ServiceId, Site }
 import ./stand_ins
