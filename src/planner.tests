@@ -366,6 +366,13 @@ test "a search that's cut short still brings home what a stand-in lets start" {
     == ["temporary names on office", "login on floor"]
 }
 
+test "a stand-in store gives up its memory to a service that another store can supply" {
+  site = samples.bereaved(each(2567172, 2630773, 4330847))
+  found = plan(site, effort: 0)
+  expect is_sound(site, found.order) and not leaves_one_down(site, found.order)
+  expect recovered(found) == 1
+}
+
 // What follows is a slow model, which shares no code with the planner.
 
 fn model_mode(site: Site, instance: Instance) -> Mode {

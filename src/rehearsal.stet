@@ -69,15 +69,46 @@ pub fn trim(survey: Survey, schedule: Schedule) -> Schedule {
   state.schedule
 }
 
-// A trimmed schedule in which `service` gets home after `order`, or none if it can't. The temporary
-// copies that nothing needs give up their memory for that.
-pub fn extend(survey: Survey, order: [Instance], service: ServiceId) -> Schedule? {
-  longer = without_idle_copies(survey, order + [survey.site.permanent(service)])
-  placements = placements_in(survey.site, longer)
-  stage = Stage { survey, placements }
-  state = State.after(stage, longer[..longer.size - 1])
-  if not state.can_go_home(stage, service, :whatever_fits) { return none }
-  trim(survey, Schedule { order: longer })
+// A trimmed schedule in which `service` gets home after `order`, or none if it can't. Any of the
+// temporary copies in `extras` may help it, and the others give up their memory.
+pub fn extend(
+  survey: Survey,
+  order: [Instance],
+  extras: [Instance],
+  service: ServiceId,
+) -> Schedule? {
+  goal = survey.site.permanent(service)
+  var choices: List<List<Instance>> = [copy extras], seen = Set<List<Instance>>()
+  while choices.pop() is some(choice) {
+    possible = without_stranded_copies(survey, order + choice + [goal])
+    if possible.last() != goal { continue }
+
+    longer = without_idle_copies(survey, possible)
+    placements = placements_in(survey.site, longer)
+    stage = Stage { survey, placements }
+    if State.after(stage, longer[..longer.size - 1]).can_go_home(stage, service, :whatever_fits) {
+      return trim(survey, Schedule { order: longer })
+    }
+
+    // One of the helpers on its home has to go, which may work if another store can do the job.
+    for helper in longer {
+      if helper.host != goal.host or not choice.has(helper) { continue }
+      fewer = choice.filter(extra => extra != helper)
+      if seen.add(fewer) { choices.push(fewer) }
+    }
+  }
+
+  none
+}
+
+// Drops each copy that those before it don't give its software and its needs.
+fn without_stranded_copies(survey: Survey, order: [Instance]) -> List<Instance> {
+  var steps = Map<(ServiceId, Kind), Int>()
+  for at, instance in order {
+    if can_start_at(survey, steps, instance, at) { steps[(instance.service, instance.kind)] = at }
+  }
+
+  order.filter(instance => steps.has((instance.service, instance.kind)))
 }
 
 // It goes backward, so that a copy that only helps an idle one is found to be idle too.

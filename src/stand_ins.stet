@@ -75,10 +75,10 @@ pub fn put_to_use(survey: Survey, take order: List<Instance>) -> List<Instance> 
 
 fn with_one_more_home(survey: Survey, order: [Instance]) -> List<Instance>? {
   added = choose(survey, order)
-  (whole, started) = (order + added, Set.of(order))
+  started = Set.of(order)
   for client in Set.of(added.flat_map(stand_in => survey.dependents[stand_in.service])) {
     if started.has(survey.site.permanent(client)) { continue }
-    if rehearsal.extend(survey, whole, client) is some(longer) { return longer.order }
+    if rehearsal.extend(survey, order, added, client) is some(longer) { return longer.order }
   }
 
   none
