@@ -27,6 +27,8 @@ None.
 15. A stand-in never keeps another service from getting home.
 16. Each line of `risks` agrees with `plan` for the same dead hosts.
 17. A lost service is in no loop, and isn't listed as blocked.
+18. Once a handover has begun, it never waits for a host that hasn't woken yet.
+19. However late a host wakes, it gets all that the plan promises it.
 
 ## Other rules that a user would notice
 
@@ -35,8 +37,8 @@ None.
   stop, and is started again when the loss is reported.
 - After a further crash, a temporary copy may need memory that has since gone back to the host's own
   services. Those are stopped for a while, since the loop would otherwise stay blocked for good.
-- Every host that `--dead` doesn't name is taken to wake in the end. Recovery waits for a silent one
-  and doesn't plan around it.
+- Every host that `--dead` doesn't name is taken to wake in the end. The plan doesn't go around a
+  late one, so whatever needs its services or its disk waits for it.
 - A seed repeats a run only with the same dead hosts.
 - Stand-ins come last in the plan. They're tried in the file's order, and one that waits for another
   is tried again afterward. Each goes to a host that already has its software if it can, and among
@@ -79,7 +81,8 @@ None.
   most home. Each search has an `--effort` of its own, and finishes with quick choices if that runs
   out. The best plan is kept, and the report says that the search was cut short unless a better one
   has been ruled out. The exit code is still 1.
-- A crash loses everything but the disk, which keeps fetched software. Disks never fill up.
+- A crash loses everything but the disk, which keeps fetched software and the hosts that have been
+  heard from since the blackout. Disks never fill up.
 - A report of readiness counts for 20 seconds after the message that it answers was sent. So a
   service may start on a need that has just crashed, and recovery stalls while round trips take
   longer than that.
@@ -87,7 +90,11 @@ None.
   dead, before it starts a temporary copy. After it has heard that the service runs, silence alone
   never starts one.
 - Each copy waits 15 seconds of its own for memory before permanent copies are stopped for it.
-- A handover waits for every host that might use the temporary copy, even one that's still off.
+- A handover waits for a host that might use the temporary copy only once a report from it has
+  reached the copy's host, even if that's partway through the handover. So it also goes ahead
+  without a host that woke but never got through, which can't be using the copy.
+- A host that has been heard from is waited for however long it's then off or cut off, even after
+  the copy's own host has crashed, since it may still be using the copy.
 - A run ends once every outage is over and every copy is in its final state. A crash of a host
   that's already off can only keep it off for longer.
 - If `--wake` names a host twice, the last counts.
