@@ -20,7 +20,11 @@ pub data Envelope { to: HostId, message: Message }
 pub data Output { changes: List<Change> = [], envelopes: List<Envelope> = [] }
 
 // All that survives a crash.
-pub data Disk { software: Set<ServiceId>, boots: Size = 0 }
+pub data Disk {
+  software: Set<ServiceId>,
+  boots: Size = 0,
+  woken: Set<HostId> = Set(),  // The hosts that have been heard from since the blackout.
+}
 
 pub type Node {
   pub readonly host: HostId,
@@ -80,6 +84,7 @@ pub fn Node.boot(charter: Charter, take disk: Disk) -> Node {
   claim result.slots.map(slot => slot.duty) == charter.duties
   claim result.peers == charter.peers.keys()
   claim identical(result.disk.software, (old disk).software) and result.view.latest.is_empty()
+  claim identical(result.disk.woken, (old disk).woken)
 
   // Each boot has a new number, so no report from before a crash can pass for a recent one.
   claim result.view.now.boot == result.disk.boots and result.disk.boots == (old disk).boots + 1
@@ -116,6 +121,12 @@ pub fn Node.receive(edit self, take message: Message) -> Output {
         or (old message is :package(delivered, _) and delivered == software))
   }
 
+  // A host is known to have woken from its first report on, and in no other way.
+  claim every host: HostId {
+    @disk.woken.has(host)
+      == ((old @disk).woken.has(host) or (old message is :report(report) and report.from == host))
+  }
+
   // It sends only the software that was asked for, and only from a store that's serving.
   claim every sent in result.envelopes {
     old message is :fetch(software, store, client)
@@ -125,7 +136,10 @@ pub fn Node.receive(edit self, take message: Message) -> Output {
 
   var output = Output {}
   match take message {
-    :report(report) => @view.hear(report)
+    :report(report) => {
+      @disk.woken.add(report.from)
+      @view.hear(report)
+    }
     :fetch(software, store, client) => {
       if @slots.any(slot => slot.duty.instance == store and slot.phase is :serving) {
         output.envelopes.push(Envelope { to: client, message: :package(software, store) })

@@ -78,6 +78,15 @@ test "fetched software survives a crash, and silence disturbs nothing" {
   expect bench.run(60, cut_off: depot) == "start names"
 }
 
+test "a host remembers whom it has heard from, even through a crash" {
+  var bench = Bench(samples.cramped(6))
+  _ = bench.run(60, cut_off: gate)
+  expect not bench.nodes[depot].disk.woken.has(gate)
+  _ = bench.run(1)
+  bench.crash(depot)
+  expect bench.nodes[depot].disk.woken.has(gate)
+}
+
 test "when a crash brings a loop back, only as many services as necessary give way" {
   var bench = Bench(samples.lending())
   expect bench.run(60)
