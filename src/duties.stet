@@ -116,7 +116,7 @@ pub fn assign(site: Site, order: [Instance]) -> SideTable<HostId, Charter> {
     every duty in charter.duties { follows_site(duty, site, order) }
   }
 
-  // A handover leaves out no host that might use the temporary copy.
+  // A temporary copy's clients are exactly the hosts that might use it.
   claim every keeper in result.items {
     every duty in keeper.duties {
       every charter in result.items {

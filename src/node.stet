@@ -159,7 +159,7 @@ pub fn Node.tick(edit self) -> Output {
   // began.
   claim @slots.size == (old @slots).size
   claim every at in 0..@slots.size {
-    is_lawful((old @slots)[at], @slots[at], @view, @disk.software)
+    is_lawful((old @slots)[at], @slots[at], @view, @disk.software, @disk.woken)
   }
 
   // A permanent copy stops only for one that could have started for 15 seconds, and doesn't fit
@@ -213,7 +213,10 @@ pub fn Node.tick(edit self) -> Output {
     edit slot = @slots[at]
     free += slot.memory_in_use()
     has_room = is_entitled[at] and slot.duty.memory <= free
-    if slot.advance(@view, @disk.software, has_room) is some(change) { changes.push(change) }
+    if slot.advance(@view, @disk.software, @disk.woken, has_room) is some(change) {
+      changes.push(change)
+    }
+
     changes.append(slot.switch_providers(@view))
     free -= slot.memory_in_use()
   }

@@ -1,7 +1,7 @@
 // The life of one copy of a service: when it starts, whom it relies on, and when it may stop.
 import ./duties { Duty }
 import ./history { Change }
-import ./site { Instance, ServiceId }
+import ./site { HostId, Instance, ServiceId }
 import ./view { View, heard_since, reported_ready }
 
 // How long a host that has just booted waits to hear whether a temporary copy is needed at all.
@@ -35,29 +35,43 @@ pub spec fn may_start(duty: Duty, view: View, disk: Set<ServiceId>) -> Bool {
   }
 }
 
-// The replacement's host and every client have answered since the handover began, with the news
-// that the replacement is serving and that nothing uses this copy.
-pub spec fn may_retire(slot: Slot, view: View) -> Bool {
+// The replacement's host and every client that's known to have woken have answered since the
+// handover began, with the news that the replacement is serving and that nothing uses this copy.
+pub spec fn may_retire(slot: Slot, view: View, woken: Set<HostId>) -> Bool {
   slot.phase is :handing_over(since)
     and slot.duty.replacement is some(replacement)
     and reported_ready(view, replacement)
     and heard_since(view, replacement.host, since)
     and every client in slot.duty.clients {
-      heard_since(view, client, since)
-        and not view.latest[client].status.in_use.has(slot.duty.instance)
+      if woken.has(client) {
+        heard_since(view, client, since)
+          and not view.latest[client].status.in_use.has(slot.duty.instance)
+      }
     }
 }
 
 // The rules for one second in the life of one copy.
-pub spec fn is_lawful(before: Slot, after: Slot, view: View, disk: Set<ServiceId>) -> Bool {
+pub spec fn is_lawful(
+  before: Slot,
+  after: Slot,
+  view: View,
+  disk: Set<ServiceId>,
+  woken: Set<HostId>,
+) -> Bool {
   gives_way = before.duty.instance.kind is :permanent and after.phase is :stopped
   after.duty == before.duty
-    and (gives_way or is_next_phase(before, after.phase, view, disk))
+    and (gives_way or is_next_phase(before, after.phase, view, disk, woken))
     and adopts_only_ready_providers(before, after, view)
     and has_switched(after, view)
 }
 
-pub spec fn is_next_phase(slot: Slot, next: Phase, view: View, disk: Set<ServiceId>) -> Bool {
+pub spec fn is_next_phase(
+  slot: Slot,
+  next: Phase,
+  view: View,
+  disk: Set<ServiceId>,
+  woken: Set<HostId>,
+) -> Bool {
   now = view.now.second
   is_replaced = slot.duty.replacement is some(replacement) and reported_ready(view, replacement)
   match slot.phase {
@@ -66,7 +80,7 @@ pub spec fn is_next_phase(slot: Slot, next: Phase, view: View, disk: Set<Service
     :starting(_) => next is :serving
     :serving if is_replaced => next == :handing_over(now)
     :serving => next is :serving
-    :handing_over(_) if may_retire(slot, view) => next is :stopped
+    :handing_over(_) if may_retire(slot, view, woken) => next is :stopped
     :handing_over(_) if is_replaced => next == slot.phase
     :handing_over(_) => next is :serving
   }
@@ -126,15 +140,21 @@ pub fn Slot.is_due(self, view: View, disk: Set<ServiceId>) -> Bool {
 }
 
 // Takes at most one step, and returns it.
-pub fn Slot.advance(edit self, view: View, disk: Set<ServiceId>, has_room: Bool) -> Change? {
-  claim @duty == old @duty and is_next_phase(old self, @phase, view, disk)
+pub fn Slot.advance(
+  edit self,
+  view: View,
+  disk: Set<ServiceId>,
+  woken: Set<HostId>,
+  has_room: Bool,
+) -> Change? {
+  claim @duty == old @duty and is_next_phase(old self, @phase, view, disk, woken)
   claim adopts_only_ready_providers(old self, self, view)
   claim describes(result, old self, self)
   claim if not (old self).is_running() {
     @is_running() == (has_room and (old self).is_due(view, disk))
   }
 
-  claim if may_retire(old self, view) { not @is_running() }
+  claim if may_retire(old self, view, woken) { not @is_running() }
 
   instance = @duty.instance
   now = view.now.second
@@ -168,7 +188,15 @@ pub fn Slot.advance(edit self, view: View, disk: Set<ServiceId>, has_room: Bool)
       }
 
       if not view.has_heard_since(replacement.host, since) { return none }
-      if not @duty.clients.all(client => view.has_released(client, instance, since)) { return none }
+
+      // A client that has never been heard from has never been answered, so it holds no report that
+      // would let it use this copy. One that has only been silent since a crash here may use it
+      // still, which is why `woken` is kept on the disk.
+      is_awaited = @duty.clients.any(client => {
+        woken.has(client) and not view.has_released(client, instance, since)
+      })
+
+      if is_awaited { return none }
       @phase = :stopped
       @providers = []
       :retired(instance)

@@ -229,13 +229,13 @@ proof fn retires_unused(
   require are_handovers_sound(nodes, sent), follows(charters[at], after)
   require instance.kind is :temporary
   require any slot in nodes[at].slots {
-    slot.duty.instance == instance and may_retire(slot, after.view)
+    slot.duty.instance == instance and may_retire(slot, after.view, after.disk.woken)
   }
 
   claim every node in nodes.with_item_at(at, after) { not node.relies_on(instance) }
 
   if nodes[at].slots.first_where(
-    slot => slot.duty.instance == instance and may_retire(slot, after.view)
+    slot => slot.duty.instance == instance and may_retire(slot, after.view, after.disk.woken)
   ) is some(slot) and slot.phase is :handing_over(since) {
     began = Stamp { boot: after.view.now.boot, second: since }
 
