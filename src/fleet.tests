@@ -13,6 +13,11 @@ type Adversary {
   now: Int = 0,
   stalls: audit.Stalls = Map(),
   due_ticks: Map<Instance, Int> = Map(),  // For how many in a row each copy has lacked only memory.
+  asleep: List<HostId> = [],
+}
+
+fn Adversary.awake(self) -> List<HostId> {
+  @site.living_hosts().filter(host => not @asleep.has(host))
 }
 
 fn Adversary.collect(edit self, host: HostId, changes: [Change]) {
@@ -43,12 +48,12 @@ fn Adversary.crash(edit self, host: HostId) {
 
 fn Adversary.deliver(edit self, at: Int) {
   host = @fleet.sent[at].to
-  @collect(host, @fleet.deliver(at))
+  if not @asleep.has(host) { @collect(host, @fleet.deliver(at)) }
 }
 
 // Runs a few rounds with old messages mixed in. One host may crash first, or hear only old ones.
 fn Adversary.interfere(edit self) {
-  hosts = @site.living_hosts()
+  hosts = @awake()
   victim = @rng.choice(hosts) else return
   if @rng.chance(0.25) { @crash(victim) }
 
@@ -77,12 +82,20 @@ fn Adversary.relent(edit self, seconds: Int) {
   var next = @fleet.sent.size
   for _ in 0..seconds {
     @now += 1
-    for host in @site.living_hosts() { @tick(host) }
+    for host in @awake() { @tick(host) }
     while next < @fleet.sent.size {
       @deliver(next)
       next += 1
     }
   }
+}
+
+fn Adversary.expect_recovery(self, order: [Instance]) {
+  lasting = order.filter(instance => {
+    instance.kind is :permanent or not order.has(@site.permanent(instance.service))
+  })
+
+  expect audit.check(@site, @events, @stalls) == Set.of(lasting)
 }
 
 test "no schedule breaks a rule, and the hosts recover from wherever it leaves them" (seed: u32) {
@@ -97,12 +110,26 @@ test "no schedule breaks a rule, and the hosts recover from wherever it leaves t
     var adversary = Adversary { site, fleet: Fleet(site, order), rng: random.new(seed) }
     for _ in 0..150 { adversary.interfere() }
     adversary.relent(200)
+    adversary.expect_recovery(order)
+  }
+}
 
-    lasting = order.filter(instance => {
-      instance.kind is :permanent or not order.has(site.permanent(instance.service))
-    })
+test "nor does it when hosts wake late, and then get messages that were sent as they slept" (
+  seed: u32,
+) {
+  for core in [samples.cramped(6), samples.lending(), samples.tangled(Int(seed))] {
+    site = samples.with_outposts(core, 2, Int(seed))
+    order = planner.plan(site).order
+    var adversary = Adversary { site, fleet: Fleet(site, order), rng: random.new(seed) }
+    adversary.asleep = site.host_ids().filter(_ => adversary.rng.chance(0.5))
+    adversary.rng.shuffle(edit adversary.asleep)
+    loop {
+      for _ in 0..adversary.rng.below(30) { adversary.interfere() }
+      _ = adversary.asleep.pop() else break
+    }
 
-    expect audit.check(site, adversary.events, adversary.stalls) == Set.of(lasting)
+    adversary.relent(200)
+    adversary.expect_recovery(order)
   }
 }
 

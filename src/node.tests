@@ -7,6 +7,9 @@ import ./site { Site }
 const depot = HostId(0)
 const gate = HostId(1)
 
+// The third host of `samples.with_lab`.
+const lab = HostId(2)
+
 // Hosts on a perfect network, except that one may be cut off.
 type Bench { site: Site, charters: SideTable<HostId, Charter>, nodes: SideTable<HostId, Node> }
 
@@ -85,6 +88,23 @@ test "a host remembers whom it has heard from, even through a crash" {
   _ = bench.run(1)
   bench.crash(depot)
   expect bench.nodes[depot].disk.woken.has(gate)
+}
+
+test "a crash of a temporary copy's host doesn't make it wait for one that it has never heard" {
+  var bench = Bench(samples.with_lab())
+  expect bench.run(5, cut_off: lab) == "start temporary names"
+  bench.crash(depot)
+  expect bench.run(60, cut_off: lab)
+    == "start temporary names, start store, start names, retire temporary names, start wiki"
+  expect bench.run(60) == "start labels"
+}
+
+test "nor does it make that host forget a silent one that still uses the copy" {
+  var bench = Bench(samples.with_lab())
+  expect bench.run(60, cut_off: gate) == "start temporary names, start store, start labels"
+  bench.crash(depot)
+  expect bench.run(300, cut_off: lab) == "start temporary names, start store, start names"
+  expect bench.run(60) == "retire temporary names, start wiki"
 }
 
 test "when a crash brings a loop back, only as many services as necessary give way" {

@@ -60,6 +60,42 @@ pub fn lending_twice() -> Site {
     """)
 }
 
+// Depot lends memory to temporary names, which the label printer in the lab may use.
+pub fn with_lab() -> Site {
+  site_file.parse("""
+    \{"hosts": [
+      \{"name": "depot", "memory": 6, "disk": ["wiki", "store", "names"]},
+      \{"name": "gate", "memory": 4},
+      \{"name": "lab", "memory": 1, "disk": ["labels"]}],
+     "services": [
+      \{"name": "wiki", "home": "depot", "memory": 2},
+      \{"name": "store", "home": "depot", "memory": 3, "needs": ["names"], "supplies": ["names"]},
+      \{"name": "names", "home": "gate", "memory": 4, "emergency": \{"memory": 3}},
+      \{"name": "labels", "home": "lab", "memory": 1, "needs": ["names"]}]}
+    """)
+}
+
+// The same site, with `count` more hosts. Each has a service that needs some of the others, and
+// that nothing needs.
+pub fn with_outposts(take site: Site, count: Int, seed: Int) -> Site {
+  var rng = random.stream(seed, 2)
+  ids = site.service_ids()
+  for at in 0..count {
+    (home, service) = (HostId(site.hosts.size), ServiceId(site.services.size))
+    site.hosts.push(Host { name: "outpost{at}", memory: 1, disk: Set.of([service]) })
+    site.services.push(Service {
+      name: "printer{at}",
+      home,
+      startup_seconds: 1,
+      supplies: [],
+      normal: Mode { memory: 1, needs: ids.filter(_ => rng.chance(0.5)) },
+      emergency: none,
+    })
+  }
+
+  site
+}
+
 // The same site, but any temporary copy of `service` takes no memory.
 pub fn with_room_for(take site: Site, service: ServiceId) -> Site {
   if edit site.services[service].emergency is some(mode) { mode.memory = 0 }

@@ -102,6 +102,62 @@ test "with no crash, nothing starts twice and no replacement is missing" (seed: 
   }
 }
 
+// How long each handover took, in the order that they ended.
+fn handover_times(events: [Event]) -> List<Int> {
+  var began = Map<Instance, Int>(), times = List<Int>()
+  for event in events {
+    if event.change is :began_handover(instance) { began[instance] = event.second }
+    if event.change is :retired(instance) { times.push(event.second - began[instance]) }
+  }
+
+  times
+}
+
+fn sites_with_outposts(seed: Int) -> List<Site> {
+  [samples.factory(), samples.tangled(seed), samples.bereaved(seed)].map(
+    site => samples.with_outposts(site, 3, seed)
+  )
+}
+
+test "on a perfect network, a handover takes one round trip whenever the hosts wake" (seed: u32) {
+  for site in sites_with_outposts(Int(seed)) {
+    for wake_within in [Second(30), 200] {
+      trial = Trial { incident: Incident { wake_within }, conditions: Conditions {}, timeout: 200 }
+      events = expect_recovery(site, trial, Int(seed)).events
+      expect handover_times(events).all(seconds => seconds == 2)
+    }
+  }
+}
+
+test "a handover takes one round trip whichever second a client wakes in" {
+  wakes = Map.of_pairs([(HostId(2), Second(each(0..40)))])
+  trial = Trial { incident: Incident { wakes }, conditions: Conditions {}, timeout: 100 }
+  expect handover_times(expect_recovery(samples.with_lab(), trial, 1).events) == [2]
+}
+
+test "a client that woke and crashed is still waited for, but not one that crashed in its sleep" {
+  (lab, wakes_at) = (HostId(2), Second(each(0, 9, 10, 11)))
+  crashes = List.filled_by(90, at => (lab, Second(10 + at)))
+  incident = Incident { wakes: Map.of_pairs([(lab, wakes_at)]), crashes }
+  trial = Trial { incident, conditions: Conditions {}, timeout: 100 }
+  retirement = expect_recovery(samples.with_lab(), trial, 1).events
+    .first_where(event => event.change is :retired(_))
+
+  // The lab is on again at second 100.
+  expect retirement?.second == if wakes_at < 10 { 101 } else { 17 }
+}
+
+test "through crashes and lost messages, the rest settles before the late hosts wake" (seed: u32) {
+  late = Second(900)
+  for site in sites_with_outposts(Int(seed)) {
+    outposts = site.host_ids().last_items(3).map(host => (host, late))
+    incident = Incident { ..stormy.incident, wakes: Map.of_pairs(outposts) }
+    for event in expect_recovery(site, Trial { ..stormy, incident }, Int(seed)).events {
+      expect event.second < late or incident.wakes.has(event.host)
+    }
+  }
+}
+
 test "a seed repeats its run" {
   site = samples.factory()
   expect expect_recovery(site, stormy, 5) == expect_recovery(site, stormy, 5)

@@ -52,6 +52,13 @@ expect(site, ["plan"], 0, "The plan brings 2,002 of 2,002 services home.")
 expect(site, ["run", *faults], 0, "with 2,002 of 2,002 services home.")
 expect(site, ["drill", "--runs", "3", *faults], 0, "3 runs: 3 recovered")
 
+# Every plant might use temporary names, and half of them wake long after it's needed.
+site["services"][-2]["emergency"] = {}
+late = [f"--wake={side}{plant}=500" for plant in range(50, PLANTS) for side in ("front", "back")]
+report = expect(site, ["run", *late], 0, "with 2,002 of 2,002 services home.")
+assert report.index("retires temporary names") < report.index("500s"), report[:3000]
+
+site = large_site()
 site["hosts"][1]["disk"] = ["store"]
 expect(site, ["run"], 1, "Blocked loop: names -> store -> names")
 
