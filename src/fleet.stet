@@ -21,6 +21,7 @@ pub type Fleet {
   // What every step preserves, so that the claim on `tick` holds after any history.
   claim are_coherent(@charters) and are_followed(@charters, @nodes)
   claim is_causal(@nodes, @sent) and are_handovers_sound(@nodes, @sent)
+  claim are_users_known(@nodes, @sent)
 
 // No copy may come twice in `order`.
 pub fn Fleet.new(site: Site, order: [Instance]) -> Fleet {
@@ -50,6 +51,7 @@ pub fn Fleet.tick(edit self, host: HostId) -> List<Change> {
   @sent.extend(output.envelopes)
   proof tick_keeps_causality(before, earlier, Int(host), @nodes[Int(host)], output.envelopes)
   proof tick_keeps_handovers(before, earlier, Int(host), @nodes[Int(host)], output.envelopes)
+  proof tick_keeps_users_known(before, earlier, Int(host), @nodes[Int(host)], output.envelopes)
   prove every instance: Instance {
     if instance.kind is :temporary
         and before[Int(host)].runs(instance)
@@ -80,6 +82,7 @@ pub fn Fleet.deliver(edit self, at: Int) -> List<Change> {
   output = @nodes[to].receive(envelope.message)
   @sent.extend(output.envelopes)
   proof receipt_keeps_all(before, earlier, to, @nodes[to], output.envelopes)
+  proof receipt_keeps_users_known(before, earlier, to, @nodes[to], output.envelopes)
   output.changes
 }
 

@@ -3,7 +3,8 @@
 // From the stamp at which a handover began, no report calls the copy ready. A client that answers
 // that stamp and says that it doesn't use the copy has left it for good: the earlier reports can't
 // replace the one that it holds, and if it reboots, none of them echoes its new boot. The copy
-// stops once all of its clients have left, and no other host has a need that it could meet.
+// stops once all the clients that its host has heard from have left. Any other client has never
+// been answered, so no report counts for it, and no other host has a need that the copy could meet.
 part of fleet
 
 // What the argument needs from `duties.assign`. Above all, no client is left out.
@@ -64,6 +65,27 @@ spec fn is_causal(nodes: [Node], sent: [Envelope]) -> Bool {
         }
       }
     }
+}
+
+// A host answers only those that its disk lists as woken, so only they can rely on its copies.
+spec fn are_users_known(nodes: [Node], sent: [Envelope]) -> Bool {
+  every to: HostId {
+    every report: Report {
+      if was_sent(sent, to, report) and report.echo is not none { knows_of(nodes, report.from, to) }
+    }
+  }
+    and every node in nodes {
+      (every from: HostId {
+        if node.view.latest.get(from) is not none { node.disk.woken.has(from) }
+      })
+        and every instance: Instance {
+          if node.relies_on(instance) { knows_of(nodes, instance.host, node.host) }
+        }
+    }
+}
+
+spec fn knows_of(nodes: [Node], host: HostId, other: HostId) -> Bool {
+  nodes.get(Int(host)) is some(node) and node.disk.woken.has(other)
 }
 
 spec fn is_handing_over(node: Node, instance: Instance, began: Stamp) -> Bool {
@@ -131,6 +153,7 @@ spec fn is_tick(before: Node, after: Node, envelopes: [Envelope]) -> Bool {
     and after.view.now.boot == before.view.now.boot
     and after.view.now.second == before.view.now.second + 1
     and identical(after.view.latest, before.view.latest)
+    and identical(after.disk, before.disk)
     and every envelope in envelopes { after.may_send(envelope) }
     and every instance: Instance {
       (not after.relies_on(instance)
@@ -154,6 +177,18 @@ proof fn tick_keeps_causality(
 ) {
   require 0 <= at < nodes.size, is_causal(nodes, sent), is_tick(nodes[at], after, added)
   claim is_causal(nodes.with_item_at(at, after), sent + added)
+}
+
+proof fn tick_keeps_users_known(
+  nodes: [Node],
+  sent: [Envelope],
+  at: Int,
+  after: Node,
+  added: [Envelope],
+) {
+  require 0 <= at < nodes.size, is_causal(nodes, sent), is_tick(nodes[at], after, added)
+  require are_users_known(nodes, sent)
+  claim are_users_known(nodes.with_item_at(at, after), sent + added)
 }
 
 proof fn tick_keeps_handovers(
@@ -214,7 +249,8 @@ proof fn stays_away(
   claim not after.relies_on(instance)
 }
 
-// A host that might use the copy has released it, and any other has no need that it could meet.
+// A host that might use the copy has released it or was never heard from, and any other has no need
+// that it could meet.
 proof fn retires_unused(
   charters: [Charter],
   nodes: [Node],
@@ -227,6 +263,7 @@ proof fn retires_unused(
   require are_coherent(charters), are_followed(charters, nodes)
   require 0 <= at < nodes.size, is_causal(nodes, sent), is_tick(nodes[at], after, added)
   require are_handovers_sound(nodes, sent), follows(charters[at], after)
+  require are_users_known(nodes.with_item_at(at, after), sent + added)
   require instance.kind is :temporary
   require any slot in nodes[at].slots {
     slot.duty.instance == instance and may_retire(slot, after.view, after.disk.woken)
@@ -243,7 +280,9 @@ proof fn retires_unused(
     prove Int(instance.host) == at and is_handing_over(nodes[at], instance, began)
     prove is_sound(nodes, sent, instance, began)
     prove every node in nodes {
-      if slot.duty.clients.has(node.host) { has_left(node, sent, instance, began) }
+      if slot.duty.clients.has(node.host) and after.disk.woken.has(node.host) {
+        has_left(node, sent, instance, began)
+      }
     }
 
     prove every other, node in nodes.with_item_at(at, after) {
@@ -252,7 +291,7 @@ proof fn retires_unused(
       uses_only_its_options(charters[other], node, instance)
     }
 
-    if slot.duty.clients.has(after.host) {
+    if slot.duty.clients.has(after.host) and after.disk.woken.has(after.host) {
       stays_away(nodes, sent, at, after, added, instance, began)
     }
   }
@@ -297,4 +336,22 @@ proof fn receipt_keeps_all(
       was_sent(sent + added, to, report) == was_sent(sent, to, report)
     }
   }
+}
+
+proof fn receipt_keeps_users_known(
+  nodes: [Node],
+  sent: [Envelope],
+  at: Int,
+  after: Node,
+  added: [Envelope],
+) {
+  require 0 <= at < nodes.size, is_receipt(nodes[at], after, sent, added)
+  require are_users_known(nodes, sent)
+  require every host: HostId {
+    if nodes[at].disk.woken.has(host) or after.view.latest.get(host) is not none {
+      after.disk.woken.has(host)
+    }
+  }
+
+  claim are_users_known(nodes.with_item_at(at, after), sent + added)
 }
