@@ -2,7 +2,7 @@
 // and may deliver any of them at any time, or never. Hosts run at any speed and crash at any
 // moment.
 //
-// The command doesn't use this module. It's where the rule that spans hosts is proved, by calling
+// The command doesn't use this module. It's where the rules that span hosts are proved, by calling
 // the real nodes. A run of the simulation is one of the many ways to call these methods.
 part proofs/fleet
 
@@ -10,18 +10,33 @@ import ./duties { Charter }
 import ./history { Change }
 import ./node { Disk, Envelope, Node }
 import ./site { HostId, Instance, Site }
-import ./slot { may_retire }
-import ./view { Report, Stamp, reported_ready }
+import ./slot { Slot, may_retire }
+import ./view { Report, Stamp, View, heard_since, reported_ready }
 
 pub type Fleet {
   charters: List<Charter>,
   pub readonly nodes: List<Node>,
   pub readonly sent: List<Envelope> = [],
 }
-  // What every step preserves, so that the claim on `tick` holds after any history.
+  // What every step preserves, so that the claims on `tick` hold after any history.
   claim are_coherent(@charters) and are_followed(@charters, @nodes)
   claim is_causal(@nodes, @sent) and are_handovers_sound(@nodes, @sent)
-  claim are_users_known(@nodes, @sent)
+  claim are_users_known(@nodes, @sent) and are_wakings_real(@nodes, @sent)
+
+// A host that hasn't woken yet has sent nothing.
+spec fn has_reported(sent: [Envelope], host: HostId) -> Bool {
+  any envelope in sent { envelope.message is :report(report) and report.from == host }
+}
+
+// The handover lacks an answer from `host`, as the replacement's home or as a client.
+spec fn waits_for(slot: Slot, view: View, host: HostId) -> Bool {
+  :handing_over(since) = slot.phase else return false
+  if heard_since(view, host, since) {
+    slot.duty.clients.has(host) and view.latest[host].status.in_use.has(slot.duty.instance)
+  } else {
+    slot.duty.clients.has(host) or slot.duty.replacement?.host == host
+  }
+}
 
 // No copy may come twice in `order`.
 pub fn Fleet.new(site: Site, order: [Instance]) -> Fleet {
@@ -42,6 +57,15 @@ pub fn Fleet.tick(edit self, host: HostId) -> List<Change> {
         and (old @nodes)[Int(host)].runs(instance)
         and not @nodes[Int(host)].runs(instance) {
       every node in @nodes { not node.relies_on(instance) }
+    }
+  }
+
+  // A handover goes on only for the sake of a host that has woken, so no other can hold it up.
+  claim every at, slot in (old @nodes)[Int(host)].slots {
+    if slot.phase is :handing_over(_) and @nodes[Int(host)].slots[at].phase is :handing_over(_) {
+      any other: HostId {
+        has_reported(old @sent, other) and waits_for(slot, @nodes[Int(host)].view, other)
+      }
     }
   }
 

@@ -88,6 +88,15 @@ spec fn knows_of(nodes: [Node], host: HostId, other: HostId) -> Bool {
   nodes.get(Int(host)) is some(node) and node.disk.woken.has(other)
 }
 
+// No disk lists a host as woken before it has.
+spec fn are_wakings_real(nodes: [Node], sent: [Envelope]) -> Bool {
+  every node in nodes {
+    every host: HostId {
+      if node.disk.woken.has(host) { has_reported(sent, host) }
+    }
+  }
+}
+
 spec fn is_handing_over(node: Node, instance: Instance, began: Stamp) -> Bool {
   instance.kind is :temporary and began.boot == node.view.now.boot and any slot in node.slots {
     slot.duty.instance == instance and slot.phase == :handing_over(began.second)
