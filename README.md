@@ -102,6 +102,12 @@ last one heard from the receiver, which shows how recent it is and what its send
 over, a temporary copy first closes to new dependents. It stops once the replacement's host, and
 every host that might use the copy, has answered that report.
 
+A handover doesn't wait for a host that hasn't woken yet, so with `--wake floor=600` the memory that
+a temporary copy borrowed still comes back on time, unless its replacement needs that host to start.
+Nobody is told who's late. Each host keeps on its disk which others it has heard from since the
+blackout, and waits only for those, as no other can be using its copies. When a late host wakes, its
+services start on the copies that are ready by then.
+
 ## What's proved, and what's tested
 
 Proved of the duties that each host is given, for any site and plan (src/duties.stet):
@@ -109,7 +115,7 @@ Proved of the duties that each host is given, for any site and plan (src/duties.
 - A host gets exactly the plan's copies for it, with the site's memory sizes and startup times.
 - The copies that may meet a need or supply software are exactly the planned ones that provide it,
   within their `serves` limits.
-- A handover waits for exactly the hosts with a need that the temporary copy could meet.
+- A temporary copy's clients are exactly the hosts with a need that it could meet.
 - A host and each host that it depends on are each other's peers.
 - If the plan puts no copy on a dead host, then no host has a dead one as a peer, as a provider, as
   the home to hand over to, or as a client that a handover waits for. That the plan keeps off dead
@@ -132,7 +138,9 @@ and since it last booted.
   a new one only on a recent report that it's ready, and moves to the permanent one as soon as it
   holds such a report.
 - Short of a crash, it stops a temporary copy only after hearing, in answers written since the
-  handover began, that the replacement is ready and that none of the copy's client hosts uses it.
+  handover began, that the replacement is ready and that the copy isn't used by any client that it
+  has heard from since the blackout. It stops the copy as soon as it holds those answers.
+- It counts a host as heard from once a report from that host arrives, and still after a reboot.
 - Short of a crash, it stops a permanent copy only if another copy has had its software and its
   needs for 15 seconds, and doesn't fit beside the copies that run. The one that it stops always
   holds some memory.
@@ -145,7 +153,11 @@ Proved for all the hosts together, however they crash, however fast each runs, a
 are lost, delayed, repeated or reordered (src/fleet.stet):
 
 - Short of its own host's crash, a temporary copy never stops while a copy on any host relies on it.
-  This supposes that no copy comes twice in the plan, which is only tested.
+- A handover that has begun goes on only while it lacks an answer from a host that has already sent
+  a report, or that host says that it still uses the copy. So it never waits for one that hasn't
+  woken yet.
+
+Both suppose that no copy comes twice in the plan, which is only tested.
 
 Also proved: the verdict behind exit code 0 is given only if every service's permanent copy is in
 the plan, or for a run, is serving according to the audit. That the plan's order can really be
@@ -169,6 +181,8 @@ Only tested:
 - The hosts reach all that the plan promises, on generated sites with short and long outages or dead
   hosts, and on a network that may replay any old message. That includes which copies give way for
   memory.
+- A late host gets all that the plan promises it. If nothing needs the late hosts, the others settle
+  before those wake, and on a perfect network with no crashes every handover takes 2 seconds.
 - Unless it's cut short, the planner brings home as many services as brute force can, on small
   generated sites with and without dead hosts, under the two limits on memory above. The file's
   order doesn't change the number.
