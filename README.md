@@ -102,11 +102,10 @@ last one heard from the receiver, which shows how recent it is and what its send
 over, a temporary copy first closes to new dependents. It stops once the replacement's host, and
 every host that might use the copy, has answered that report.
 
-A handover doesn't wait for a host that hasn't woken yet, so with `--wake floor=600` the memory that
-a temporary copy borrowed still comes back on time, unless its replacement needs that host to start.
-Nobody is told who's late. Each host keeps on its disk which others it has heard from since the
-blackout, and waits only for those, as no other can be using its copies. When a late host wakes, its
-services start on the copies that are ready by then.
+A handover can't begin until the replacement is ready, but after that it doesn't wait for a host
+that hasn't woken yet. Nobody is told who's late. Each host keeps on its disk which others it has
+heard from since the blackout, and waits only for those, as no other can be using its copies. When a
+late host wakes, its services start on the copies that are ready by then.
 
 ## What's proved, and what's tested
 
