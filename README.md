@@ -114,8 +114,9 @@ Proved of the duties that each host is given, for any site and plan (src/duties.
 - A host gets exactly the plan's copies for it, with the site's memory sizes and startup times.
 - The copies that may meet a need or supply software are exactly the planned ones that provide it,
   within their `serves` limits.
-- A temporary copy's clients are exactly the hosts with a need that it could meet.
-- A host and each host that it depends on are each other's peers.
+- A temporary copy's *clients*, which its handover may wait for, are exactly the hosts with a need
+  that it could meet.
+- A host and each host that it depends on are *peers*, which report to each other.
 - If the plan puts no copy on a dead host, then no host has a dead one as a peer, as a provider, as
   the home to hand over to, or as a client that a handover waits for. That the plan keeps off dead
   hosts is only tested, and checked by the audit when it's run.
@@ -152,20 +153,25 @@ Proved for all the hosts together, however they crash, however fast each runs, a
 are lost, delayed, repeated or reordered (src/fleet.stet):
 
 - Short of its own host's crash, a temporary copy never stops while a copy on any host relies on it.
-- A handover that has begun goes on only while it lacks an answer from a host that has already sent
-  a report, or that host says that it still uses the copy. So it never waits for one that hasn't
-  woken yet.
+- Once a handover has begun, it never waits for a host that hasn't woken yet. It waits only for one
+  that has sent a report since the blackout, and that either hasn't answered or says that it still
+  uses the copy. That host may have crashed since, so the wait has no limit.
 
 Both suppose that no copy comes twice in the plan, which is only tested.
 
-Also proved: the verdict behind exit code 0 is given only if every service's permanent copy is in
-the plan, or for a run, is serving according to the audit. That the plan's order can really be
-followed is tested, and is checked by the audit when it's run, but not by `plan`.
+Proved of the verdict (src/planner.stet and src/simulation.stet):
+
+- A plan counts as a full recovery only if it has every service's permanent copy. That its order can
+  really be followed is tested, and is checked by the audit when it's run, but not by `plan`.
+- A run counts as recovered only if the audit says that every permanent copy is serving.
+
+Nothing is proved about `risks`, whose exit code can be 0 even though services are lost.
 
 The proofs stop at the simulator, which boots each host with its duties and its disk, carries its
-messages and records what it did. That's only tested, and so are a host's passing on every step for
-that record, reading the site file, the planner, the audit, the wording of the reports and the exit
-codes. Nothing is proved about a copy ever starting, or a recovery ever finishing.
+messages and records what it did. The simulator is only tested, and so is whether its record has
+every step that a host took. So are reading the site file, the planner, the audit, the wording of
+the reports, the summing up of a drill and the exit codes. Nothing is proved about a copy ever
+starting, or a recovery ever finishing.
 
 Checked on every run, by an audit that sees all hosts at once and uses none of their code:
 
