@@ -83,9 +83,9 @@ of the late-host ticket's first case, run with `--wake-within 0 --loss 0 --dupli
    `--crash gate=17 --downtime 600` retires temporary names in the second that gate crashes. No host
    can know of that crash in time. But silence never restarts a temporary copy, so the site has no
    names at all until gate is back at 436 seconds.
-4. **One late host can hold up nearly everything.** In the lab site, `--wake office=600` keeps every
-   service down for ten minutes, as only office has the software for temporary names. The plan
-   wouldn't go around it even if another host had that too.
+4. **The plan doesn't go around a late host.** Add names to lab's disk in the lab site, and the plan
+   puts temporary names on lab. With `--wake lab=600`, only payroll starts in the first ten minutes,
+   though office is awake and has the same software.
 5. **A very late host makes a large run slow.** The 200-host site of test/large.py takes 4 minutes
    with `--wake back99=604800`, and `drill` repeats that for each run. An hour's lateness takes 1.5
    seconds.
