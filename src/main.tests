@@ -1299,3 +1299,165 @@ test "a late host gets its own services and a dead host's stand-in" with scenari
     }
   })
 }
+
+// Names waits a minute for clock. Its temporary copy serves only the store, in payroll's memory.
+const clock_json = """
+  \{"hosts": [
+    \{"name": "depot", "memory": 2048, "disk": ["store"]},
+    \{"name": "gate", "memory": 2048, "disk": ["clock"]},
+    \{"name": "office", "memory": 4096, "disk": ["names", "payroll"]}],
+   "services": [
+    \{"name": "names", "home": "gate", "memory": 1024, "needs": ["clock"],
+     "emergency": \{"memory": 256, "needs": [], "serves": ["store"]}},
+    \{"name": "clock", "home": "gate", "memory": 64, "startup_seconds": 60},
+    \{"name": "store", "home": "depot", "memory": 2048, "needs": ["names"],
+     "supplies": ["names"]},
+    \{"name": "payroll", "home": "office", "memory": 4000}]}
+  """
+
+test "no service is stopped for a temporary copy that nothing waits for" with scenarios {
+  with_tool(() => {
+    write_file("site", clock_json)
+    expect run_command("run site {calm} --downtime 1 --crash gate=100") == CommandResult {
+      stdout: """
+          0s  depot                 wakes
+          0s  gate                  wakes
+          0s  office                wakes
+          0s  gate      64/2048 MB  starts clock
+          1s  office   256/4096 MB  starts temporary names
+          4s  office                temporary names is ready
+          5s  depot   2048/2048 MB  starts store, using temporary names on office
+          8s  depot                 store is ready
+         11s  gate                  fetches names from store on depot
+         60s  gate                  clock is ready
+         61s  gate    1088/2048 MB  starts names, using clock on gate
+         64s  gate                  names is ready
+         65s  depot                 switches store to names on gate
+         65s  office                begins the handover of temporary names
+         67s  office     0/4096 MB  retires temporary names
+         68s  office  4000/4096 MB  starts payroll
+         71s  office                payroll is ready
+        100s  gate       0/2048 MB  crashes
+        101s  gate                  wakes
+        101s  gate      64/2048 MB  starts clock
+        161s  gate                  clock is ready
+        162s  gate    1088/2048 MB  starts names, using clock on gate
+        165s  gate                  names is ready
+
+        Messages: 998 sent, 0 lost, 0 duplicated.
+        Settled after 165s, with 4 of 4 services home.
+
+        """,
+    }
+  })
+}
+
+test "the 15 seconds of patience begin when something starts to wait for the copy" with scenarios {
+  with_tool(() => {
+    write_file("site", clock_json)
+    expect run_command("run site {calm} --downtime 1 --crash gate=100 --crash depot=120")
+      == CommandResult {
+        stdout: """
+            0s  depot                 wakes
+            0s  gate                  wakes
+            0s  office                wakes
+            0s  gate      64/2048 MB  starts clock
+            1s  office   256/4096 MB  starts temporary names
+            4s  office                temporary names is ready
+            5s  depot   2048/2048 MB  starts store, using temporary names on office
+            8s  depot                 store is ready
+           11s  gate                  fetches names from store on depot
+           60s  gate                  clock is ready
+           61s  gate    1088/2048 MB  starts names, using clock on gate
+           64s  gate                  names is ready
+           65s  depot                 switches store to names on gate
+           65s  office                begins the handover of temporary names
+           67s  office     0/4096 MB  retires temporary names
+           68s  office  4000/4096 MB  starts payroll
+           71s  office                payroll is ready
+          100s  gate       0/2048 MB  crashes
+          101s  gate                  wakes
+          101s  gate      64/2048 MB  starts clock
+          120s  depot      0/2048 MB  crashes
+          121s  depot                 wakes
+          137s  office     0/4096 MB  stops payroll for now, to free memory
+          138s  office   256/4096 MB  starts temporary names
+          141s  office                temporary names is ready
+          142s  depot   2048/2048 MB  starts store, using temporary names on office
+          145s  depot                 store is ready
+          161s  gate                  clock is ready
+          162s  gate    1088/2048 MB  starts names, using clock on gate
+          165s  gate                  names is ready
+          166s  depot                 switches store to names on gate
+          166s  office                begins the handover of temporary names
+          168s  office     0/4096 MB  retires temporary names
+          169s  office  4000/4096 MB  starts payroll
+          172s  office                payroll is ready
+
+          Messages: 1038 sent, 0 lost, 0 duplicated.
+          Settled after 172s, with 4 of 4 services home.
+
+          """,
+      }
+  })
+}
+
+test "a wait for software counts as a wait for the temporary store" with scenarios {
+  with_tool(() => {
+    write_file(
+      "site",
+      """
+        \{"hosts": [
+          \{"name": "depot", "memory": 1088, "disk": ["store"]},
+          \{"name": "office", "memory": 4096, "disk": ["store", "payroll"]},
+          \{"name": "lab", "memory": 512}],
+         "services": [
+          \{"name": "store", "home": "depot", "memory": 1024, "needs": ["clock"],
+           "supplies": ["clock", "labels"], "emergency": \{"memory": 256, "needs": []}},
+          \{"name": "clock", "home": "depot", "memory": 64, "startup_seconds": 60},
+          \{"name": "payroll", "home": "office", "memory": 4000},
+          \{"name": "labels", "home": "lab", "memory": 512}]}
+        """,
+    )
+
+    expect run_command("run site {calm} --downtime 1 --crash depot=100 --wake lab=130")
+      == CommandResult {
+        stdout: """
+            0s  depot                 wakes
+            0s  office                wakes
+            1s  office   256/4096 MB  starts temporary store
+            4s  office                temporary store is ready
+            7s  depot                 fetches clock from temporary store on office
+            7s  depot     64/1088 MB  starts clock
+           67s  depot                 clock is ready
+           68s  depot   1088/1088 MB  starts store, using clock on depot
+           71s  depot                 store is ready
+           72s  office                begins the handover of temporary store
+           74s  office     0/4096 MB  retires temporary store
+           75s  office  4000/4096 MB  starts payroll
+           78s  office                payroll is ready
+          100s  depot      0/1088 MB  crashes
+          101s  depot                 wakes
+          101s  depot     64/1088 MB  starts clock
+          130s  lab                   wakes
+          146s  office     0/4096 MB  stops payroll for now, to free memory
+          147s  office   256/4096 MB  starts temporary store
+          150s  office                temporary store is ready
+          153s  lab                   fetches labels from temporary store on office
+          153s  lab       512/512 MB  starts labels
+          156s  lab                   labels is ready
+          161s  depot                 clock is ready
+          162s  depot   1088/1088 MB  starts store, using clock on depot
+          165s  depot                 store is ready
+          166s  office                begins the handover of temporary store
+          168s  office     0/4096 MB  retires temporary store
+          169s  office  4000/4096 MB  starts payroll
+          172s  office                payroll is ready
+
+          Messages: 784 sent, 0 lost, 0 duplicated.
+          Settled after 172s, with 4 of 4 services home.
+
+          """,
+      }
+  })
+}
