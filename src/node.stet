@@ -2,8 +2,8 @@
 import ./duties { Charter }
 import ./history { Change }
 import ./site { HostId, Instance, ServiceId }
-import ./slot { Slot, is_lawful, may_start }
-import ./view { Report, Status, View, takes_in }
+import ./slot { Slot, is_lawful, is_waiting_for, may_start }
+import ./view { Report, Status, View, reported_awaited, takes_in }
 
 // How long a copy waits for memory before others are stopped for it. A home that has only rebooted
 // is often back within this time, and then no temporary copy is needed.
@@ -53,12 +53,18 @@ pub spec fn Node.relies_on(self, provider: Instance) -> Bool {
   any slot in @slots { slot.providers.has(provider) }
 }
 
-// The status says exactly which copies run and serve, and which temporary ones are in use.
+pub spec fn Node.awaits(self, provider: Instance) -> Bool {
+  any slot in @slots { is_waiting_for(slot, provider, @view, @disk.software) }
+}
+
+// The status says exactly which copies run and serve, and which temporary ones are in use or are
+// waited for.
 pub spec fn Node.has_status(self, status: Status) -> Bool {
   every instance: Instance {
     status.running.has(instance) == @runs(instance)
       and status.ready.has(instance) == @is_ready(instance)
       and status.in_use.has(instance) == (instance.kind is :temporary and @relies_on(instance))
+      and status.awaited.has(instance) == (instance.kind is :temporary and @awaits(instance))
   }
 }
 
@@ -186,6 +192,13 @@ pub fn Node.tick(edit self) -> Output {
       or (@crowded_seconds[at] == (old @crowded_seconds)[at] + 1
         and not slot.is_running()
         and may_start(slot.duty, @view, @disk.software))
+  }
+
+  // A temporary copy's seconds count only while a host reports that something waits for it.
+  claim every at, slot in @slots {
+    if slot.is_temporary() and @crowded_seconds[at] > 0 {
+      reported_awaited(@view, slot.duty.instance)
+    }
   }
 
   // It sends only what it may, and every peer gets a report.

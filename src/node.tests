@@ -2,6 +2,7 @@ import ./duties
 import ./planner
 import ./samples
 import ./site { Site }
+import ./site_file
 
 // The two hosts of `samples.cramped`.
 const depot = HostId(0)
@@ -114,6 +115,31 @@ test "when a crash brings a loop back, only as many services as necessary give w
   bench.crash(gate)
   expect bench.run(60)
     == "evict mail, start temporary names, start login, start names, retire temporary names, start mail"
+}
+
+// Depot lends memory to two temporary copies, and each fills the place of one of its own services.
+// After the crashes, names needs its copy again, but login only has to wait for clock.
+test "memory that's freed for one copy doesn't go to another that nothing waits for" {
+  var bench = Bench(site_file.parse("""
+    \{"hosts": [
+      \{"name": "depot", "memory": 4, "disk": ["wiki", "mail", "names", "login"]},
+      \{"name": "gate", "memory": 1, "disk": ["names"]},
+      \{"name": "office", "memory": 2, "disk": ["login", "clock"]},
+      \{"name": "floor", "memory": 1, "disk": ["database"]}],
+     "services": [
+      \{"name": "wiki", "home": "depot", "memory": 2},
+      \{"name": "mail", "home": "depot", "memory": 2},
+      \{"name": "clock", "home": "office", "memory": 1, "startup_seconds": 40},
+      \{"name": "login", "home": "office", "memory": 1, "needs": ["database", "clock"],
+       "emergency": \{"memory": 2, "needs": []}},
+      \{"name": "names", "home": "gate", "memory": 1, "needs": ["names"],
+       "emergency": \{"memory": 2, "needs": []}},
+      \{"name": "database", "home": "floor", "memory": 1, "needs": ["login"]}]}
+    """))
+
+  _ = bench.run(90)
+  for host in [gate, HostId(2)] { bench.crash(host) }
+  expect bench.run(22) == "start clock, evict mail, start temporary names, start names"
 }
 
 test "nothing gives way for a service that comes back by itself" {

@@ -183,6 +183,45 @@ pub fn strained(seed: Int, size: Int) -> Site {
   Site { hosts, services }
 }
 
+// A full office, which alone has room for the temporary copies of some loops. Each service of a
+// loop has a host to itself. Any service may need earlier ones, and some are slow to start.
+pub fn lender(seed: Int, loops: Int) -> Site {
+  var rng = random.new(seed), services = List<Service>()
+  var hosts: List<Host> = [Host { name: "office", memory: 0, disk: Set() }]
+  var roles = List.filled(rng.between(2, 5), Role.resident)
+    + List.filled(loops, Role.looped)
+    + List.filled(2, Role.bystander)
+  rng.shuffle(edit roles)
+  for role in roles {
+    first = services.size
+    for at in first..first + if role is :looped { 2 } else { 1 } {
+      if role is not :resident { hosts.push(Host { name: "h{at}", memory: 0, disk: Set() }) }
+      (home, memory) = if role is :resident { (0, rng.between(1, 9)) } else { (hosts.size - 1, 1) }
+      hosts[home].memory += u32(memory)
+      for host in [0, home] { hosts[host].disk.add(ServiceId(at)) }
+
+      var needs = List.filled_by(first, need => ServiceId(need)).filter(_ => rng.chance(0.2))
+      if role is :looped {
+        needs.push(ServiceId(if at == first { at + 1 } else { first }))
+      }
+
+      emergency = Mode { memory: u32(rng.between(1, 5)), needs: [] }
+      services.push(Service {
+        name: "s{at}",
+        home: HostId(home),
+        startup_seconds: if rng.chance(0.4) { 40 } else { 1 },
+        supplies: [],
+        normal: Mode { memory: u32(memory), needs },
+        emergency: if role is :looped and at == first { emergency } else { none },
+      })
+    }
+  }
+
+  Site { hosts, services }
+}
+
+type Role = resident | looped | bystander
+
 // A tangled or a strained site, with one of its hosts dead, and now and then more.
 pub fn bereaved(seed: Int) -> Site {
   var rng = random.stream(seed, 1)

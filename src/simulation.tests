@@ -1,6 +1,7 @@
 import ./planner
 import ./power { Second }
 import ./samples
+import ./site { ServiceId }
 import ./site_file
 
 const rough = Conditions { loss: 40, duplicates: 20, max_delay: 8 }
@@ -99,6 +100,105 @@ test "with no crash, nothing starts twice and no replacement is missing" (seed: 
 
     if event.change is :became_ready(instance) { ready.add(instance) }
     if event.change is :retired(instance) { expect ready.has(site.permanent(instance.service)) }
+  }
+}
+
+// What an observer knows at some second, from a run's events alone.
+type Scene {
+  site: Site,
+  order: List<Instance>,
+  awake: Set<HostId> = Set(),
+  running: Set<Instance> = Set(),
+  ready: Set<Instance> = Set(),
+}
+
+fn Scene.apply(edit self, event: Event) {
+  match event.change {
+    :woke => _ = @awake.add(event.host)
+    :crashed => {
+      _ = @awake.swap_remove(event.host)
+      @running.retain(instance => instance.host != event.host)
+    }
+    :fetched(software, _) => _ = @site.hosts[event.host].disk.add(software)
+    :started(instance, _) => _ = @running.add(instance)
+    :became_ready(instance) | :paused_handover(instance) => _ = @ready.add(instance)
+    :began_handover(instance) => _ = @ready.swap_remove(instance)
+    :retired(instance) | :evicted(instance) => _ = @running.swap_remove(instance)
+    :switched(_, _) => {}
+  }
+
+  @ready = @ready.intersection(@running)
+}
+
+fn Scene.is_trying(self, client: Instance) -> Bool {
+  @awake.has(client.host)
+    and not @running.has(client)
+    and not @running.has(@site.permanent(client.service))
+}
+
+fn Scene.serves(self, provider: Instance, client: Instance) -> Bool {
+  @site.mode(provider.service, provider.kind).is_open_to(client.service)
+}
+
+fn Scene.unmet_needs(self, client: Instance) -> List<ServiceId> {
+  @site.mode(client.service, client.kind).needs.filter(need => {
+    not @ready.any(provider => provider.service == need and @serves(provider, client))
+  })
+}
+
+fn Scene.has_software(self, client: Instance) -> Bool {
+  @site.hosts[client.host].disk.has(client.service)
+}
+
+// Whether it would do anyone any good to make room for this copy.
+fn Scene.is_missed(self, missing: Instance) -> Bool {
+  if not @is_trying(missing) { return false }
+  if missing.kind is :permanent {
+    return @has_software(missing) and @unmet_needs(missing).is_empty()
+  }
+
+  supplies = @site.services[missing.service].supplies
+  @order.any(client => {
+    is_lacking = @unmet_needs(client).has(missing.service)
+      or (supplies.has(client.service) and not @has_software(client))
+    is_lacking and @is_trying(client) and @serves(missing, client)
+  })
+}
+
+fn lenders(seed: Int) -> List<Site> {
+  [samples.tangled(seed)] + List.filled_by(3, at => samples.lender(seed * 3 + at, at + 1))
+}
+
+test "a site that lends memory gets all that its plan promises, through crashes" (seed: u32) {
+  for site in lenders(Int(seed)) { _ = expect_recovery(site, stormy, Int(seed)) }
+}
+
+test "a service is stopped only for a copy that has been missed for a while" (seed: u32) {
+  var rng = random.new(seed)
+  for site in lenders(Int(seed)) {
+    crashes = List.filled_by(6, at => Second(100 + 100 * at)).flat_map(second => {
+      site.host_ids().filter(_ => rng.chance(0.4)).map(host => (host, second))
+    })
+
+    trial = Trial { incident: Incident { crashes }, conditions: Conditions {}, timeout: 3600 }
+    found = expect_recovery(site, trial, 1)
+    events = found.events.group_by(event => event.second)
+    var scene = Scene { site, order: planner.plan(site).order }, missed = List<List<Instance>>()
+    for second in 0..=found.seconds {
+      for event in events.get(second) else [] {
+        // A host's news is up to two seconds old, and one that has just booted has none.
+        if event.change is :evicted(_) {
+          expect scene.order.any(missing => {
+            missing.host == event.host
+              and missed.last_items(18).count(copies => copies.has(missing)) >= 12
+          })
+        }
+
+        scene.apply(event)
+      }
+
+      missed.push(scene.order.filter(instance => scene.is_missed(instance)))
+    }
   }
 }
 

@@ -35,6 +35,25 @@ pub spec fn may_start(duty: Duty, view: View, disk: Set<ServiceId>) -> Bool {
   }
 }
 
+// The copy is trying to start, and lacks a need that `provider` may meet, or software that it may
+// supply. A temporary copy isn't trying if its replacement was last said to run.
+pub spec fn is_waiting_for(
+  slot: Slot,
+  provider: Instance,
+  view: View,
+  disk: Set<ServiceId>,
+) -> Bool {
+  is_replaced = slot.duty.replacement is some(replacement)
+    and view.latest.get(replacement.host) is some(report)
+    and report.status.running.has(replacement)
+  lacks_software = slot.duty.stores.has(provider) and not disk.has(slot.duty.instance.service)
+  lacks_need = any options in slot.duty.needs {
+    options.has(provider) and every option in options { not reported_ready(view, option) }
+  }
+
+  slot.phase is :stopped and not is_replaced and (lacks_software or lacks_need)
+}
+
 // The replacement's host and every client that's known to have woken have answered since the
 // handover began, with the news that the replacement is serving and that nothing uses this copy.
 pub spec fn may_retire(slot: Slot, view: View, woken: Set<HostId>) -> Bool {

@@ -15,8 +15,9 @@ Stamp is Ordered
 
 pub data Status {
   running: Set<Instance> = Set(),
-  ready: Set<Instance> = Set(),   // Serving, and open to new dependents.
-  in_use: Set<Instance> = Set(),  // The temporary copies, on any host, that this host relies on.
+  ready: Set<Instance> = Set(),    // Serving, and open to new dependents.
+  in_use: Set<Instance> = Set(),   // The temporary copies, on any host, that this host relies on.
+  awaited: Set<Instance> = Set(),  // Those that its copies wait for, in order to start.
 }
 
 pub data Report { from: HostId, stamp: Stamp, echo: Stamp?, status: Frozen<Status> }
@@ -37,6 +38,12 @@ pub spec fn heard_since(view: View, host: HostId, second: Int) -> Bool {
 pub spec fn reported_ready(view: View, instance: Instance) -> Bool {
   heard_since(view, instance.host, view.now.second - 20)
     and view.latest[instance.host].status.ready.has(instance)
+}
+
+pub spec fn reported_awaited(view: View, instance: Instance) -> Bool {
+  any host, report in view.latest {
+    heard_since(view, host, view.now.second - 20) and report.status.awaited.has(instance)
+  }
 }
 
 pub fn View.tick(edit self) {
