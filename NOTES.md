@@ -2,7 +2,10 @@
 
 ## Open questions about the spec
 
-None.
+- After crashes, a temporary copy that nothing waits for may fit only because one of the host's own
+  services hasn't restarted yet. That service then lacks memory, and a later one is stopped for it.
+  Is that a stop "for a temporary copy"? It's taken not to be. The copy can't retire until its
+  replacement starts, which may need that very service, so rule 6 would break without the stop.
 
 ## Rules that must always hold
 
@@ -29,6 +32,8 @@ None.
 17. A lost service is in no loop, and isn't listed as blocked.
 18. Once a handover has begun, it never waits for a host that hasn't woken yet.
 19. However late a host wakes, it gets all that the plan promises it.
+20. A service is never stopped for a temporary copy that nothing waits for, and never at all in a
+    run without crashes.
 
 ## Other rules that a user would notice
 
@@ -36,7 +41,12 @@ None.
   another is alive at this instant. If it's lost after that report, the temporary copy may still
   stop, and is started again when the loss is reported.
 - After a further crash, a temporary copy may need memory that has since gone back to the host's own
-  services. Those are stopped for a while, since the loop would otherwise stay blocked for good.
+  services. Those are stopped for a while, but only if a host reports that something waits
+  for the copy. A temporary copy that fits starts anyway, unless the memory was just freed for
+  another copy.
+- Something waits for a temporary copy if it's trying to start, the copy may serve it, and it lacks
+  that need, or software that the copy supplies. A service is trying whenever it doesn't run, even
+  if it lacks other things too, and so is a temporary copy whose replacement isn't known to run.
 - Every host that `--dead` doesn't name is taken to wake in the end. The plan doesn't go around a
   late one, so whatever needs its services or its disk waits for it.
 - A seed repeats a run only with the same dead hosts.
@@ -83,13 +93,14 @@ None.
   has been ruled out. The exit code is still 1.
 - A crash loses everything but the disk, which keeps fetched software and the hosts that have been
   heard from since the blackout. Disks never fill up.
-- A report of readiness counts for 20 seconds after the message that it answers was sent. So a
-  service may start on a need that has just crashed, and recovery stalls while round trips take
-  longer than that.
+- A report of readiness, or of a wait, counts for 20 seconds after the message that it answers was
+  sent. So a service may start on a need that has just crashed, or be stopped for the sake of a host
+  that has, and recovery stalls while round trips take longer than that.
 - A host that has just booted waits up to 10 seconds to hear from a service's home, unless that's
   dead, before it starts a temporary copy. After it has heard that the service runs, silence alone
   never starts one.
 - Each copy waits 15 seconds of its own for memory before permanent copies are stopped for it.
+  A temporary copy's count begins again whenever nothing is reported to wait for it.
 - A handover waits for a host that might use the temporary copy only once a report from it has
   reached the copy's host, even if that's partway through the handover. So it also goes ahead
   without a host that woke but never got through, which can't be using the copy.

@@ -215,6 +215,7 @@ pub fn Node.tick(edit self) -> Output {
   var changes = List<Change>()
   var free = Int(@memory) - @slots.sum(slot => slot.memory_in_use())
   is_entitled = @entitlements()
+  is_making_room = @crowded_seconds.any(seconds => seconds > patience_seconds)
 
   for at in 0..@slots.size {
     // `free` is exact, so a copy that fits in it can't overcommit the host.
@@ -223,9 +224,10 @@ pub fn Node.tick(edit self) -> Output {
       slot.is_temporary() or slot.is_running() or not (old @slots)[done].is_running()
     }
 
+    promised = if is_making_room { @memory_promised_away(@slots[at]) } else { 0 }
     edit slot = @slots[at]
     free += slot.memory_in_use()
-    has_room = is_entitled[at] and slot.duty.memory <= free
+    has_room = is_entitled[at] and slot.duty.memory <= max(free - promised, 0)
     if slot.advance(@view, @disk.software, @disk.woken, has_room) is some(change) {
       changes.push(change)
     }
@@ -239,8 +241,24 @@ pub fn Node.tick(edit self) -> Output {
   Output { changes, envelopes: @reports() + @fetches() }
 }
 
+// A copy that nothing waits for may not take what services are being stopped to free for others, or
+// more would have to stop for its sake.
+fn Node.memory_promised_away(self, taker: Slot) -> Int {
+  claim result >= 0
+
+  if taker.is_missed(@view) { return 0 }
+  var promised = 0
+  for at, slot in @slots {
+    if @crowded_seconds[at] > patience_seconds and not slot.is_running() and slot.is_missed(@view) {
+      promised += slot.duty.memory
+    }
+  }
+
+  promised
+}
+
 // After a further crash, a temporary copy may need memory that has gone back to permanent ones.
-// Those that come last in the plan give way, one each second, until there's room.
+// If it's missed, those that come last in the plan give way, one each second, until there's room.
 fn Node.choose_eviction(edit self, is_entitled: [Bool], free: Int) -> Int? {
   claim identical(self, Node { ..old self, crowded_seconds: @crowded_seconds })
   claim every at, slot in @slots {
@@ -248,7 +266,8 @@ fn Node.choose_eviction(edit self, is_entitled: [Bool], free: Int) -> Int? {
       or (@crowded_seconds[at] == (old @crowded_seconds)[at] + 1
         and slot.duty.memory > free
         and not slot.is_running()
-        and may_start(slot.duty, @view, @disk.software))
+        and may_start(slot.duty, @view, @disk.software)
+        and (not slot.is_temporary() or reported_awaited(@view, slot.duty.instance)))
   }
 
   claim if result is not none {
@@ -259,7 +278,10 @@ fn Node.choose_eviction(edit self, is_entitled: [Bool], free: Int) -> Int? {
 
   var victim: Int? = none
   for at, slot in @slots {
-    is_crowded = is_entitled[at] and slot.duty.memory > free and slot.is_due(@view, @disk.software)
+    is_crowded = is_entitled[at]
+      and slot.duty.memory > free
+      and slot.is_due(@view, @disk.software)
+      and slot.is_missed(@view)
     @crowded_seconds[at] = if is_crowded { @crowded_seconds[at] + 1 } else { 0 }
     if not is_entitled[at] and slot.is_running() and slot.duty.memory > 0 { victim = at }
   }
@@ -296,7 +318,16 @@ fn Node.status(self) -> Status {
     }
   }
 
-  status
+  Status { ..status, awaited: @awaited() }
+}
+
+fn Node.awaited(self) -> Set<Instance> {
+  claim every instance: Instance {
+    result.has(instance) == (instance.kind is :temporary and @awaits(instance))
+  }
+
+  providers = @slots.flat_map(slot => slot.awaited(@view, @disk.software))
+  Set.of(providers.filter(provider => provider.kind is :temporary))
 }
 
 fn Node.reports(self) -> List<Envelope> {

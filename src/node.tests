@@ -139,7 +139,32 @@ test "memory that's freed for one copy doesn't go to another that nothing waits 
 
   _ = bench.run(90)
   for host in [gate, HostId(2)] { bench.crash(host) }
-  expect bench.run(22) == "start clock, evict mail, start temporary names, start names"
+  expect bench.run(23) == "start clock, evict mail, start temporary names, start names"
+}
+
+test "a service gives way to an earlier one whose memory a temporary copy has taken" {
+  var bench = Bench(site_file.parse("""
+    \{"hosts": [
+      \{"name": "depot", "memory": 4, "disk": ["wiki", "mail", "names"]},
+      \{"name": "gate", "memory": 1, "disk": ["names"]},
+      \{"name": "floor", "memory": 2, "disk": ["clock", "login"]}],
+     "services": [
+      \{"name": "clock", "home": "floor", "memory": 1, "startup_seconds": 40},
+      \{"name": "wiki", "home": "depot", "memory": 2, "needs": ["clock"]},
+      \{"name": "mail", "home": "depot", "memory": 2},
+      \{"name": "login", "home": "floor", "memory": 1, "needs": ["names"]},
+      \{"name": "names", "home": "gate", "memory": 1, "needs": ["login", "wiki"],
+       "emergency": \{"memory": 2, "needs": []}}]}
+    """))
+
+  _ = bench.run(90)
+  for host in [depot, HostId(2)] { bench.crash(host) }
+  expect bench.run(10) == "start clock, start mail, start login"
+
+  // Nothing waits for temporary names, but it fits. It can't retire until wiki has started.
+  bench.crash(gate)
+  expect bench.run(90)
+    == "start temporary names, evict mail, start wiki, start names, retire temporary names, start mail"
 }
 
 test "nothing gives way for a service that comes back by itself" {
@@ -157,7 +182,7 @@ test "nor does anything give way for it because another copy has waited long eno
   var bench = Bench(samples.lending_twice())
   _ = bench.run(60)
   bench.crash(gate)
-  expect bench.run(15) == ""
+  expect bench.run(16) == ""
   bench.crash(office)
   expect bench.run(60)
     == "evict mail, start temporary names, start login, start names, retire temporary names, start mail"

@@ -140,6 +140,28 @@ pub fn Slot.is_wanted(self, view: View) -> Bool {
   view.was_running(replacement) != true
 }
 
+// The copies that could give this one what it lacks, if it's trying to start.
+pub fn Slot.awaited(self, view: View, disk: Set<ServiceId>) -> List<Instance> {
+  claim every provider: Instance {
+    result.has(provider) == is_waiting_for(self, provider, view, disk)
+  }
+
+  var awaited = List<Instance>()
+  if @is_running() or not @is_wanted(view) { return awaited }
+  if not disk.has(@duty.instance.service) { awaited.extend(@duty.stores) }
+  for options in @duty.needs {
+    if not options.any(provider => view.is_ready(provider)) { awaited.extend(options) }
+  }
+
+  awaited
+}
+
+// Whether others may be stopped to give it memory. A permanent copy needs no dependent for that, as
+// the handover that would free the memory may be waiting for it.
+pub fn Slot.is_missed(self, view: View) -> Bool {
+  not @is_temporary() or view.is_awaited(@duty.instance)
+}
+
 // Whether it would start now, if it had the memory.
 pub fn Slot.is_due(self, view: View, disk: Set<ServiceId>) -> Bool {
   claim if result { may_start(@duty, view, disk) }

@@ -92,6 +92,15 @@ pub fn View.is_ready(self, instance: Instance) -> Bool {
     and @latest[instance.host].status.ready.has(instance)
 }
 
+// Whether any host has recently said that one of its copies waits for `instance`.
+pub fn View.is_awaited(self, instance: Instance) -> Bool {
+  claim result == reported_awaited(self, instance)
+
+  @latest.any((host, report) => {
+    report.status.awaited.has(instance) and @has_heard_since(host, @now.second - freshness_seconds)
+  })
+}
+
 // Whether `client` has said, after hearing this host's `second`, that it doesn't use `instance`.
 pub fn View.has_released(self, client: HostId, instance: Instance, second: Int) -> Bool {
   @has_heard_since(client, second) and not @latest[client].status.in_use.has(instance)

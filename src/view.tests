@@ -36,6 +36,16 @@ test "readiness expires, but silence isn't taken for a crash" {
   expect not view.is_ready(names) and view.was_running(names) == true
 }
 
+test "a wait counts only while its report is recent, and until a newer one drops it" {
+  waiting = Frozen.of(Status { awaited: Set.of([names]) })
+  var view = View(1)
+  view.hear(Report { from: peer, stamp: stamp(1, 5), echo: stamp(1, 0), status: waiting })
+  for _ in 0..20 { view.tick() }
+  expect view.is_awaited(names)
+  if each(true, false) { view.tick() } else { view.hear(saying(false, stamp(1, 6), stamp(1, 20))) }
+  expect not view.is_awaited(names)
+}
+
 test "a release counts only if it was written after the request was heard" {
   var view = View(1)
   view.hear(saying(false, stamp(1, 1), stamp(1, 6)))
