@@ -1461,3 +1461,181 @@ test "a wait for software counts as a wait for the temporary store" with scenari
       }
   })
 }
+
+test "a small service doesn't wait behind a large one, with the memory free" with scenarios {
+  with_tool(() => {
+    write_file(
+      "site",
+      """
+        \{"hosts": [
+          \{"name": "depot", "memory": 2048, "disk": ["store"]},
+          \{"name": "gate", "memory": 2048},
+          \{"name": "office", "memory": 4096, "disk": ["names", "payroll", "doors"]}],
+         "services": [
+          \{"name": "names", "home": "gate", "memory": 1024, "emergency": \{"memory": 256}},
+          \{"name": "store", "home": "depot", "memory": 2048, "needs": ["names"],
+           "supplies": ["names"]},
+          \{"name": "payroll", "home": "office", "memory": 4000},
+          \{"name": "doors", "home": "office", "memory": 16}]}
+        """,
+    )
+
+    expect run_command("run site {calm} --wake gate=600") == CommandResult {
+      stdout: """
+          0s  depot                 wakes
+          0s  office                wakes
+          0s  office    16/4096 MB  starts doors
+          3s  office                doors is ready
+          9s  office   272/4096 MB  starts temporary names
+         12s  office                temporary names is ready
+         13s  depot   2048/2048 MB  starts store, using temporary names on office
+         16s  depot                 store is ready
+        600s  gate                  wakes
+        604s  gate                  fetches names from store on depot
+        604s  gate    1024/2048 MB  starts names
+        607s  gate                  names is ready
+        608s  depot                 switches store to names on gate
+        608s  office                begins the handover of temporary names
+        610s  office    16/4096 MB  retires temporary names
+        611s  office  4016/4096 MB  starts payroll
+        614s  office                payroll is ready
+
+        Messages: 2494 sent, 0 lost, 0 duplicated.
+        Settled after 614s, with 4 of 4 services home.
+
+        """,
+    }
+  })
+}
+
+test "nor is it stopped along with the large one" with scenarios {
+  with_tool(() => {
+    write_file(
+      "site",
+      """
+        \{"hosts": [
+          \{"name": "depot", "memory": 2048, "disk": ["store"]},
+          \{"name": "gate", "memory": 2048, "disk": ["clock"]},
+          \{"name": "office", "memory": 4096, "disk": ["names", "payroll", "doors"]}],
+         "services": [
+          \{"name": "names", "home": "gate", "memory": 1024, "needs": ["clock"],
+           "emergency": \{"memory": 256, "needs": [], "serves": ["store"]}},
+          \{"name": "clock", "home": "gate", "memory": 64, "startup_seconds": 60},
+          \{"name": "store", "home": "depot", "memory": 2048, "needs": ["names"],
+           "supplies": ["names"]},
+          \{"name": "payroll", "home": "office", "memory": 4000},
+          \{"name": "doors", "home": "office", "memory": 16}]}
+        """,
+    )
+
+    expect run_command("run site {calm} --downtime 1 --crash gate=100 --crash depot=100")
+      == CommandResult {
+        stdout: """
+            0s  depot                 wakes
+            0s  gate                  wakes
+            0s  office                wakes
+            0s  gate      64/2048 MB  starts clock
+            0s  office    16/4096 MB  starts doors
+            1s  office   272/4096 MB  starts temporary names
+            3s  office                doors is ready
+            4s  office                temporary names is ready
+            5s  depot   2048/2048 MB  starts store, using temporary names on office
+            8s  depot                 store is ready
+           11s  gate                  fetches names from store on depot
+           60s  gate                  clock is ready
+           61s  gate    1088/2048 MB  starts names, using clock on gate
+           64s  gate                  names is ready
+           65s  depot                 switches store to names on gate
+           65s  office                begins the handover of temporary names
+           67s  office    16/4096 MB  retires temporary names
+           68s  office  4016/4096 MB  starts payroll
+           71s  office                payroll is ready
+          100s  depot      0/2048 MB  crashes
+          100s  gate       0/2048 MB  crashes
+          101s  depot                 wakes
+          101s  gate                  wakes
+          101s  gate      64/2048 MB  starts clock
+          117s  office    16/4096 MB  stops payroll for now, to free memory
+          118s  office   272/4096 MB  starts temporary names
+          121s  office                temporary names is ready
+          122s  depot   2048/2048 MB  starts store, using temporary names on office
+          125s  depot                 store is ready
+          161s  gate                  clock is ready
+          162s  gate    1088/2048 MB  starts names, using clock on gate
+          165s  gate                  names is ready
+          166s  depot                 switches store to names on gate
+          166s  office                begins the handover of temporary names
+          168s  office    16/4096 MB  retires temporary names
+          169s  office  4016/4096 MB  starts payroll
+          172s  office                payroll is ready
+
+          Messages: 1038 sent, 0 lost, 0 duplicated.
+          Settled after 172s, with 5 of 5 services home.
+
+          """,
+      }
+  })
+}
+
+test "it may wait behind one while its host lends memory to two copies" with scenarios {
+  with_tool(() => {
+    write_file(
+      "site",
+      """
+        \{"hosts": [
+          \{"name": "gate", "memory": 2048},
+          \{"name": "depot", "memory": 1024, "disk": ["store"]},
+          \{"name": "floor", "memory": 1024, "disk": ["database"]},
+          \{"name": "office", "memory": 4096, "disk": ["names", "login", "payroll", "doors"]}],
+         "services": [
+          \{"name": "names", "home": "gate", "memory": 1024, "needs": ["store"],
+           "emergency": \{"memory": 256, "needs": []}},
+          \{"name": "store", "home": "depot", "memory": 1024, "needs": ["names"],
+           "supplies": ["names"]},
+          \{"name": "login", "home": "gate", "memory": 1024, "needs": ["database"],
+           "emergency": \{"memory": 256, "needs": []}},
+          \{"name": "database", "home": "floor", "memory": 1024, "needs": ["login", "payroll"],
+           "supplies": ["login"]},
+          \{"name": "payroll", "home": "office", "memory": 3800},
+          \{"name": "doors", "home": "office", "memory": 100}]}
+        """,
+    )
+
+    expect run_command("run site {calm}") == CommandResult {
+      stdout: """
+         0s  gate                  wakes
+         0s  depot                 wakes
+         0s  floor                 wakes
+         0s  office                wakes
+         1s  office   256/4096 MB  starts temporary names
+         1s  office   512/4096 MB  starts temporary login
+         4s  office                temporary names is ready
+         4s  office                temporary login is ready
+         5s  depot   1024/1024 MB  starts store, using temporary names on office
+         8s  depot                 store is ready
+        11s  gate                  fetches names from store on depot
+        11s  gate    1024/2048 MB  starts names, using store on depot
+        14s  gate                  names is ready
+        15s  depot                 switches store to names on gate
+        15s  office                begins the handover of temporary names
+        17s  office   256/4096 MB  retires temporary names
+        18s  office  4056/4096 MB  starts payroll
+        21s  office                payroll is ready
+        22s  floor   1024/1024 MB  starts database, using temporary login on office, payroll on office
+        25s  floor                 database is ready
+        28s  gate                  fetches login from database on floor
+        28s  gate    2048/2048 MB  starts login, using database on floor
+        31s  gate                  login is ready
+        32s  floor                 switches database to login on gate
+        32s  office                begins the handover of temporary login
+        34s  office  3800/4096 MB  retires temporary login
+        35s  office  3900/4096 MB  starts doors
+        38s  office                doors is ready
+
+        Messages: 398 sent, 0 lost, 0 duplicated.
+        Settled after 38s, with 6 of 6 services home.
+
+        """,
+    }
+  })
+}
