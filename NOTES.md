@@ -69,8 +69,10 @@
 - A temporary copy counts as helping if a later step of the plan can't do without it. Another plan
   might need fewer. It may run on any host that has or can fetch its software, including the
   service's own home.
-- Hosts with memory to spare are preferred for a temporary copy. Otherwise the host's own services
-  wait until the handover, the last in the plan first.
+- Hosts with memory to spare are preferred for a temporary copy. Otherwise some of the host's own
+  services wait until the handover. While it holds or sets aside memory for just one temporary copy,
+  they get the rest in the plan's order, and only those that don't fit wait, or are stopped for it.
+  With several copies, so do all that come after one that doesn't fit. A copy of 0 MB isn't counted.
 - In a blocked site, every service that can start beside the plan's copies does, even if the search
   was cut short. A temporary copy whose replacement is blocked stays for good.
 - Between plans that bring equally many home, the choice may go either way, and may change with the

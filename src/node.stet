@@ -292,17 +292,25 @@ fn Node.choose_eviction(edit self, is_entitled: [Bool], free: Int) -> Int? {
 // For each copy, whether it may take memory. Temporary copies that are running or wanted come
 // first, and then permanent ones in the plan's order. The plan was made by the same rule, so the
 // earliest copy that's missing is always entitled to start.
+//
+// Beside a single temporary copy, one that doesn't fit is passed over. Beside several, all that
+// follow it wait too. A handover could otherwise entitle it to memory that they had taken, and they
+// would be stopped without any crash.
 fn Node.entitlements(self) -> List<Bool> {
-  var left = Int(@memory)
+  var left = Int(@memory), loans = 0
   for slot in @slots {
-    if slot.is_temporary() and (slot.is_running() or slot.is_wanted(@view)) {
+    is_held = slot.is_temporary() and (slot.is_running() or slot.is_wanted(@view))
+    if is_held and slot.duty.memory > 0 {
       left -= slot.duty.memory
+      loans += 1
     }
   }
 
   @slots.map(slot => {
-    if not slot.is_temporary() { left -= slot.duty.memory }
-    slot.is_temporary() or left >= 0
+    if slot.is_temporary() { return true }
+    fits = slot.duty.memory <= left
+    if fits or loans > 1 { left -= slot.duty.memory }
+    fits
   })
 }
 

@@ -183,7 +183,7 @@ pub fn strained(seed: Int, size: Int) -> Site {
   Site { hosts, services }
 }
 
-// A full office, which alone has room for the temporary copies of some loops. Each service of a
+// A full office, which has the software for the temporary copies of some loops. Each service of a
 // loop has a host to itself. Any service may need earlier ones, and some are slow to start.
 pub fn lender(seed: Int, loops: Int) -> Site {
   var rng = random.new(seed), services = List<Service>()

@@ -203,21 +203,20 @@ test "a service is stopped only for a copy that has been missed for a while" (se
 }
 
 test "beside one temporary copy, only the services that don't fit wait or stop for it" (seed: u32) {
-  office = HostId(0)
   for variation in 0..10 {
     site = samples.lender(Int(seed) * 10 + variation, 1)
     order = planner.plan(site).order
     [lent] = order.filter(instance => instance.kind is :temporary) else continue
-    var room = Int(site.hosts[office].memory) - site.mode(lent.service, :temporary).memory
+    var room = Int(site.hosts[lent.host].memory) - site.mode(lent.service, :temporary).memory
     var passed_over = Set<Instance>()
-    for own in order.filter(instance => instance.host == office and instance != lent) {
+    for own in order.filter(instance => instance.host == lent.host and instance != lent) {
       memory = site.services[own.service].normal.memory
       if memory <= room { room -= memory } else { passed_over.add(own) }
     }
 
     // The handover is held up until second 300, and the copy is needed again at 700.
     home = site.services[lent.service].home
-    crashes = site.host_ids().filter(host => host != office).map(host => (host, Second(700)))
+    crashes = site.host_ids().filter(host => host != lent.host).map(host => (host, Second(700)))
     incident = Incident { wakes: Map.of_pairs([(home, Second(300))]), crashes }
     trial = Trial { incident, conditions: Conditions {}, timeout: 3600 }
     events = expect_recovery(site, trial, 1).events
