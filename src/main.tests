@@ -1639,3 +1639,93 @@ test "it may wait behind one while its host lends memory to two copies" with sce
     }
   })
 }
+
+test "room is blamed where two temporary copies need the same memory" with scenarios {
+  with_tool(() => {
+    write_file(
+      "site",
+      """
+        \{"hosts": [
+          \{"name": "gate", "memory": 1024},
+          \{"name": "floor", "memory": 1024, "disk": ["database"]},
+          \{"name": "spare", "memory": 600, "disk": ["names", "login"]}],
+         "services": [
+          \{"name": "names", "home": "gate", "memory": 512, "needs": ["database"],
+           "emergency": \{"memory": 600, "needs": []}},
+          \{"name": "login", "home": "gate", "memory": 512, "needs": ["database"],
+           "emergency": \{"memory": 600, "needs": []}},
+          \{"name": "database", "home": "floor", "memory": 1024, "needs": ["names", "login"],
+           "supplies": ["names", "login"]}]}
+        """,
+    )
+
+    expect run_command("plan site") == CommandResult {
+      exit_code: 1,
+      stdout: """
+        Blocked loop: names -> database -> names
+          names waits for database to be ready, and for its software from database.
+            No host that could run its temporary copy can spare 600 MB until the handover.
+          database waits for names to be ready, and for login to be ready.
+            It has no emergency mode.
+
+        Also blocked:
+          login waits for database to be ready, and for its software from database.
+
+        The plan brings 0 of 3 services home.
+
+        """,
+    }
+  })
+}
+
+test "room isn't blamed for the loops that wait for one that lacks it" with scenarios {
+  with_tool(() => {
+    write_file(
+      "site",
+      """
+        \{"hosts": [
+          \{"name": "core", "memory": 1024, "disk": ["store"]},
+          \{"name": "spare", "memory": 512, "disk": ["names"]},
+          \{"name": "plant1", "memory": 4096, "disk": ["login1", "db1"]},
+          \{"name": "plant2", "memory": 4096, "disk": ["login2", "db2"]}],
+         "services": [
+          \{"name": "names", "home": "core", "memory": 512, "needs": ["store"],
+           "emergency": \{"memory": 768, "needs": []}},
+          \{"name": "store", "home": "core", "memory": 512, "needs": ["names"],
+           "supplies": ["names"]},
+          \{"name": "login1", "home": "plant1", "memory": 512, "needs": ["db1"],
+           "emergency": \{"memory": 64, "needs": []}},
+          \{"name": "db1", "home": "plant1", "memory": 512, "needs": ["login1", "names"]},
+          \{"name": "login2", "home": "plant2", "memory": 512, "needs": ["db2"],
+           "emergency": \{"memory": 64, "needs": []}},
+          \{"name": "db2", "home": "plant2", "memory": 512, "needs": ["login2", "names"]}]}
+        """,
+    )
+
+    expect run_command("plan site") == CommandResult {
+      exit_code: 1,
+      stdout: """
+        Blocked loop: names -> store -> names
+          names waits for store to be ready, and for its software from store.
+            No host that could run its temporary copy can spare 768 MB until the handover.
+          store waits for names to be ready.
+            It has no emergency mode.
+
+        Blocked loop: login1 -> db1 -> login1
+          login1 waits for db1 to be ready.
+            A temporary copy wouldn't be enough, as the loop has other waits too.
+          db1 waits for login1 to be ready, and for names to be ready.
+            It has no emergency mode.
+
+        Blocked loop: login2 -> db2 -> login2
+          login2 waits for db2 to be ready.
+            A temporary copy wouldn't be enough, as the loop has other waits too.
+          db2 waits for login2 to be ready, and for names to be ready.
+            It has no emergency mode.
+
+        The plan brings 0 of 6 services home.
+
+        """,
+    }
+  })
+}

@@ -97,6 +97,20 @@ test "a lack of room is reported, and so is a search that was cut short" {
   expect not describe_plan(site, planner.plan(site)).contains("cut short")
 }
 
+test "memory that's plentiful isn't blamed when the effort runs out" {
+  site = samples.works(1, 13, 4)
+  text = describe_plan(site, planner.plan(site))
+  expect text.contains("""
+      core0 waits for core0-db to be ready.
+        No host that could run its temporary copy can spare 768 MB until the handover.
+    """)
+
+  expect text.contains("""
+      login0 waits for login0-db to be ready.
+        The search was cut short before it could tell whether room for its temporary copy would help.
+    """)
+}
+
 test "an emergency mode's own limits are named" {
   site = samples.cramped(8)
   expect describe_obstacle(site, Link { service: names, obstacle: :does_not_serve(store) })

@@ -222,6 +222,38 @@ pub fn lender(seed: Int, loops: Int) -> Site {
 
 type Role = resident | looped | bystander
 
+// Each core service is in a loop with its database, and the spare hosts have room for the temporary
+// copies of all but one. Each plant has plenty of memory, and a loop that needs every core service.
+pub fn works(plants: Int, cores: Int, spares: Int) -> Site {
+  var site = Site { hosts: [], services: [] }
+  core_ids = List.filled_by(cores, at => ServiceId(2 * at))
+  for at in 0..cores { add_loop(edit site, "core{at}", 1024, 768, []) }
+  for at in 0..plants { add_loop(edit site, "login{at}", 4096, 64, core_ids) }
+  for at in 0..spares {
+    memory = u32(768 * (cores - 1) / spares)
+    site.hosts.push(Host { name: "spare{at}", memory, disk: Set.of(core_ids) })
+  }
+
+  site
+}
+
+// Adds a host, with a service and a database that need each other.
+fn add_loop(edit site: Site, name: Str, memory: u32, lent: u32, other_needs: [ServiceId]) {
+  (service, database) = (ServiceId(site.services.size), ServiceId(site.services.size + 1))
+  first = Service {
+    name,
+    home: HostId(site.hosts.size),
+    startup_seconds: 3,
+    supplies: [],
+    normal: Mode { memory: 512, needs: [database] },
+    emergency: Mode { memory: lent, needs: [], serves: [database] },
+  }
+
+  normal = Mode { memory: 512, needs: [service] + other_needs }
+  site.services.extend([first, Service { ..first, name: "{name}-db", normal, emergency: none }])
+  site.hosts.push(Host { name: "{name}-host", memory, disk: Set.of([service, database]) })
+}
+
 // A tangled or a strained site, with one of its hosts dead, and now and then more.
 pub fn bereaved(seed: Int) -> Site {
   var rng = random.stream(seed, 1)
