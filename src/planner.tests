@@ -282,6 +282,39 @@ test "where room is blamed, brute force gets the service home once it has that r
   }
 }
 
+// Whether some host has the software for this temporary copy, and room for all that could ever run
+// there.
+fn has_plenty_of_room(site: Site, service: ServiceId) -> Bool {
+  site.host_ids().any(host => {
+    load = site.services.sum(entry => {
+      (if entry.home == host { Int(entry.normal.memory) } else { 0 })
+        + Int(entry.emergency?.memory else 0)
+    })
+
+    entry = site.hosts[host]
+    not entry.is_dead and entry.disk.has(service) and load <= entry.memory
+  })
+}
+
+test "at any effort, room is blamed only if it's scarce and more of it would help" (seed: u32) {
+  for variation in 0..20 {
+    drawn = Int(seed) * 20 + variation
+    var site = if variation % 2 == 0 { samples.tangled(drawn) } else { samples.bereaved(drawn) }
+
+    // One service has a host to itself for its temporary copy.
+    favored = ServiceId(drawn % site.services.size)
+    site.hosts.push(Host { name: "annex", memory: 100, disk: Set.of([favored]) })
+    for effort in [0, 2, 5, default_effort] {
+      for link in blockage.explain(site, plan(site, effort)).loops.flat_map(links => links) {
+        if link.obstacle is not :no_room { continue }
+        expect not has_plenty_of_room(site, link.service)
+        expect site.mode(link.service, :temporary).memory > 0
+        expect can_recover(samples.with_room_for(site, link.service), [link.service], [], 0)
+      }
+    }
+  }
+}
+
 test "a temporary copy goes elsewhere if its host is dead" {
   var site = samples.factory()
   site.hosts.push(Host { name: "spare", memory: 4096, disk: site.hosts[2].disk })
