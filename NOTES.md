@@ -34,6 +34,7 @@
 19. However late a host wakes, it gets all that the plan promises it.
 20. A service is never stopped for a temporary copy that nothing waits for, and never at all in a
     run without crashes.
+21. The report never gives a guess about room as a fact.
 
 ## Other rules that a user would notice
 
@@ -87,8 +88,9 @@
   planner would then bring it home, or that a plan is found that does so and recovers more services
   than the present one. So where services tie for memory, the report may blame room or say that a
   copy wouldn't be enough. It names no rival.
-- Each such question has an `--effort` of its own. If that runs out before room is ruled out, room
-  is blamed.
+- Each such question has an `--effort` of its own, and is left open if that runs out. If the plan's
+  own search was cut short, room is blamed only where a plan is found that recovers more services
+  with that room, and no host could hold the copy beside that plan's other temporary copies.
 - The planner first tries to get every service home, and then, if memory keeps some down, to get the
   most home. Each search has an `--effort` of its own, and finishes with quick choices if that runs
   out. The best plan is kept, and the report says that the search was cut short unless a better one

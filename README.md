@@ -29,6 +29,11 @@ If the search runs out of `--effort`, the report gives the best plan found and s
 short. A crowded site of only ten services can do that, and so can many choices that hang together,
 as when they all wait for the same temporary copy.
 
+The report blames a loop on room only where it has established that. If the effort runs out with the
+question open, the line reads as below, and says nothing either way about buying memory:
+
+    The search was cut short before it could tell whether room for its temporary copy would help.
+
 Input past these limits is refused:
 
 | What | At most |
@@ -200,7 +205,8 @@ Only tested:
   `plan` for the same dead hosts.
 - A blocked loop is real and explains each of its services once, and the reports say what happened.
 - A service in a loop whose temporary copy doesn't run is said to lack room whenever room for that
-  copy would bring it home.
+  copy would bring it home, unless the question is said to be cut short. At any `--effort`, room is
+  blamed only if no host has plenty for the copy, and brute force gets the service home with it.
 - Input is refused just past the limits above, and a seed that `drill` names can be repeated.
 
 A site of 200 hosts and 2,002 services is planned and simulated in under a second. Planning 10,000

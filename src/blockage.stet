@@ -30,6 +30,7 @@ pub type Obstacle =
   | no_software
   | not_enough_alone
   | no_room
+  | cut_short  // The effort ran out before room could be blamed or ruled out.
 
 pub fn Wait.targets(self) -> List<ServiceId> {
   match self {
@@ -151,7 +152,13 @@ fn Outcome.obstacle(
 
   // This comes first, as the obstacles below might all go away once the copy had room.
   is_running = @has(service, :temporary)
-  if not is_running and @plan.lacks_only_room(@survey, service) { return :no_room }
+  if not is_running {
+    match @plan.lacks_only_room(@survey, service) {
+      :yes => return :no_room
+      :open => return :cut_short
+      :no => {}
+    }
+  }
 
   for member in members {
     relies = waits[member].any(wait => wait is not :memory(_) and wait.targets().has(service))

@@ -95,13 +95,15 @@ fn weigh_contests(whole: Survey, effort: Int, subject: ServiceId? = none) -> Pla
   Plan { order: rehearsal.trim(survey, Schedule { order }).order, is_cut_short, effort }
 }
 
+// A search that runs out of effort may leave its question open.
+pub type Finding = yes | no | open
+
 // Whether a service that this plan leaves down would get home if its temporary copy took no memory.
-// The answer is yes if the effort runs out before that's been ruled out.
 //
 // Planning a whole contest again for each service in a loop would be slow, so that comes last. The
 // searches before it only place the copies that this service may wait for.
-pub fn Plan.lacks_only_room(self, survey: Survey, service: ServiceId) -> Bool {
-  if not has_hope(survey, service) { return false }
+pub fn Plan.lacks_only_room(self, survey: Survey, service: ServiceId) -> Finding {
+  if not has_hope(survey, service) { return :no }
 
   site = survey.site
   helpers = survey.upstream([service])
@@ -114,21 +116,40 @@ pub fn Plan.lacks_only_room(self, survey: Survey, service: ServiceId) -> Bool {
   for added in [List<ServiceId>(), helpers.filter(other => not started.has(other))] {
     var search = Search.for_subject(survey, service, planned, added, @effort)
     found = search.run()
-    if found.recovered > 0 and count_home(found.order) > count_home(@order) { return true }
+    if found.recovered == 0 or count_home(found.order) <= count_home(@order) { continue }
+
+    // A plan that was cut short may only have missed the room that's there.
+    is_certain = not @is_cut_short or has_no_room_beside(survey, found.order, service, @effort)
+    return if is_certain { :yes } else { :open }
   }
 
   // It may stay down even if the rest of the site gives way to it.
   unplanned = Placements.filled(site.services, :nowhere)
   var search = Search.for_subject(survey, service, unplanned, helpers, @effort)
   found = search.run()
-  if found.recovered == 0 and not search.may_have_missed(found) { return false }
+  if found.recovered == 0 and not search.may_have_missed(found) { return :no }
 
   // It competes with other services for memory, and only its whole contest can tell who wins.
-  if @is_cut_short { return true }
+  if @is_cut_short { return :open }
   var roomy = copy site
   roomy.services[service].emergency = Mode { ..site.mode(service, :temporary), memory: 0 }
   replanned = weigh_contests(Survey(roomy), @effort, service)
-  replanned.is_cut_short or replanned.order.has(site.permanent(service))
+  if replanned.is_cut_short and count_home(replanned.order) <= count_home(@order) { return :open }
+  if replanned.order.has(site.permanent(service)) { :yes } else { :no }
+}
+
+// Whether `subject` is shown to stay down wherever its temporary copy goes, beside those in
+// `order`.
+fn has_no_room_beside(survey: Survey, order: [Instance], subject: ServiceId, effort: Int) -> Bool {
+  var placements = rehearsal.placements_in(survey.site, order), left = Effort.new(effort)
+  for host in survey.refuges[subject] {
+    placements[subject] = :on(host)
+    if rehearsal.rehearse(survey, placements, 1, edit left, subject)?.recovered == 1 {
+      return false
+    }
+  }
+
+  not left.ran_out
 }
 
 // Whether `subject` would get home if every temporary copy found room.

@@ -296,14 +296,17 @@ fn has_plenty_of_room(site: Site, service: ServiceId) -> Bool {
   })
 }
 
+// The same site, with a large host that has only the software of `favored`.
+fn with_annex(take site: Site, favored: ServiceId) -> Site {
+  site.hosts.push(Host { name: "annex", memory: 100, disk: Set.of([favored]) })
+  site
+}
+
 test "at any effort, room is blamed only if it's scarce and more of it would help" (seed: u32) {
   for variation in 0..20 {
     drawn = Int(seed) * 20 + variation
-    var site = if variation % 2 == 0 { samples.tangled(drawn) } else { samples.bereaved(drawn) }
-
-    // One service has a host to itself for its temporary copy.
-    favored = ServiceId(drawn % site.services.size)
-    site.hosts.push(Host { name: "annex", memory: 100, disk: Set.of([favored]) })
+    plain = if variation % 2 == 0 { samples.tangled(drawn) } else { samples.bereaved(drawn) }
+    site = with_annex(plain, ServiceId(drawn % plain.services.size))
     for effort in [0, 2, 5, default_effort] {
       for link in blockage.explain(site, plan(site, effort)).loops.flat_map(links => links) {
         if link.obstacle is not :no_room { continue }
@@ -313,6 +316,17 @@ test "at any effort, room is blamed only if it's scarce and more of it would hel
       }
     }
   }
+}
+
+test "room isn't blamed where a search that was cut short only missed the right order" {
+  (site, favored, effort) = each(
+    (samples.tangled(78_189_792_576), ServiceId(1), 2),
+    (samples.bereaved(37_823_296_657), ServiceId(2), 5),
+  )
+
+  roomy = with_annex(site, favored)
+  links = blockage.explain(roomy, plan(roomy, effort)).loops.flat_map(links => links)
+  expect links.first_where(link => link.service == favored)?.obstacle == :cut_short
 }
 
 test "a temporary copy goes elsewhere if its host is dead" {

@@ -220,6 +220,7 @@ fn describe_obstacle(site: Site, link: Link) -> Text {
       memory = site.mode(link.service, :temporary).memory
       "No host that could run its temporary copy can spare {memory} MB until the handover."
     }
+    :cut_short => "The search was cut short before it could tell whether room for its temporary copy would help."
   }
 }
 

@@ -93,7 +93,7 @@ test "a lack of room is reported, and so is a search that was cut short" {
   expect text.contains(
     "No host that could run its temporary copy can spare 3 MB until the handover."
   )
-  expect text.contains("cut short")
+  expect text.contains("The search for a plan was cut short.")
   expect not describe_plan(site, planner.plan(site)).contains("cut short")
 }
 
@@ -194,7 +194,7 @@ fn line_from_plan(heading: Str, site: Site, effort: Int) -> Text {
   [.., home, "of", _, _, "home."] = text.words().list() else panic("a summary")
   lost = lines.count(line => line.contains(" is down, ") or line.contains(" runs on "))
   blocked = lines.count(line => line.contains(" waits for "))
-  ending = if text.contains("cut short") { " Cut short." } else { "" }
+  ending = if text.contains("search for a plan was cut short") { " Cut short." } else { "" }
   "{heading}: {home} home, {lost} lost, {blocked} blocked.{ending}\n"
 }
 
