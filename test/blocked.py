@@ -1,0 +1,45 @@
+#!/usr/bin/env python3
+"""Times the built program, $PROGRAM, on large blocked sites. Each report has 20 seconds."""
+import json
+import os
+import subprocess
+
+
+def plan(site, *options):
+    with open("site.json", "w") as file:
+        json.dump(site, file)
+    command = [os.environ["PROGRAM"], "plan", "site.json", *options]
+    done = subprocess.run(command, capture_output=True, text=True, timeout=20)
+    assert done.returncode == 1, (command, done.returncode, done.stderr)
+    return done.stdout
+
+
+def workstations(office):
+    """Ten thousand apps come from the store, whose temporary names takes 256 MB of office."""
+    hosts = [
+        {"name": "depot", "memory": 2048, "disk": ["store"]},
+        {"name": "gate", "memory": 1024},
+        {"name": "office", "memory": office, "disk": ["names"]},
+    ]
+    hosts += [{"name": f"pc{at}", "memory": 8192} for at in range(1000)]
+    apps = [{"name": f"app{at}", "home": f"pc{at % 1000}", "memory": 64, "needs": ["names"],
+             "emergency": {"memory": 32}} for at in range(10_000)]
+    return {"hosts": hosts, "services": [
+        {"name": "names", "home": "gate", "memory": 1024, "emergency": {"memory": 256}},
+        {"name": "store", "home": "depot", "memory": 2048, "needs": ["names"],
+         "supplies": ["names"] + [app["name"] for app in apps]},
+        *apps,
+    ]}
+
+
+def expect_as_without_emergency_modes(site, *options):
+    """The apps' emergency modes can't be used, so they change nothing in the report."""
+    report = plan(site, *options)
+    assert report.endswith("The plan brings 0 of 10,002 services home.\n"), report[-500:]
+    for app in site["services"][2:]:
+        del app["emergency"]
+    assert report == plan(site, *options)
+
+
+expect_as_without_emergency_modes(workstations(office=128))
+expect_as_without_emergency_modes(workstations(office=256), "--dead", "depot")
