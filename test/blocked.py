@@ -33,7 +33,7 @@ def workstations(office):
 
 
 def expect_as_without_emergency_modes(site, *options):
-    """The apps' emergency modes can't be used, so they change nothing in the report."""
+    """The apps' emergency modes can't help, so they change nothing in the report."""
     report = plan(site, *options)
     assert report.endswith("The plan brings 0 of 10,002 services home.\n"), report[-500:]
     for app in site["services"][2:]:
@@ -43,3 +43,19 @@ def expect_as_without_emergency_modes(site, *options):
 
 expect_as_without_emergency_modes(workstations(office=128))
 expect_as_without_emergency_modes(workstations(office=256), "--dead", "depot")
+
+# It mustn't matter what keeps the apps down. Here they lack only their software.
+site = workstations(office=128)
+for app in site["services"][2:]:
+    del app["needs"]
+expect_as_without_emergency_modes(site)
+
+# Here the last host has their software. They lack only names, or their temporary copies lack
+# nothing, and are of no use.
+for needs in (["names"], []):
+    site = workstations(office=128)
+    apps = site["services"][2:]
+    site["hosts"].append({"name": "attic", "memory": 64, "disk": [app["name"] for app in apps]})
+    for app in apps:
+        app["emergency"]["needs"] = needs
+    expect_as_without_emergency_modes(site)
