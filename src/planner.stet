@@ -37,7 +37,7 @@ pub fn plan(site: Site, effort: Int = default_effort) -> Plan {
     survey,
     effort: Effort.new(effort),
     settled: Placements.filled(site.services, :nowhere),
-    candidates: site.service_ids().filter(service => site.services[service].emergency is not none),
+    candidates: find_candidates(survey),
   }
 
   // A copy is placed in the hope that it will help, and later choices can dash that hope.
@@ -75,6 +75,17 @@ pub fn plan(site: Site, effort: Int = default_effort) -> Plan {
   if weighed.is_cut_short { order = stand_ins.put_to_use(survey, order) }
   is_cut_short = weighed.is_cut_short and count_home(order) < ceiling
   Plan { order: order + stand_ins.choose(survey, order), is_cut_short, effort }
+}
+
+// The services that may get a temporary copy. There are none if all of those copies together would
+// bring no more home, which spares a large site a rehearsal for each.
+fn find_candidates(survey: Survey) -> List<ServiceId> {
+  site = survey.site
+  var effort = Effort.new(0)  // Nothing competes for memory, so there are no alternatives to try.
+  with_all = rehearsal.rehearse(survey, rehearsal.all_undecided(site), 0, edit effort)
+  with_none = rehearsal.rehearse(survey, Placements.filled(site.services, :nowhere), 0, edit effort)
+  if with_all?.recovered == with_none?.recovered { return [] }
+  site.service_ids().filter(service => site.services[service].emergency is not none)
 }
 
 // Brings the most services home. Small contests go first, so that a hard one can't starve them.

@@ -295,7 +295,8 @@ fn State.can_enter_emergency(self, stage: Stage, service: ServiceId) -> Bool {
     :on(host) => @can_start(stage, service, :temporary, [host])
     :undecided if stage.subject == service =>
       @can_start(stage, service, :temporary, stage.survey.site.host_ids())
-    :undecided => @can_start(stage, service, :temporary, stage.survey.refuges[service])
+    :undecided =>
+      @can_start(stage, service, :temporary, stage.survey.refuges[service].first_items(1))
   }
 }
 

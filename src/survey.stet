@@ -16,7 +16,7 @@ pub type Survey {
   pub readonly residents: SideTable<HostId, List<ServiceId>>,
 
   // The living hosts that are large enough for a temporary copy, and have or might get its
-  // software.
+  // software. Those that have it come first, so a copy that can start on any can on the first.
   pub readonly refuges: SideTable<ServiceId, List<HostId>>,
 }
 
@@ -32,10 +32,11 @@ pub fn Survey.new(site: Site) -> Survey {
     prerequisites[id] = service.normal.needs + stores[id]
     if service.emergency is some(mode) {
       prerequisites[id].extend(mode.needs)
-      refuges[id] = site.living_hosts().filter(host => {
-        mode.memory <= site.hosts[host].memory
-          and (site.hosts[host].disk.has(id) or not stores[id].is_empty())
-      })
+      large = site.living_hosts().filter(host => mode.memory <= site.hosts[host].memory)
+      refuges[id] = large.filter(host => site.hosts[host].disk.has(id))
+      if not stores[id].is_empty() {
+        refuges[id].append(large.filter(host => not site.hosts[host].disk.has(id)))
+      }
     }
 
     for prerequisite in prerequisites[id] { dependents[prerequisite].push(id) }

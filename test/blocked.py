@@ -14,8 +14,8 @@ def plan(site, *options):
     return done.stdout
 
 
-def workstations(office):
-    """Ten thousand apps come from the store, whose temporary names takes 256 MB of office."""
+def workstations(office, each=10):
+    """A thousand hosts' apps come from the store, whose temporary names takes 256 MB of office."""
     hosts = [
         {"name": "depot", "memory": 2048, "disk": ["store"]},
         {"name": "gate", "memory": 1024},
@@ -23,7 +23,7 @@ def workstations(office):
     ]
     hosts += [{"name": f"pc{at}", "memory": 8192} for at in range(1000)]
     apps = [{"name": f"app{at}", "home": f"pc{at % 1000}", "memory": 64, "needs": ["names"],
-             "emergency": {"memory": 32}} for at in range(10_000)]
+             "emergency": {"memory": 32}} for at in range(1000 * each)]
     return {"hosts": hosts, "services": [
         {"name": "names", "home": "gate", "memory": 1024, "emergency": {"memory": 256}},
         {"name": "store", "home": "depot", "memory": 2048, "needs": ["names"],
@@ -59,3 +59,10 @@ for needs in (["names"], []):
     for app in apps:
         app["emergency"]["needs"] = needs
     expect_as_without_emergency_modes(site)
+
+# Here another loop does need a temporary copy, so the planner has to consider each app's as well.
+site = workstations(office=128, each=5)
+site["hosts"].append({"name": "tower", "memory": 2, "disk": ["clock"]})
+site["services"].append({"name": "clock", "home": "tower", "memory": 1, "needs": ["clock"],
+                         "emergency": {"needs": []}})
+assert plan(site).endswith("The plan brings 1 of 5,003 services home.\n")
