@@ -66,3 +66,39 @@ site["hosts"].append({"name": "tower", "memory": 2, "disk": ["clock"]})
 site["services"].append({"name": "clock", "home": "tower", "memory": 1, "needs": ["clock"],
                          "emergency": {"needs": []}})
 assert plan(site).endswith("The plan brings 1 of 5,003 services home.\n")
+
+
+def works(plants, cores, spares):
+    """The spare hosts have room for all but one core loop. Each plant's loop needs them all."""
+    core = [f"core{at}" for at in range(cores)]
+    hosts, services = [], []
+
+    def loop(name, host, memory, emergency, needs):
+        database = name + "-db"
+        hosts.append({"name": host, "memory": memory, "disk": [name, database]})
+        services.extend([
+            {"name": name, "home": host, "memory": 512, "needs": [database],
+             "emergency": {"memory": emergency, "needs": [], "serves": [database]}},
+            {"name": database, "home": host, "memory": 512, "needs": [name] + needs},
+        ])
+
+    for name in core:
+        loop(name, name + "-host", 1024, 768, [])
+    for at in range(plants):
+        loop(f"login{at}", f"plant{at}", 4096, 64, core)
+    hosts += [{"name": f"spare{at}", "memory": 768 * (cores - 1) // spares, "disk": core}
+              for at in range(spares)]
+    return {"hosts": hosts, "services": services}
+
+
+def expect_one_core_down(site, plants, cores):
+    """Only that core service is said to lack room. With 10 of them, nothing is cut short."""
+    report = plan(site)
+    assert f"The plan brings {2 * cores - 2} of " in report, report[-500:]
+    assert report.count("can spare") == report.count("can spare 768 MB") == 1, report[:5000]
+    if cores == 10:
+        assert report.count("wouldn't be enough") == plants and "cut short" not in report
+
+
+for plants, cores, spares in [(100, 10, 3), (200, 10, 3), (200, 13, 4)]:
+    expect_one_core_down(works(plants, cores, spares), plants, cores)
