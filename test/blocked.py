@@ -2,6 +2,7 @@
 """Times the built program, $PROGRAM, on large blocked sites. Each report has 20 seconds."""
 import json
 import os
+import random
 import subprocess
 
 
@@ -102,3 +103,23 @@ def expect_one_core_down(site, plants, cores):
 
 for plants, cores, spares in [(100, 10, 3), (200, 10, 3), (200, 13, 4)]:
     expect_one_core_down(works(plants, cores, spares), plants, cores)
+
+# The plants needn't be alike, or in order, and half of them have no memory to spare.
+rng = random.Random(1)
+for cores, spares in [(10, 3), (13, 4)]:
+    site = works(200, cores, spares)
+    for at in range(cores, cores + 200):
+        login, database = site["services"][2 * at:2 * at + 2]
+        login.update(memory=512 + at, startup_seconds=at)
+        rng.shuffle(database["needs"])
+        site["hosts"][at]["memory"] = 1024 + at + at % 2 * 3072
+    rng.shuffle(site["hosts"])
+    rng.shuffle(site["services"])
+    expect_one_core_down(site, 200, cores)
+
+# Here no search is hopeless. Either group of plants could recover, but the larger one wins.
+site = works(200, 7, 3)
+for at, database in enumerate(site["services"][15::2]):
+    database["needs"].remove("core0" if at % 4 else "core1")
+report = plan(site)
+assert report.count("wouldn't be enough") == 50 and "cut short" not in report, report[-500:]
