@@ -1,6 +1,6 @@
 // Explains why a plan leaves some services down.
 import graph { Graph }
-import ./planner { Plan }
+import ./planner { Plan, Precedents }
 import ./site { HostId, Instance, Kind, ServiceId, Site }
 import ./survey { Survey }
 
@@ -55,8 +55,11 @@ pub fn explain(site: Site, plan: Plan) -> Blockage {
   })
 
   waits = Map.of(blocked, service => (service, outcome.waits(service)))
+  var precedents = Precedents {}
   loops = find_loops(site, waits).map(members => {
-    members.map(service => Link { service, obstacle: outcome.obstacle(service, members, waits) })
+    members.map(service => {
+      Link { service, obstacle: outcome.obstacle(service, members, waits, edit precedents) }
+    })
   })
 
   Blockage { fates, waits, loops }
@@ -147,13 +150,14 @@ fn Outcome.obstacle(
   service: ServiceId,
   members: [ServiceId],
   waits: Map<ServiceId, List<Wait>>,
+  edit precedents: Precedents,
 ) -> Obstacle {
   mode = @site.services[service].emergency else return :no_emergency_mode
 
   // This comes first, as the obstacles below might all go away once the copy had room.
   is_running = @has(service, :temporary)
   if not is_running {
-    match @plan.lacks_only_room(@survey, service) {
+    match @plan.lacks_only_room(@survey, service, edit precedents) {
       :yes => return :no_room
       :open => return :cut_short
       :no => {}

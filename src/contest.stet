@@ -108,10 +108,14 @@ fn State.spread(
   may_go_home: fn(ServiceId) -> Bool,
   takes_memory: Bool = true,
 ) {
+  // A service is queued each time that a prerequisite starts, so a Set's lookups would add up.
+  var is_included = SideTable<ServiceId, Bool>.filled(stage.survey.site.services, false)
+  for service in services { is_included[service] = true }
+
   var candidates = services.keys(), next = 0
   while candidates.get(next) is some(service) {
     next += 1
-    if not services.has(service) { continue }
+    if not is_included[service] { continue }
     if @can_go_home(stage, service, :whatever_fits) and may_go_home(service) {
       candidates.append(@go_home(stage, service))
       entry = stage.survey.site.services[service]

@@ -3,6 +3,7 @@
 // The plan depends only on the site's description, dead hosts included, so every host can work it
 // out from its own copy of that. There's no coordinator, which would itself need services that are
 // down.
+import ./excerpt
 import ./rehearsal { Contest, Effort, Placement, Placements, Schedule }
 import ./site { HostId, Instance, Mode, ServiceId, Site }
 import ./stand_ins
@@ -113,13 +114,18 @@ pub type Finding = yes | no | open
 //
 // Planning a whole contest again for each service in a loop would be slow, so that comes last. The
 // searches before it only place the copies that this service may wait for.
-pub fn Plan.lacks_only_room(self, survey: Survey, service: ServiceId) -> Finding {
+pub fn Plan.lacks_only_room(
+  self,
+  survey: Survey,
+  service: ServiceId,
+  edit precedents: Precedents,
+) -> Finding {
+  // Nothing beats a plan that wasn't cut short, and it could have had this room for the asking.
+  if not @is_cut_short and survey.has_sure_refuge(service) { return :no }
   if not has_hope(survey, service) { return :no }
 
   site = survey.site
-  helpers = survey.upstream([service])
-    .keys()
-    .filter(other => other != service and not survey.refuges[other].is_empty())
+  helpers = find_helpers(survey, service)
 
   // It may get home with the plan's copies where they are, and perhaps more for blocked services.
   planned = rehearsal.placements_in(site, @order)
@@ -134,11 +140,7 @@ pub fn Plan.lacks_only_room(self, survey: Survey, service: ServiceId) -> Finding
     return if is_certain { :yes } else { :open }
   }
 
-  // It may stay down even if the rest of the site gives way to it.
-  unplanned = Placements.filled(site.services, :nowhere)
-  var search = Search.for_subject(survey, service, unplanned, helpers, @effort)
-  found = search.run()
-  if found.recovered == 0 and not search.may_have_missed(found) { return :no }
+  if precedents.rule_out(survey, service, @effort) { return :no }
 
   // It competes with other services for memory, and only its whole contest can tell who wins.
   if @is_cut_short { return :open }
@@ -147,6 +149,32 @@ pub fn Plan.lacks_only_room(self, survey: Survey, service: ServiceId) -> Finding
   replanned = weigh_contests(Survey(roomy), @effort, service)
   if replanned.is_cut_short and count_home(replanned.order) <= count_home(@order) { return :open }
   if replanned.order.has(site.permanent(service)) { :yes } else { :no }
+}
+
+// The other services whose temporary copies `subject` may wait for.
+fn find_helpers(survey: Survey, subject: ServiceId) -> List<ServiceId> {
+  survey.upstream([subject])
+    .keys()
+    .filter(other => other != subject and not survey.refuges[other].is_empty())
+}
+
+// What long searches have found for one plan, since many loops may be down for the same reason.
+pub data Precedents { answers: List<(Site, Bool)> = [] }
+
+// Whether `subject` is shown to stay down even if the rest of the site gives way to it.
+fn Precedents.rule_out(edit self, whole: Survey, subject: ServiceId, effort: Int) -> Bool {
+  part = excerpt.around(whole, subject)
+  if @answers.first_where(((known, _)) => known == part) is some((_, answer)) { return answer }
+
+  (survey, first) = (Survey(part), ServiceId(0))
+  unplanned = Placements.filled(part.services, :nowhere)
+  var search = Search.for_subject(survey, first, unplanned, find_helpers(survey, first), effort)
+  found = search.run()
+  is_ruled_out = found.recovered == 0 and not search.may_have_missed(found)
+
+  // A short search is cheaper to repeat than its excerpt is to keep.
+  if effort - search.effort.remaining > part.services.size { @answers.push((part, is_ruled_out)) }
+  is_ruled_out
 }
 
 // Whether `subject` is shown to stay down wherever its temporary copy goes, beside those in

@@ -329,6 +329,24 @@ test "room isn't blamed where a search that was cut short only missed the right 
   expect links.first_where(link => link.service == favored)?.obstacle == :cut_short
 }
 
+test "a service can get home in its excerpt just if it can in the site, given room" (seed: u32) {
+  for site in [samples.tangled(Int(seed)), samples.bereaved(Int(seed))] {
+    for id: ServiceId, service in site.services {
+      if service.emergency is none { continue }
+      expect can_recover(excerpt.around(Survey(site), id), [ServiceId(0)], [], 0)
+        == can_recover(samples.with_room_for(site, id), [id], [], 0)
+    }
+  }
+}
+
+test "plants that are down for the same reason have the same excerpt" {
+  var site = samples.works(2, 4, 3)
+  (one, other) = (samples.service_named(site, "login0"), samples.service_named(site, "login1"))
+  site.services[other].normal.memory = 3000
+  site.services[other].startup_seconds = 60
+  expect excerpt.around(Survey(site), one) == excerpt.around(Survey(site), other)
+}
+
 test "a temporary copy goes elsewhere if its host is dead" {
   var site = samples.factory()
   site.hosts.push(Host { name: "spare", memory: 4096, disk: site.hosts[2].disk })

@@ -25,7 +25,7 @@ pub fn all_undecided(site: Site) -> Placements {
 pub data Schedule { order: List<Instance> = [], recovered: Int = 0 }
 
 // How many more alternatives a search may try. After that, it finishes with its first choices.
-pub type Effort { remaining: Int, pub readonly ran_out: Bool = false }
+pub type Effort { pub readonly remaining: Int, pub readonly ran_out: Bool = false }
 
 pub fn Effort.new(alternatives: Int) -> Effort { Effort { remaining: alternatives } }
 
@@ -285,8 +285,8 @@ fn State.can_go_home(self, stage: Stage, service: ServiceId, admission: Admissio
 
   @progress[service] is not :at_home
     and has_room
-    and not @passed_over.has(service)
     and @can_start(stage, service, :permanent, [home])
+    and not @passed_over.has(service)
 }
 
 fn State.can_enter_emergency(self, stage: Stage, service: ServiceId) -> Bool {

@@ -7,7 +7,7 @@ pub type Survey {
   pub readonly stores: SideTable<ServiceId, List<ServiceId>>,
 
   // The services that may have to be up first, in either mode or to supply software.
-  prerequisites: SideTable<ServiceId, List<ServiceId>>,
+  pub readonly prerequisites: SideTable<ServiceId, List<ServiceId>>,
 
   // The reverse of `prerequisites`.
   pub readonly dependents: SideTable<ServiceId, List<ServiceId>>,
@@ -18,6 +18,9 @@ pub type Survey {
   // The living hosts that are large enough for a temporary copy, and have or might get its
   // software. Those that have it come first, so a copy that can start on any can on the first.
   pub readonly refuges: SideTable<ServiceId, List<HostId>>,
+
+  // What each host would need for its own services and every temporary copy that may go there.
+  demand: SideTable<HostId, Int>,
 }
 
 pub fn Survey.new(site: Site) -> Survey {
@@ -26,9 +29,11 @@ pub fn Survey.new(site: Site) -> Survey {
   var dependents = SideTable<ServiceId, List<ServiceId>>.filled(site.services, [])
   var residents = SideTable<HostId, List<ServiceId>>.filled(site.hosts, [])
   var refuges = SideTable<ServiceId, List<HostId>>.filled(site.services, [])
+  var demand = SideTable<HostId, Int>.filled(site.hosts, 0)
 
   for id: ServiceId, service in site.services {
     residents[service.home].push(id)
+    demand[service.home] += service.normal.memory
     prerequisites[id] = service.normal.needs + stores[id]
     if service.emergency is some(mode) {
       prerequisites[id].extend(mode.needs)
@@ -37,16 +42,25 @@ pub fn Survey.new(site: Site) -> Survey {
       if not stores[id].is_empty() {
         refuges[id].append(large.filter(host => not site.hosts[host].disk.has(id)))
       }
+
+      for host in refuges[id] { demand[host] += mode.memory }
     }
 
     for prerequisite in prerequisites[id] { dependents[prerequisite].push(id) }
   }
 
-  Survey { site, stores, prerequisites, dependents, residents, refuges }
+  Survey { site, stores, prerequisites, dependents, residents, refuges, demand }
 }
 
 pub fn Survey.keep_refuges_with_software(edit self, service: ServiceId) {
   @refuges[service].retain(host => @site.hosts[host].disk.has(service))
+}
+
+// Whether some host has the software for this temporary copy, and room for it under any plan.
+pub fn Survey.has_sure_refuge(self, service: ServiceId) -> Bool {
+  @refuges[service].any(host => {
+    @site.hosts[host].disk.has(service) and @demand[host] <= @site.hosts[host].memory
+  })
 }
 
 // Returns `services`, and every service that one of them may wait for, however indirectly.
@@ -63,10 +77,9 @@ pub fn Survey.can_start(
   hosts: [HostId],
   is_up: fn(ServiceId) -> Bool,
 ) -> Bool {
+  if not @site.mode(service, kind).needs.all(is_up) { return false }
   is_supplied = @stores[service].any(is_up)
-  can_run = hosts.any(host => {
+  hosts.any(host => {
     not @site.hosts[host].is_dead and (is_supplied or @site.hosts[host].disk.has(service))
   })
-
-  can_run and @site.mode(service, kind).needs.all(is_up)
 }

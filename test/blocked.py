@@ -93,16 +93,18 @@ def works(plants, cores, spares):
 
 
 def expect_one_core_down(site, plants, cores):
-    """Only that core service is said to lack room. With 10 of them, nothing is cut short."""
+    """Only that core service is said to lack room. With 10 of them, no question is left open."""
     report = plan(site)
     assert f"The plan brings {2 * cores - 2} of " in report, report[-500:]
     assert report.count("can spare") == report.count("can spare 768 MB") == 1, report[:5000]
     if cores == 10:
-        assert report.count("wouldn't be enough") == plants and "cut short" not in report
+        assert report.count("wouldn't be enough") == plants, report[-500:]
+    return report
 
 
 for plants, cores, spares in [(100, 10, 3), (200, 10, 3), (200, 13, 4)]:
-    expect_one_core_down(works(plants, cores, spares), plants, cores)
+    report = expect_one_core_down(works(plants, cores, spares), plants, cores)
+    assert cores > 10 or "cut short" not in report, report[-500:]
 
 # The plants needn't be alike, or in order, and half of them have no memory to spare.
 rng = random.Random(1)
