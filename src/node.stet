@@ -334,8 +334,7 @@ fn Node.awaited(self) -> Set<Instance> {
     result.has(instance) == (instance.kind is :temporary and @awaits(instance))
   }
 
-  providers = @slots.flat_map(slot => slot.awaited(@view, @disk.software))
-  Set.of(providers.filter(provider => provider.kind is :temporary))
+  Set.of(@slots.flat_map(slot => slot.awaited(@view, @disk.software)))
 }
 
 fn Node.reports(self) -> List<Envelope> {

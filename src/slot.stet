@@ -140,21 +140,40 @@ pub fn Slot.is_wanted(self, view: View) -> Bool {
   view.was_running(replacement) != true
 }
 
-// The copies that could give this one what it lacks, if it's trying to start.
+// The temporary copies that could give this one what it lacks, if it's trying to start.
 pub fn Slot.awaited(self, view: View, disk: Set<ServiceId>) -> List<Instance> {
   claim every provider: Instance {
-    result.has(provider) == is_waiting_for(self, provider, view, disk)
+    result.has(provider)
+      == (provider.kind is :temporary and is_waiting_for(self, provider, view, disk))
   }
 
   var awaited = List<Instance>()
   if @is_running() or not @is_wanted(view) { return awaited }
-  if not disk.has(@duty.instance.service) { awaited.extend(@duty.stores) }
-  for options in @duty.needs {
-    if not options.any(provider => view.is_ready(provider)) { awaited.extend(options) }
+  if has_temporary(@duty.stores) and not disk.has(@duty.instance.service) {
+    awaited.extend(@duty.stores)
   }
 
-  awaited
+  for at, options in @duty.needs {
+    invariant every provider: Instance {
+      if provider.kind is :temporary {
+        awaited.has(provider)
+          == ((@duty.stores.has(provider) and not disk.has(@duty.instance.service))
+            or any earlier in @duty.needs[..at] {
+              earlier.has(provider) and every option in earlier { not reported_ready(view, option) }
+            })
+      }
+    }
+
+    if has_temporary(options) and not options.any(provider => view.is_ready(provider)) {
+      awaited.extend(options)
+    }
+  }
+
+  awaited.filter(provider => provider.kind is :temporary)
 }
+
+// Most providers are permanent, and this is quicker than looking up their reports.
+fn has_temporary(copies: [Instance]) -> Bool { copies.any(other => other.kind is :temporary) }
 
 // Whether others may be stopped to give it memory. A permanent copy needs no dependent for that, as
 // the handover that would free the memory may be waiting for it.
