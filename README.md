@@ -107,6 +107,11 @@ last one heard from the receiver, which shows how recent it is and what its send
 over, a temporary copy first closes to new dependents. It stops once the replacement's host, and
 every host that might use the copy, has answered that report.
 
+A host may lend its own services' memory to a temporary copy. Beside just one such copy, they get the
+rest in the plan's order, and only those that don't fit wait for the handover. Beside several, a
+service may wait behind an earlier one. If a crash calls for a copy again, services are stopped to
+make room only once some host has reported for 15 seconds that something waits for that copy.
+
 A handover can't begin until the replacement is ready, but after that it doesn't wait for a host
 that hasn't woken yet. Nobody is told who's late. Each host keeps on its disk which others it has
 heard from since the blackout, and waits only for those, as no other can be using its copies. When a
@@ -147,12 +152,13 @@ and since it last booted.
   has heard from since the blackout. It stops the copy as soon as it holds those answers.
 - It counts a host as heard from once a report from that host arrives, and still after a reboot.
 - Short of a crash, it stops a permanent copy only if another copy has had its software and its
-  needs for 15 seconds, and doesn't fit beside the copies that run. The one that it stops always
-  holds some memory.
+  needs for 15 seconds, and doesn't fit beside the copies that run. If that other is a temporary
+  copy, it held a recent report in each of those seconds that something waits for it. The one that
+  it stops always holds some memory.
 - It gains software only from a package. It asks for one only from a copy that may supply it, and
   sends one only from a copy that's serving.
 - Every second it reports to each peer exactly which of its copies run and are ready, and which
-  temporary copies it relies on. A late or repeated report never replaces a newer one.
+  temporary copies it relies on or waits for. A late or repeated report never replaces a newer one.
 
 Proved for all the hosts together, however they crash, however fast each runs, and however messages
 are lost, delayed, repeated or reordered (src/fleet.stet):
@@ -191,6 +197,9 @@ Only tested:
 - The hosts reach all that the plan promises, on generated sites with short and long outages or dead
   hosts, and on a network that may replay any old message. That includes which copies give way for
   memory.
+- No service is stopped in a run without crashes. Beside one temporary copy, only the services that
+  don't fit wait or are stopped. Memory that's being freed for one copy doesn't go to another that
+  nothing waits for.
 - A late host gets all that the plan promises it. If nothing needs the late hosts, the others settle
   before those wake, and on a perfect network with no crashes every handover takes 2 seconds.
 - Unless it's cut short, the planner brings home as many services as brute force can, on small
@@ -214,6 +223,11 @@ services that all have an emergency mode takes about 30 seconds, and explaining 
 loop of that many takes about 20. A thousand loops where memory rules out the planner's first choice
 of temporary copy take about 12. Three hundred unrelated choices of who gets a host's memory take
 about 2, and three thousand about 25.
+
+If 10,000 services are down with their store, the report takes under a second, or as long as their
+recovery takes to plan if some other loop needs a temporary copy. Two hundred loops that are down for
+the same hard reason share one search, and take under 10 seconds. Loops with different hard reasons
+each get a search of their own, of up to `--effort` alternatives.
 
 `risks` plans on all cores. On four, 50 hosts with 500 services usually take under a second. If
 every service has an emergency mode and no host has memory to spare, they take 3 to 8 seconds, or

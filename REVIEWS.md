@@ -184,3 +184,8 @@ sites/factory.json, run with `--wake-within 0 --loss 0 --duplicates 0 --delay 1`
 11. **`--timeout` and `--runs` have no useful limit.** On sites/factory.json,
     `run --loss 100 --timeout 4000000000` and `drill --runs 4294967295` were still silent after a
     minute, when I stopped them. The same slip in `--wake` or `--crashes` is refused.
+
+## 2027-01-09, what became of these
+
+A ticket has mended both bugs, and questions 1, 7, 8 and 9. The owner settled the other questions as
+the program behaves today.
