@@ -42,9 +42,8 @@
   another is alive at this instant. If it's lost after that report, the temporary copy may still
   stop, and is started again when the loss is reported.
 - After a further crash, a temporary copy may need memory that has since gone back to the host's own
-  services. Those are stopped for a while, but only if a host reports that something waits
-  for the copy. A temporary copy that fits starts anyway, unless the memory was just freed for
-  another copy.
+  services. Those are stopped for a while, but only if a host reports that something waits for the
+  copy. A temporary copy that fits starts anyway, unless the memory was just freed for another copy.
 - Something waits for a temporary copy if it's trying to start, the copy may serve it, and it lacks
   that need, or software that the copy supplies. A service is trying whenever it doesn't run, even
   if it lacks other things too, and so is a temporary copy whose replacement isn't known to run.

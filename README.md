@@ -107,8 +107,8 @@ last one heard from the receiver, which shows how recent it is and what its send
 over, a temporary copy first closes to new dependents. It stops once the replacement's host, and
 every host that might use the copy, has answered that report.
 
-A host may lend its own services' memory to a temporary copy. Beside just one such copy, they get the
-rest in the plan's order, and only those that don't fit wait for the handover. Beside several, a
+A host may lend its own services' memory to a temporary copy. Beside just one such copy, they get
+the rest in the plan's order, and only those that don't fit wait for the handover. Beside several, a
 service may wait behind an earlier one. If a crash calls for a copy again, services are stopped to
 make room only once some host has reported for 15 seconds that something waits for that copy.
 
@@ -225,9 +225,9 @@ of temporary copy take about 12. Three hundred unrelated choices of who gets a h
 about 2, and three thousand about 25.
 
 If 10,000 services are down with their store, the report takes under a second, or as long as their
-recovery takes to plan if some other loop needs a temporary copy. Two hundred loops that are down for
-the same hard reason share one search, and take under 10 seconds. Loops with different hard reasons
-each get a search of their own, of up to `--effort` alternatives.
+recovery takes to plan if some other loop needs a temporary copy. Two hundred loops that are down
+for the same hard reason share one search, and take under 10 seconds. Loops with different hard
+reasons each get a search of their own, of up to `--effort` alternatives.
 
 `risks` plans on all cores. On four, 50 hosts with 500 services usually take under a second. If
 every service has an emergency mode and no host has memory to spare, they take 3 to 8 seconds, or

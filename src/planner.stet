@@ -120,7 +120,7 @@ pub fn Plan.lacks_only_room(
   service: ServiceId,
   edit precedents: Precedents,
 ) -> Finding {
-  // Nothing beats a plan that wasn't cut short, and it could have had this room for the asking.
+  // A search that finished has already weighed this copy, with all the room that it needs.
   if not @is_cut_short and survey.has_sure_refuge(service) { return :no }
   if not has_hope(survey, service) { return :no }
 
