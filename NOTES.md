@@ -1,12 +1,5 @@
 # Notes
 
-## Open questions about the spec
-
-- After crashes, a temporary copy that nothing waits for may fit only because one of the host's own
-  services hasn't restarted yet. That service then lacks memory, and a later one is stopped for it.
-  Is that a stop "for a temporary copy"? It's taken not to be. The copy can't retire until its
-  replacement starts, which may need that very service, so rule 6 would break without the stop.
-
 ## Rules that must always hold
 
 1. A service starts only on a host that has its software.

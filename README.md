@@ -112,6 +112,11 @@ the rest in the plan's order, and only those that don't fit wait for the handove
 service may wait behind an earlier one. If a crash calls for a copy again, services are stopped to
 make room only once some host has reported for 15 seconds that something waits for that copy.
 
+One of a host's own services can also be stopped for another. After crashes, a temporary copy that
+nothing waits for may start in the memory of a service that hasn't restarted yet. Once that service
+has lacked only memory for 15 seconds, one that comes later in the plan is stopped for it. The
+temporary copy can't give way instead, as its replacement may need that very service.
+
 A handover can't begin until the replacement is ready, but after that it doesn't wait for a host
 that hasn't woken yet. Nobody is told who's late. Each host keeps on its disk which others it has
 heard from since the blackout, and waits only for those, as no other can be using its copies. When a
