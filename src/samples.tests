@@ -1,4 +1,5 @@
 // Sites that the tests share.
+import json { Tree }
 import random
 import ./site { Host, HostId, Mode, Service, ServiceId, Site }
 import ./site_file
@@ -9,6 +10,27 @@ pub fn factory() -> Site { site_file.parse(factory_json) }
 
 pub fn service_named(site: Site, name: Str) -> ServiceId {
   ServiceId(site.services.find_where(service => service.name == name) else panic("no such service"))
+}
+
+// The site file `original`, with more hosts and services at the end of its lists. An entry whose
+// name is already there replaces just the fields that it gives.
+pub fn amended(original: [u8], hosts: [Str] = [], services: [Str] = []) -> Text {
+  var file = json.parse(original).tree()
+  for (list, entries) in [("hosts", hosts), ("services", services)] {
+    var merged = copy (file.list_at(list) else panic("a site has both lists"))
+    for entry in entries { merge(edit merged, json.parse(entry).tree()) }
+    _ = file.put(list, :list(merged))
+  }
+
+  file.json()
+}
+
+fn merge(edit entries: List<Tree>, take entry: Tree) {
+  at = entries.find_where(old_entry => old_entry.get("name") == entry.get("name"))
+    else return entries.push(entry)
+
+  :object(fields) = entry else panic("an entry is an object")
+  for position, name in fields.names { _ = entries[at].put(name, fields.values[position]) }
 }
 
 // The store's host is the only one that can run temporary names. Below 8 MB, it has to hold back

@@ -127,7 +127,7 @@ test "two small services get the memory before one large one" with scenarios {
   })
 }
 
-test "the choices on two hosts are made together" with scenarios {
+test "the choices of who gets the memory on two hosts are made together" with scenarios {
   with_tool(() => {
     write_file(
       "site",

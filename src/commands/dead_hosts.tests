@@ -1,6 +1,7 @@
 // Recovery without the hosts that `--dead` names, and what `risks` says of each host.
 import server/scenarios { CommandResult, run_command, write_file }
 import ../main { calm, small_json, with_tool }
+import ../samples { amended }
 
 // Either spare or office can run temporary names.
 const spare_json = """
@@ -268,28 +269,8 @@ test "a dead host has to exist, and can't wake or crash" with scenarios {
 
 test "risks puts first the hosts that the most hangs on" with scenarios {
   with_tool(() => {
-    write_file(
-      "site",
-      """
-        \{"hosts": [
-          \{"name": "depot", "memory": 4096, "disk": ["store"]},
-          \{"name": "gate", "memory": 2048, "disk": ["login"]},
-          \{"name": "office", "memory": 4096, "disk": ["names", "payroll"]},
-          \{"name": "floor", "memory": 8192, "disk": ["database"]},
-          \{"name": "spare", "memory": 512, "disk": ["names"]}],
-         "services": [
-          \{"name": "names", "home": "gate", "memory": 1024,
-           "emergency": \{"memory": 256, "serves": ["store"]}},
-          \{"name": "store", "home": "depot", "memory": 2048, "startup_seconds": 8,
-           "needs": ["names"], "supplies": ["names", "orders"]},
-          \{"name": "login", "home": "gate", "memory": 512, "needs": ["names", "database"],
-           "emergency": \{"memory": 128, "needs": [], "serves": ["database"]}},
-          \{"name": "database", "home": "floor", "memory": 4096, "startup_seconds": 10,
-           "needs": ["names", "login"]},
-          \{"name": "orders", "home": "floor", "memory": 2048, "needs": ["login", "database"]},
-          \{"name": "payroll", "home": "office", "memory": 4000}]}
-        """,
-    )
+    spare = `{"name": "spare", "memory": 512, "disk": ["names"]}`
+    write_file("site", amended(samples.factory_json, hosts: [spare]))
 
     expect run_command("risks site") == CommandResult {
       exit_code: 1,

@@ -44,7 +44,7 @@ test "a fault can name any host that a site can have" with scenarios {
   })
 }
 
-test "a slip of the finger is refused before anything runs" with scenarios {
+test "a waking time past the limit is refused with a message that gives the limit" with scenarios {
   with_tool(() => {
     expect run_command("run factory --wake gate=604801") == CommandResult {
       exit_code: 2,

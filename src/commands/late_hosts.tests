@@ -1,6 +1,7 @@
 // Handovers that go ahead without a host that hasn't woken, and what it gets once it has.
 import server/scenarios { CommandResult, run_command, write_file }
 import ../main { calm, with_tool }
+import ../samples { amended }
 
 // Temporary names borrows payroll's memory, and the lab's label printer might use it.
 const lab_json = """
@@ -15,6 +16,9 @@ const lab_json = """
     \{"name": "payroll", "home": "office", "memory": 4000},
     \{"name": "labels", "home": "lab", "memory": 512, "needs": ["names"]}]}
   """
+
+const dock_json = `{"name": "dock", "memory": 1024, "disk": ["scales"]}`
+const scales_json = `{"name": "scales", "home": "dock", "memory": 256, "needs": ["names"]}`
 
 test "a handover goes ahead without a host that hasn't woken" with scenarios {
   with_tool(() => {
@@ -48,9 +52,10 @@ test "a handover goes ahead without a host that hasn't woken" with scenarios {
   })
 }
 
-test "a drill's handovers go ahead without a late host too" with scenarios {
+test "a drill's handovers go ahead without a late host" with scenarios {
   with_tool(() => {
-    write_file("site", lab_json.replace("4000", `4000, "startup_seconds": 120`))
+    slow_payroll = `{"name": "payroll", "startup_seconds": 120}`
+    write_file("site", amended(lab_json, services: [slow_payroll]))
     expect run_command("drill site {calm} --runs 2 --wake lab=600") == CommandResult {
       stdout: """
         2 runs: 2 recovered, 0 blocked, 0 timed out. No rule was broken.
@@ -63,28 +68,21 @@ test "a drill's handovers go ahead without a late host too" with scenarios {
 
 test "several handovers go ahead without the same late host" with scenarios {
   with_tool(() => {
-    write_file(
-      "site",
-      """
-        \{"hosts": [
-          \{"name": "depot", "memory": 4096, "disk": ["store"]},
-          \{"name": "gate", "memory": 2048, "disk": ["login"]},
-          \{"name": "office", "memory": 4096, "disk": ["names", "payroll"]},
-          \{"name": "floor", "memory": 8192, "disk": ["database", "orders"]},
-          \{"name": "lab", "memory": 1024, "disk": ["labels"]}],
-         "services": [
-          \{"name": "names", "home": "gate", "memory": 1024, "emergency": \{"memory": 256}},
-          \{"name": "store", "home": "depot", "memory": 2048, "startup_seconds": 8,
-           "needs": ["names"], "supplies": ["names", "orders"]},
-          \{"name": "login", "home": "gate", "memory": 512, "needs": ["names", "database"],
-           "emergency": \{"memory": 128, "needs": []}},
-          \{"name": "database", "home": "floor", "memory": 4096, "startup_seconds": 10,
-           "needs": ["names", "login"]},
-          \{"name": "orders", "home": "floor", "memory": 2048, "needs": ["login", "database"]},
-          \{"name": "payroll", "home": "office", "memory": 4000},
-          \{"name": "labels", "home": "lab", "memory": 512, "needs": ["names", "login"]}]}
-        """,
+    // Both of the factory's temporary copies serve any service here, so the lab might use them.
+    site = amended(
+      samples.factory_json,
+      hosts: [
+        `{"name": "floor", "disk": ["database", "orders"]}`,
+        `{"name": "lab", "memory": 1024, "disk": ["labels"]}`,
+      ],
+      services: [
+        `{"name": "names", "emergency": {"memory": 256}}`,
+        `{"name": "login", "emergency": {"memory": 128, "needs": []}}`,
+        `{"name": "labels", "home": "lab", "memory": 512, "needs": ["names", "login"]}`,
+      ],
     )
+
+    write_file("site", site)
 
     expect run_command("run site {calm} --wake lab=300") == CommandResult {
       stdout: """
@@ -130,7 +128,7 @@ test "several handovers go ahead without the same late host" with scenarios {
   })
 }
 
-test "a handover still can't begin until the replacement's host is awake" with scenarios {
+test "a handover can't begin until the replacement's host is awake" with scenarios {
   with_tool(() => {
     write_file("site", lab_json)
     expect run_command("run site {calm} --wake gate=50 --wake lab=200") == CommandResult {
@@ -164,24 +162,7 @@ test "a handover still can't begin until the replacement's host is awake" with s
 
 test "a handover waits for a late host that has woken, and not for one that hasn't" with scenarios {
   with_tool(() => {
-    write_file(
-      "site",
-      """
-        \{"hosts": [
-          \{"name": "depot", "memory": 4096, "disk": ["store"]},
-          \{"name": "gate", "memory": 2048},
-          \{"name": "office", "memory": 4096, "disk": ["names", "payroll"]},
-          \{"name": "lab", "memory": 1024, "disk": ["labels"]},
-          \{"name": "dock", "memory": 1024, "disk": ["scales"]}],
-         "services": [
-          \{"name": "names", "home": "gate", "memory": 1024, "emergency": \{"memory": 256}},
-          \{"name": "store", "home": "depot", "memory": 2048,
-           "needs": ["names"], "supplies": ["names"]},
-          \{"name": "payroll", "home": "office", "memory": 4000},
-          \{"name": "labels", "home": "lab", "memory": 512, "needs": ["names"]},
-          \{"name": "scales", "home": "dock", "memory": 256, "needs": ["names"]}]}
-        """,
-    )
+    write_file("site", amended(lab_json, [dock_json], [scales_json]))
 
     expect run_command("run site {calm} --wake lab=5 --wake dock=90") == CommandResult {
       stdout: """
@@ -218,10 +199,9 @@ test "a handover waits for a late host that has woken, and not for one that hasn
 
 test "a late host starts on a temporary copy that stays for good" with scenarios {
   with_tool(() => {
-    write_file(
-      "site",
-      lab_json.replace(`"supplies": ["names"]`, `"supplies": []`).replace("4000", "2048"),
-    )
+    // No store supplies names, and payroll leaves room for its temporary copy.
+    changes = [`{"name": "store", "supplies": []}`, `{"name": "payroll", "memory": 2048}`]
+    write_file("site", amended(lab_json, services: changes))
     expect run_command("run site {calm} --wake lab=60") == CommandResult {
       exit_code: 1,
       stdout: """
@@ -252,25 +232,13 @@ test "a late host starts on a temporary copy that stays for good" with scenarios
 
 test "a late host gets its own services and a dead host's stand-in" with scenarios {
   with_tool(() => {
-    write_file(
-      "site",
-      """
-        \{"hosts": [
-          \{"name": "depot", "memory": 4096, "disk": ["store"]},
-          \{"name": "gate", "memory": 2048},
-          \{"name": "office", "memory": 4096, "disk": ["names", "payroll"]},
-          \{"name": "lab", "memory": 1024, "disk": ["labels", "scales"]},
-          \{"name": "dock", "memory": 1024, "disk": ["scales"]}],
-         "services": [
-          \{"name": "names", "home": "gate", "memory": 1024, "emergency": \{"memory": 256}},
-          \{"name": "store", "home": "depot", "memory": 2048,
-           "needs": ["names"], "supplies": ["names"]},
-          \{"name": "payroll", "home": "office", "memory": 4000},
-          \{"name": "labels", "home": "lab", "memory": 512, "needs": ["names"]},
-          \{"name": "scales", "home": "dock", "memory": 256, "needs": ["names"],
-           "emergency": \{"memory": 128}}]}
-        """,
+    site = amended(
+      lab_json,
+      hosts: [`{"name": "lab", "disk": ["labels", "scales"]}`, dock_json],
+      services: [scales_json, `{"name": "scales", "emergency": {"memory": 128}}`],
     )
+
+    write_file("site", site)
 
     expect run_command("run site {calm} --dead dock --wake lab=120") == CommandResult {
       exit_code: 1,

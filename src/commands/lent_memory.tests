@@ -1,6 +1,19 @@
 // Which of a host's own services wait, or are stopped, while it lends memory to a temporary copy.
 import server/scenarios { CommandResult, run_command, write_file }
 import ../main { calm, with_tool }
+import ../samples { amended }
+
+// Temporary names borrows payroll's memory.
+const payroll_json = """
+  \{"hosts": [
+    \{"name": "depot", "memory": 2048, "disk": ["store"]},
+    \{"name": "gate", "memory": 2048},
+    \{"name": "office", "memory": 4096, "disk": ["names", "payroll"]}],
+   "services": [
+    \{"name": "names", "home": "gate", "memory": 1024, "emergency": \{"memory": 256}},
+    \{"name": "store", "home": "depot", "memory": 2048, "needs": ["names"], "supplies": ["names"]},
+    \{"name": "payroll", "home": "office", "memory": 4000}]}
+  """
 
 // Names waits a minute for clock. Its temporary copy serves only the store, in payroll's memory.
 const clock_json = """
@@ -17,23 +30,16 @@ const clock_json = """
     \{"name": "payroll", "home": "office", "memory": 4000}]}
   """
 
+// Gives office a small service, which comes after payroll and fits beside temporary names.
+fn with_doors(site: Str) -> Text {
+  amended(site, hosts: [`{"name": "office", "disk": ["names", "payroll", "doors"]}`], services: [
+    `{"name": "doors", "home": "office", "memory": 16}`,
+  ])
+}
+
 test "a small service doesn't wait behind a large one, with the memory free" with scenarios {
   with_tool(() => {
-    write_file(
-      "site",
-      """
-        \{"hosts": [
-          \{"name": "depot", "memory": 2048, "disk": ["store"]},
-          \{"name": "gate", "memory": 2048},
-          \{"name": "office", "memory": 4096, "disk": ["names", "payroll", "doors"]}],
-         "services": [
-          \{"name": "names", "home": "gate", "memory": 1024, "emergency": \{"memory": 256}},
-          \{"name": "store", "home": "depot", "memory": 2048, "needs": ["names"],
-           "supplies": ["names"]},
-          \{"name": "payroll", "home": "office", "memory": 4000},
-          \{"name": "doors", "home": "office", "memory": 16}]}
-        """,
-    )
+    write_file("site", with_doors(payroll_json))
 
     expect run_command("run site {calm} --wake gate=600") == CommandResult {
       stdout: """
@@ -63,7 +69,7 @@ test "a small service doesn't wait behind a large one, with the memory free" wit
   })
 }
 
-test "it may wait behind one while its host lends memory to two copies" with scenarios {
+test "a small service may wait behind a large one if two copies borrow memory" with scenarios {
   with_tool(() => {
     write_file(
       "site",
@@ -273,25 +279,9 @@ test "a wait for software counts as a wait for the temporary store" with scenari
   })
 }
 
-test "nor is it stopped along with the large one" with scenarios {
+test "a small service isn't stopped along with a large one" with scenarios {
   with_tool(() => {
-    write_file(
-      "site",
-      """
-        \{"hosts": [
-          \{"name": "depot", "memory": 2048, "disk": ["store"]},
-          \{"name": "gate", "memory": 2048, "disk": ["clock"]},
-          \{"name": "office", "memory": 4096, "disk": ["names", "payroll", "doors"]}],
-         "services": [
-          \{"name": "names", "home": "gate", "memory": 1024, "needs": ["clock"],
-           "emergency": \{"memory": 256, "needs": [], "serves": ["store"]}},
-          \{"name": "clock", "home": "gate", "memory": 64, "startup_seconds": 60},
-          \{"name": "store", "home": "depot", "memory": 2048, "needs": ["names"],
-           "supplies": ["names"]},
-          \{"name": "payroll", "home": "office", "memory": 4000},
-          \{"name": "doors", "home": "office", "memory": 16}]}
-        """,
-    )
+    write_file("site", with_doors(clock_json))
 
     expect run_command("run site {calm} --downtime 1 --crash gate=100 --crash depot=100")
       == CommandResult {
