@@ -3,11 +3,13 @@ import server/scenarios { write_file }
 import ./samples
 
 const blocked_json: [u8] = embed "../sites/blocked.json"
+const loop_json: [u8] = embed "../sites/loop.json"
 
 pub fn with_tool(scene: fn()) {
   scenarios.run(main, autostart: false, () => {
     write_file("factory", samples.factory_json)
     write_file("blocked", blocked_json)
+    write_file("loop", loop_json)
     scene()
   })
 }

@@ -168,3 +168,63 @@ test "room isn't blamed for the loops that wait for one that lacks it" with scen
     }
   })
 }
+
+test "a question about room is left open if the effort runs out" with scenarios {
+  with_tool(() => {
+    write_file(
+      "site",
+      """
+        \{"hosts": [
+          \{"name": "core0-host", "memory": 1024, "disk": ["core0", "core0-db"]},
+          \{"name": "core1-host", "memory": 1024, "disk": ["core1", "core1-db"]},
+          \{"name": "core2-host", "memory": 1024, "disk": ["core2", "core2-db"]},
+          \{"name": "plant0", "memory": 4096, "disk": ["login0", "login0-db"]},
+          \{"name": "spare0", "memory": 768, "disk": ["core0", "core1", "core2"]},
+          \{"name": "spare1", "memory": 768, "disk": ["core0", "core1", "core2"]}],
+         "services": [
+          \{"name": "core0", "home": "core0-host", "memory": 512, "needs": ["core0-db"],
+           "emergency": \{"memory": 768, "needs": [], "serves": ["core0-db"]}},
+          \{"name": "core0-db", "home": "core0-host", "memory": 512, "needs": ["core0"]},
+          \{"name": "core1", "home": "core1-host", "memory": 512, "needs": ["core1-db"],
+           "emergency": \{"memory": 768, "needs": [], "serves": ["core1-db"]}},
+          \{"name": "core1-db", "home": "core1-host", "memory": 512, "needs": ["core1"]},
+          \{"name": "core2", "home": "core2-host", "memory": 512, "needs": ["core2-db"],
+           "emergency": \{"memory": 768, "needs": [], "serves": ["core2-db"]}},
+          \{"name": "core2-db", "home": "core2-host", "memory": 512, "needs": ["core2"]},
+          \{"name": "login0", "home": "plant0", "memory": 512, "needs": ["login0-db"],
+           "emergency": \{"memory": 64, "needs": [], "serves": ["login0-db"]}},
+          \{"name": "login0-db", "home": "plant0", "memory": 512,
+           "needs": ["login0", "core0", "core1", "core2"]}]}
+        """,
+    )
+
+    expect run_command("plan site --effort 0") == CommandResult {
+      exit_code: 1,
+      stdout: """
+        1. Start temporary core0 on spare0 (768 MB)
+        2. Start core0-db on core0-host (512 MB)
+        3. Start temporary core1 on spare1 (768 MB)
+        4. Start core1-db on core1-host (512 MB)
+        5. Start core0 on core0-host (512 MB), then retire temporary core0 on spare0
+        6. Start core1 on core1-host (512 MB), then retire temporary core1 on spare1
+
+        Blocked loop: core2 -> core2-db -> core2
+          core2 waits for core2-db to be ready.
+            No host that could run its temporary copy can spare 768 MB until the handover.
+          core2-db waits for core2 to be ready.
+            It has no emergency mode.
+
+        Blocked loop: login0 -> login0-db -> login0
+          login0 waits for login0-db to be ready.
+            The search was cut short before it could tell whether room for its temporary copy would help.
+          login0-db waits for login0 to be ready, and for core2 to be ready.
+            It has no emergency mode.
+
+        The search for a plan was cut short. A higher --effort may find a better one.
+
+        The plan brings 4 of 8 services home.
+
+        """,
+    }
+  })
+}

@@ -324,3 +324,15 @@ test "risks passes over dead hosts, and succeeds unless some line has a service 
     }
   })
 }
+
+test "risks succeeds though services are lost, if none is blocked" with scenarios {
+  with_tool(() => {
+    expect run_command("risks loop --dead gate") == CommandResult {
+      stdout: """
+        As it stands: 1 home, 1 lost, 0 blocked.
+        Without depot: 0 home, 2 lost, 0 blocked.
+
+        """,
+    }
+  })
+}

@@ -15,6 +15,26 @@ test "a site that's missing or wrong is refused" with scenarios {
   })
 }
 
+test "a site is refused if a host's own services don't fit in its memory" with scenarios {
+  with_tool(() => {
+    write_file(
+      "site",
+      """
+        \{"hosts": [
+          \{"name": "gate", "memory": 1024, "disk": ["names", "login"]}],
+         "services": [
+          \{"name": "names", "home": "gate", "memory": 1024},
+          \{"name": "login", "home": "gate", "memory": 1}]}
+        """,
+    )
+
+    expect run_command("plan site") == CommandResult {
+      exit_code: 2,
+      stderr: "coldstart: gate has 1024 MB, but its own services take 1025 MB\n",
+    }
+  })
+}
+
 test "a fault that makes no sense is refused" with scenarios {
   with_tool(() => {
     expect run_command("run factory --crash attic=5")

@@ -388,3 +388,76 @@ test "a service that holds no memory isn't stopped to free some" with scenarios 
     }
   })
 }
+
+// Nothing waits for temporary names after the crashes, but it fits while wiki waits for clock.
+test "a service is stopped for an earlier one whose memory a temporary copy took" with scenarios {
+  with_tool(() => {
+    write_file(
+      "site",
+      """
+        \{"hosts": [
+          \{"name": "office", "memory": 2048, "disk": ["wiki", "mail", "names"]},
+          \{"name": "gate", "memory": 512, "disk": ["names"]},
+          \{"name": "floor", "memory": 1024, "disk": ["clock", "login"]}],
+         "services": [
+          \{"name": "clock", "home": "floor", "memory": 512, "startup_seconds": 40},
+          \{"name": "wiki", "home": "office", "memory": 1024, "needs": ["clock"]},
+          \{"name": "mail", "home": "office", "memory": 1024},
+          \{"name": "login", "home": "floor", "memory": 512, "needs": ["names"]},
+          \{"name": "names", "home": "gate", "memory": 512, "needs": ["login", "wiki"],
+           "emergency": \{"memory": 1024, "needs": []}}]}
+        """,
+    )
+
+    crashes = "--crash office=100 --crash floor=100 --crash gate=110"
+    expect run_command("run site {calm} --downtime 1 {crashes}") == CommandResult {
+      stdout: """
+          0s  office                wakes
+          0s  gate                  wakes
+          0s  floor                 wakes
+          0s  floor    512/1024 MB  starts clock
+          1s  office  1024/2048 MB  starts temporary names
+          4s  office                temporary names is ready
+          5s  floor   1024/1024 MB  starts login, using temporary names on office
+          8s  floor                 login is ready
+         40s  floor                 clock is ready
+         41s  office  2048/2048 MB  starts wiki, using clock on floor
+         44s  office                wiki is ready
+         45s  gate      512/512 MB  starts names, using login on floor, wiki on office
+         48s  gate                  names is ready
+         49s  office                begins the handover of temporary names
+         49s  floor                 switches login to names on gate
+         51s  office  1024/2048 MB  retires temporary names
+         52s  office  2048/2048 MB  starts mail
+         55s  office                mail is ready
+        100s  office     0/2048 MB  crashes
+        100s  floor      0/1024 MB  crashes
+        101s  office                wakes
+        101s  floor                 wakes
+        101s  office  1024/2048 MB  starts mail
+        101s  floor    512/1024 MB  starts clock
+        103s  floor   1024/1024 MB  starts login, using names on gate
+        104s  office                mail is ready
+        106s  floor                 login is ready
+        110s  gate        0/512 MB  crashes
+        111s  gate                  wakes
+        112s  office  2048/2048 MB  starts temporary names
+        115s  office                temporary names is ready
+        141s  floor                 clock is ready
+        157s  office  1024/2048 MB  stops mail for now, to free memory
+        158s  office  2048/2048 MB  starts wiki, using clock on floor
+        161s  office                wiki is ready
+        162s  gate      512/512 MB  starts names, using login on floor, wiki on office
+        165s  gate                  names is ready
+        166s  office                begins the handover of temporary names
+        168s  office  1024/2048 MB  retires temporary names
+        169s  office  2048/2048 MB  starts mail
+        172s  office                mail is ready
+
+        Messages: 1032 sent, 0 lost, 0 duplicated.
+        Settled after 172s, with 5 of 5 services home.
+
+        """,
+    }
+  })
+}

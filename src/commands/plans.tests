@@ -51,6 +51,47 @@ test "plan prints the loops that stay blocked" with scenarios {
   })
 }
 
+test "plan names the limit of an emergency mode that keeps a loop blocked" with scenarios {
+  with_tool(() => {
+    write_file(
+      "site",
+      """
+        \{"hosts": [
+          \{"name": "gate", "memory": 2048, "disk": ["names", "login"]},
+          \{"name": "depot", "memory": 2048, "disk": ["store"]},
+          \{"name": "floor", "memory": 4096, "disk": ["database"]}],
+         "services": [
+          \{"name": "names", "home": "gate", "memory": 512, "needs": ["store"],
+           "emergency": \{"memory": 128, "needs": [], "serves": ["login"]}},
+          \{"name": "store", "home": "depot", "memory": 2048, "needs": ["names"]},
+          \{"name": "login", "home": "gate", "memory": 512, "needs": ["database"],
+           "emergency": \{"memory": 128}},
+          \{"name": "database", "home": "floor", "memory": 4096, "needs": ["login"]}]}
+        """,
+    )
+
+    expect run_command("plan site") == CommandResult {
+      exit_code: 1,
+      stdout: """
+        Blocked loop: names -> store -> names
+          names waits for store to be ready.
+            Its emergency mode doesn't serve store.
+          store waits for names to be ready.
+            It has no emergency mode.
+
+        Blocked loop: login -> database -> login
+          login waits for database to be ready.
+            Its emergency mode needs database.
+          database waits for login to be ready.
+            It has no emergency mode.
+
+        The plan brings 0 of 4 services home.
+
+        """,
+    }
+  })
+}
+
 test "a service that waits for itself is shown once" with scenarios {
   with_tool(() => {
     write_file(
