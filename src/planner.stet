@@ -4,8 +4,9 @@
 // out from its own copy of that. There's no coordinator, which would itself need services that are
 // down.
 import ./excerpt
-import ./rehearsal { Contest, Effort, Placement, Placements, Schedule }
-import ./site { HostId, Instance, Mode, ServiceId, Site }
+import ./rehearsal { Effort, Placements, Schedule }
+import ./search { Search }
+import ./site { Instance, Mode, ServiceId, Site }
 import ./stand_ins
 import ./survey { Survey }
 
@@ -34,28 +35,8 @@ fn at_home(order: [Instance]) -> Set<Instance> {
 
 pub fn plan(site: Site, effort: Int = default_effort) -> Plan {
   survey = Survey(site)
-  var search = Search {
-    survey,
-    effort: Effort.new(effort),
-    settled: Placements.filled(site.services, :nowhere),
-    candidates: find_candidates(survey),
-  }
-
-  // A copy is placed in the hope that it will help, and later choices can dash that hope.
-  var best = rehearsal.trim(survey, search.run())
-
-  // Restarting for each of many troubled services can use up all the effort. After that, a run is
-  // a single pass, which moves them all to the front for the next one. The passes together decide
-  // no more candidates than the effort allowed.
-  for _ in 0..effort / max(search.candidates.size, 1) {
-    if not search.may_have_missed(best) { break }
-    troubled = search.troubled
-    search.best = none
-    found = rehearsal.trim(survey, search.run())
-    if found.recovered > best.recovered { best = found }
-    if search.troubled == troubled { break }
-  }
-
+  var search = Search.for_full_recovery(survey, find_candidates(survey), effort)
+  best = search.run_with_retries()
   if best.recovered == search.ceiling {
     order = best.order + stand_ins.choose(survey, best.order)
     return Plan { order, is_cut_short: false, effort }
@@ -196,138 +177,4 @@ fn has_hope(survey: Survey, subject: ServiceId) -> Bool {
   var effort = Effort.new(0)  // Nothing competes for memory, so there are no alternatives to try.
   placements = rehearsal.all_undecided(survey.site)
   rehearsal.rehearse(survey, placements, 1, edit effort, subject)?.recovered == 1
-}
-
-// A branch-and-bound search that decides one candidate at each level.
-type Search {
-  survey: read Survey,
-  effort: Effort,
-  settled: Placements,          // For the services that aren't candidates.
-  candidates: List<ServiceId>,  // The services that may get a temporary copy.
-  subject: ServiceId? = none,   // See `rehearsal.rehearse`.
-  contest: Contest? = none,     // If there is one, only its services are planned.
-  troubled: Size = 0,           // How many candidates have been moved to the front.
-  ceiling: Int = 0,             // No plan recovers more services than this.
-  best: Schedule? = none,
-}
-
-// A search for any way to get `subject` home, given room for its temporary copy. It starts from an
-// empty schedule as the one to beat, so that it never follows a choice that has no hope.
-fn Search.for_subject(
-  survey: Survey,
-  subject: ServiceId,
-  take settled: Placements,
-  take candidates: List<ServiceId>,
-  effort: Int,
-) -> Search {
-  settled[subject] = :undecided
-  Search { survey, effort: Effort.new(effort), settled, candidates, subject, best: Schedule {} }
-}
-
-// A search for the best that a contest's services can do.
-fn Search.for_contest(survey: Survey, contest: Contest, effort: Effort) -> Search {
-  Search {
-    survey,
-    effort,
-    settled: Placements.filled(survey.site.services, :nowhere),
-    candidates: contest.services.keys().filter(service => not survey.refuges[service].is_empty()),
-    contest,
-  }
-}
-
-fn Search.rehearse(edit self, placements: Placements, goal: Int) -> Schedule? {
-  match @contest {
-    some(contest) => contest.rehearse(@survey, placements, @best?.recovered else -1, edit @effort)
-    none => rehearsal.rehearse(@survey, placements, goal, edit @effort, @subject)
-  }
-}
-
-fn Search.run(edit self) -> Schedule {
-  loop {
-    @start() catch Restart { continue }
-    return @best else panic("a search ends with a schedule")
-  }
-}
-
-fn Search.may_have_missed(self, found: Schedule) -> Bool {
-  @effort.ran_out and found.recovered < @ceiling
-}
-
-// The candidates are in a new order, so the search has to begin again.
-data Restart {}
-
-fn Search.start(edit self) {
-  var placements = copy @settled
-  for service in @candidates { placements[service] = :undecided }
-
-  goal = if @subject is none { placements.items.size } else { 1 }
-  hope =
-    @rehearse(placements, goal) else panic("the settled copies fit, and there's room to improve")
-  @ceiling = hope.recovered
-  @explore(edit placements, 0, hope)
-}
-
-// Decides the candidates from `depth` on. `hope` is the schedule with those undecided.
-fn Search.explore(edit self, edit placements: Placements, depth: Size, take hope: Schedule) {
-  service = @candidates.get(depth) else {
-    @best = hope
-    return
-  }
-
-  bound = hope.recovered
-  _ = take hope  // Otherwise every level of the recursion would hold a whole schedule.
-
-  // A choice that keeps the hope alive is followed at once, and the others are kept for later.
-  options = @options(placements, service)
-  var setbacks = List<(Placement, Schedule)>(), is_troubled = true
-  for option in options {
-    if not @is_worth_trying(bound) or not @may_go_on() { break }
-    placements[service] = option
-    schedule = @rehearse(placements, bound) else continue
-    if schedule.recovered < bound {
-      setbacks.push((option, schedule))
-    } else {
-      is_troubled = false
-      @explore(edit placements, depth + 1, schedule)
-    }
-  }
-
-  // Deciding a troubled service first avoids retrying it under every unrelated earlier choice.
-  // The later candidates keep their places, so a search that's out of effort can go on from here.
-  if is_troubled and depth >= @troubled {
-    @candidates.insert(@troubled, @candidates.remove(depth))
-    @troubled += 1
-    if not @effort.ran_out { fail Restart {} }
-  }
-
-  for (option, schedule) in setbacks.sorted_by(((_, schedule)) => -schedule.recovered) {
-    if not @is_worth_trying(schedule.recovered) or not @may_go_on() { break }
-    placements[service] = option
-    @explore(edit placements, depth + 1, schedule)
-  }
-
-  placements[service] = :undecided
-}
-
-fn Search.is_worth_trying(self, bound: Int) -> Bool { bound > (@best?.recovered else -1) }
-
-// The search goes on to its first plan whatever that takes, so that there's always an answer.
-fn Search.may_go_on(edit self) -> Bool { @effort.try_spend() or @best is none }
-
-// No copy at all comes first. Then come hosts that needn't hold back a service of their own, and
-// among those, the ones that already have the software.
-fn Search.options(self, placements: Placements, service: ServiceId) -> List<Placement> {
-  site = @survey.site
-  var spare = SideTable<HostId, Int>.filled_by(site.hosts, host => Int(host.memory))
-  for id: ServiceId, other in site.services {
-    spare[other.home] -= other.normal.memory
-    if placements[id] is :on(host) { spare[host] -= site.mode(id, :temporary).memory }
-  }
-
-  memory = site.mode(service, :temporary).memory
-  hosts = @survey.refuges[service].sorted_by(host => {
-    (spare[host] < memory, not site.hosts[host].disk.has(service), -spare[host])
-  })
-
-  [Placement.nowhere] + hosts.map(host => Placement.on(host))
 }

@@ -2,7 +2,7 @@ import graph
 import random
 import ./blockage
 import ./samples
-import ./site { Host, Kind, Mode, Service }
+import ./site { Host, HostId, Kind, Mode, Service }
 import ./site_file
 
 fn temporary_copies(site: Site) -> List<Text> {
