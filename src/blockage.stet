@@ -1,6 +1,7 @@
 // Explains why a plan leaves some services down.
 import graph { Graph }
-import ./planner { Plan, Precedents }
+import ./planner { Plan }
+import ./room { Inquiry }
 import ./site { HostId, Instance, Kind, ServiceId, Site }
 import ./survey { Survey }
 
@@ -42,7 +43,6 @@ pub fn Wait.targets(self) -> List<ServiceId> {
 pub fn explain(site: Site, plan: Plan) -> Blockage {
   outcome = Outcome {
     site,
-    plan,
     survey: Survey(site),
     started: Set.of(plan.order.map(instance => (instance.service, instance.kind))),
     temporaries: plan.order.filter(instance => instance.kind is :temporary),
@@ -55,10 +55,10 @@ pub fn explain(site: Site, plan: Plan) -> Blockage {
   })
 
   waits = Map.of(blocked, service => (service, outcome.waits(service)))
-  var precedents = Precedents {}
+  var inquiry = Inquiry(outcome.survey, plan)
   loops = find_loops(site, waits).map(members => {
     members.map(service => {
-      Link { service, obstacle: outcome.obstacle(service, members, waits, edit precedents) }
+      Link { service, obstacle: outcome.obstacle(service, members, waits, edit inquiry) }
     })
   })
 
@@ -91,7 +91,6 @@ fn find_loops(site: Site, waits: Map<ServiceId, List<Wait>>) -> List<List<Servic
 // What has started by the end of a plan.
 type Outcome {
   site: read Site,
-  plan: read Plan,
   survey: Survey,
   started: Set<(ServiceId, Kind)>,
   temporaries: List<Instance>,
@@ -150,14 +149,14 @@ fn Outcome.obstacle(
   service: ServiceId,
   members: [ServiceId],
   waits: Map<ServiceId, List<Wait>>,
-  edit precedents: Precedents,
+  edit inquiry: Inquiry,
 ) -> Obstacle {
   mode = @site.services[service].emergency else return :no_emergency_mode
 
   // This comes first, as the obstacles below might all go away once the copy had room.
   is_running = @has(service, :temporary)
   if not is_running {
-    match @plan.lacks_only_room(@survey, service, edit precedents) {
+    match inquiry.lacks_only_room(service) {
       :yes => return :no_room
       :open => return :cut_short
       :no => {}

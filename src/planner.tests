@@ -4,6 +4,7 @@ import ./blockage
 import ./samples
 import ./site { Host, HostId, Kind, Mode, Service }
 import ./site_file
+import ./excerpt
 
 fn temporary_copies(site: Site) -> List<Text> {
   plan(site).order
