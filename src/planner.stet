@@ -28,34 +28,44 @@ pub fn Plan.covers(self, site: Site) -> Bool {
 
 pub fn count_home(order: [Instance]) -> Int { order.count(instance => instance.kind is :permanent) }
 
-fn at_home(order: [Instance]) -> Set<Instance> {
-  Set.of(order.filter(instance => instance.kind is :permanent))
-}
-
 pub fn plan(site: Site, effort: Int = default_effort) -> Plan {
   survey = Survey(site)
-  var search = Search.for_full_recovery(survey, find_candidates(survey), effort)
-  best = search.run_with_retries()
-  if best.recovered == search.ceiling {
-    order = best.order + stand_ins.choose(survey, best.order)
-    return Plan { order, is_cut_short: false, effort }
-  }
-
-  // Some services are down for lack of memory, and that search didn't weigh which ones. A tie goes
-  // the new way, since that's the way that src/room.stet foresees.
-  weighed = weigh_contests(survey, effort)
-  is_preferred = if weighed.is_cut_short {
-    count_home(weighed.order) > best.recovered
-  } else {
-    at_home(weighed.order) != at_home(best.order)
-  }
-
-  // If the first search finished, it did show that at least one of them has to stay down.
-  ceiling = if search.effort.ran_out { search.ceiling } else { search.ceiling - 1 }
-  var order = if is_preferred { weighed.order } else { best.order }
-  if weighed.is_cut_short { order = stand_ins.put_to_use(survey, order) }
-  is_cut_short = weighed.is_cut_short and count_home(order) < ceiling
+  Draft { order, is_cut_short } = bring_home(survey, effort)
   Plan { order: order + stand_ins.choose(survey, order), is_cut_short, effort }
+}
+
+// A plan before its stand-ins are added.
+pub data Draft { order: List<Instance>, is_cut_short: Bool = false }
+
+// Searches for a full recovery, and then for the most that can get home. Each search has its own
+// `effort`. The draft is cut short only if the second runs out and a better plan isn't ruled out.
+fn bring_home(survey: Survey, effort: Int) -> Draft {
+  var search = Search.for_full_recovery(survey, find_candidates(survey), effort)
+  first = search.run_with_retries()
+  if first.recovered == search.ceiling { return Draft { order: first.order } }
+
+  // Some services are down for lack of memory, and that search didn't weigh which ones.
+  weighed = weigh_contests(survey, effort)
+  if not weighed.is_cut_short {
+    return Draft { order: break_tie(first.order, weighed.order) }
+  }
+
+  better = if count_home(weighed.order) > first.recovered { weighed.order } else { first.order }
+  order = stand_ins.put_to_use(survey, better)
+
+  // If the first search finished, it did show that its ceiling can't be reached.
+  most_possible = if search.effort.ran_out { search.ceiling } else { search.ceiling - 1 }
+  Draft { order, is_cut_short: count_home(order) < most_possible }
+}
+
+// `weighed` brings at least as many home. If they aren't the same services, it wins even a tie,
+// since src/room.stet foresees a tie by weighing the contest too.
+fn break_tie(take first: List<Instance>, take weighed: List<Instance>) -> List<Instance> {
+  if at_home(first) == at_home(weighed) { first } else { weighed }
+}
+
+fn at_home(order: [Instance]) -> Set<Instance> {
+  Set.of(order.filter(instance => instance.kind is :permanent))
 }
 
 // The services that may get a temporary copy. There are none if all of those copies together would
@@ -71,7 +81,7 @@ fn find_candidates(survey: Survey) -> List<ServiceId> {
 
 // Brings the most services home. Small contests go first, so that a hard one can't starve them.
 // With a `subject`, only the contest that it's in is searched.
-pub fn weigh_contests(whole: Survey, effort: Int, subject: ServiceId? = none) -> Plan {
+pub fn weigh_contests(whole: Survey, effort: Int, subject: ServiceId? = none) -> Draft {
   survey = rehearsal.narrow_refuges(whole)
   (certain, contests) = rehearsal.divide(survey)
   var order = certain, left = Effort.new(effort), is_cut_short = false
@@ -84,5 +94,5 @@ pub fn weigh_contests(whole: Survey, effort: Int, subject: ServiceId? = none) ->
     left = search.effort
   }
 
-  Plan { order: rehearsal.trim(survey, Schedule { order }).order, is_cut_short, effort }
+  Draft { order: rehearsal.trim(survey, Schedule { order }).order, is_cut_short }
 }
