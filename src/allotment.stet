@@ -6,11 +6,11 @@ part of rehearsal
 
 // Returns the best schedule for the contest's services. Returns none if some host's temporary
 // copies don't fit together, or if no schedule recovers more services than `to_beat`.
-pub fn Contest.rehearse(
+pub fn Contest.improve_on(
   self,
+  to_beat: Int,
   survey: Survey,
   placements: Placements,
-  to_beat: Int,
   edit effort: Effort,
 ) -> Schedule? {
   var state = copy @start.value

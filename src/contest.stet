@@ -26,7 +26,7 @@ pub fn narrow_refuges(take survey: Survey) -> Survey {
 // rest. The contests' schedules can follow those copies in any order.
 pub fn divide(survey: Survey) -> (List<Instance>, List<Contest>) {
   site = survey.site
-  (unplaced, undecided) = (Placements.filled(site.services, :nowhere), all_undecided(site))
+  (unplaced, undecided) = (all_nowhere(site), all_undecided(site))
   (certain, hopeful) =
     (Stage { survey, placements: unplaced }, Stage { survey, placements: undecided })
 

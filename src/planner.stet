@@ -3,7 +3,7 @@
 // The plan depends only on the site's description, dead hosts included, so every host can work it
 // out from its own copy of that. There's no coordinator, which would itself need services that are
 // down.
-import ./rehearsal { Effort, Placements, Schedule }
+import ./rehearsal { Effort, Schedule }
 import ./search { Search }
 import ./site { Instance, ServiceId, Site }
 import ./stand_ins
@@ -72,10 +72,9 @@ fn at_home(order: [Instance]) -> Set<Instance> {
 // bring no more home, which spares a large site a rehearsal for each.
 fn find_candidates(survey: Survey) -> List<ServiceId> {
   site = survey.site
-  var effort = Effort.new(0)  // Nothing competes for memory, so there are no alternatives to try.
-  with_all = rehearsal.rehearse(survey, rehearsal.all_undecided(site), 0, edit effort)
-  with_none = rehearsal.rehearse(survey, Placements.filled(site.services, :nowhere), 0, edit effort)
-  if with_all?.recovered == with_none?.recovered { return [] }
+  with_all = rehearsal.count_without_lending(survey, rehearsal.all_undecided(site))
+  with_none = rehearsal.count_without_lending(survey, rehearsal.all_nowhere(site))
+  if with_all == with_none { return [] }
   site.service_ids().filter(service => site.services[service].emergency is not none)
 }
 

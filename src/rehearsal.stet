@@ -21,6 +21,8 @@ pub fn all_undecided(site: Site) -> Placements {
   })
 }
 
+pub fn all_nowhere(site: Site) -> Placements { Placements.filled(site.services, :nowhere) }
+
 // The copies in the order that they start, and how many services they recover.
 pub data Schedule { order: List<Instance> = [], recovered: Int = 0 }
 
@@ -36,25 +38,52 @@ pub fn Effort.try_spend(edit self) -> Bool {
 
 // Returns the best schedule, or the first that recovers `goal` services. Returns none if some
 // host's temporary copies don't fit together.
-//
-// With a `subject`, only that service counts as recovered. Its temporary copy is left undecided,
-// and may run even on a host that's too small for it.
 pub fn rehearse(
   survey: Survey,
   placements: Placements,
   goal: Int,
   edit effort: Effort,
-  subject: ServiceId? = none,
 ) -> Schedule? {
-  var awaited = survey.site.service_ids().filter(service => placements[service] is :on(_))
-  if subject is some(service) { awaited.push(service) }
-  stage = Stage { survey, placements, urgent: survey.upstream(awaited), goal, subject }
+  urgent = survey.upstream(placed_services(survey.site, placements))
+  schedule_for(Stage { survey, placements, urgent, goal }, edit effort)
+}
+
+// The same, but only `subject` counts as recovered. If its temporary copy is undecided, that may
+// run even on a host that's too small for it.
+pub fn try_subject(
+  survey: Survey,
+  placements: Placements,
+  subject: ServiceId,
+  edit effort: Effort,
+) -> Schedule? {
+  urgent = survey.upstream(placed_services(survey.site, placements) + [subject])
+  schedule_for(Stage { survey, placements, urgent, goal: 1, subject }, edit effort)
+}
+
+fn placed_services(site: Site, placements: Placements) -> List<ServiceId> {
+  site.service_ids().filter(service => placements[service] is :on(_))
+}
+
+fn schedule_for(stage: Stage, edit effort: Effort) -> Schedule? {
   var state = State(stage)
   if state.free.items.any(memory => memory < 0) { return none }
 
   var seen = Set<List<Progress>>()
-  state.advance(stage, survey.site.service_ids(), :uncontested)
+  state.advance(stage, stage.survey.site.service_ids(), :uncontested)
   finish(stage, state, edit seen, edit effort)
+}
+
+// How many services recover if each temporary copy is either undecided or nowhere. None of those
+// takes memory and a host's own services fit together, so there are no alternatives to try.
+pub fn count_without_lending(
+  survey: Survey,
+  placements: Placements,
+  subject: ServiceId? = none,
+) -> Int {
+  stage = Stage { survey, placements, subject }
+  var state = State(stage)
+  state.advance(stage, survey.site.service_ids(), :whatever_fits)
+  state.schedule.recovered
 }
 
 // Drops the temporary copies that a schedule can do without, and then starts whatever fits in the
@@ -147,7 +176,7 @@ fn can_start_at(
 
 // Where the temporary copies in `order` run.
 pub fn placements_in(site: Site, order: [Instance]) -> Placements {
-  var placements = Placements.filled(site.services, :nowhere)
+  var placements = all_nowhere(site)
   for instance in order {
     if instance.kind is :temporary { placements[instance.service] = :on(instance.host) }
   }
@@ -161,8 +190,8 @@ type Stage {
   survey: read Survey,
   placements: read Placements,
   urgent: Set<ServiceId> = Set(),
-  goal: Int = 0,
-  subject: ServiceId? = none,
+  goal: Int = 0,               // A schedule that recovers this many is good enough.
+  subject: ServiceId? = none,  // See `try_subject`.
 }
 
 type Progress = down | in_emergency | at_home

@@ -5,7 +5,7 @@ import ./site_file
 
 // The given temporary copies, each as a service and a host, and no others.
 fn placed(site: Site, copies: [(Str, Str)]) -> Placements {
-  var placements = Placements.filled(site.services, :nowhere)
+  var placements = all_nowhere(site)
   for (service, host) in copies {
     placements[samples.service_named(site, service)] =
       :on(site.host_named(host) else panic("no such host"))
@@ -107,7 +107,8 @@ fn best_order_with(site: Site, copies: [(Str, Str)], to_beat: Int = -1) -> Text 
   survey = narrow_refuges(Survey(site))
   (_, [contest]) = divide(survey) else panic("one contest")
   var effort = Effort.new(100)
-  schedule = contest.rehearse(survey, placed(site, copies), to_beat, edit effort) else return "none"
+  schedule =
+    contest.improve_on(to_beat, survey, placed(site, copies), edit effort) else return "none"
   schedule.order.map(instance => site.title(instance)).join(", ")
 }
 
@@ -164,15 +165,15 @@ test "the best schedule is still found when there's one just short of it to beat
   for variation in 0..20 {
     survey = narrow_refuges(Survey(samples.strained(Int(seed) * 20 + variation, 14)))
     for contest in divide(survey).1 {
-      var placements = Placements.filled(survey.site.services, :nowhere)
+      var placements = all_nowhere(survey.site)
       for service in contest.services {
         if rng.choice(survey.refuges[service]) is some(host) { placements[service] = :on(host) }
       }
 
       var effort = Effort.new(Int.max_value())
-      best = contest.rehearse(survey, placements, -1, edit effort)?.recovered else continue
-      expect contest.rehearse(survey, placements, best - 1, edit effort)?.recovered == best
-      expect contest.rehearse(survey, placements, best, edit effort) is none
+      best = contest.improve_on(-1, survey, placements, edit effort)?.recovered else continue
+      expect contest.improve_on(best - 1, survey, placements, edit effort)?.recovered == best
+      expect contest.improve_on(best, survey, placements, edit effort) is none
     }
   }
 }

@@ -1,7 +1,7 @@
 // Judges whether a service that a plan leaves down lacks only room for its temporary copy.
 import ./excerpt
 import ./planner { Plan, count_home }
-import ./rehearsal { Effort, Placements }
+import ./rehearsal { Effort }
 import ./search { Search }
 import ./site { Instance, Mode, ServiceId, Site }
 import ./survey { Survey }
@@ -44,9 +44,7 @@ pub fn Inquiry.lacks_only_room(edit self, subject: ServiceId) -> Finding {
 
 // Whether `subject` would get home if every temporary copy found room.
 fn has_hope(survey: Survey, subject: ServiceId) -> Bool {
-  var effort = Effort.new(0)  // Nothing competes for memory, so there are no alternatives to try.
-  placements = rehearsal.all_undecided(survey.site)
-  rehearsal.rehearse(survey, placements, 1, edit effort, subject)?.recovered == 1
+  rehearsal.count_without_lending(survey, rehearsal.all_undecided(survey.site), subject) == 1
 }
 
 // An order that brings `subject` home, given room, and recovers more than the plan does. The plan's
@@ -70,7 +68,7 @@ fn Inquiry.has_no_room_beside(self, order: [Instance], subject: ServiceId) -> Bo
   var placements = rehearsal.placements_in(@survey.site, order), left = Effort.new(@plan.effort)
   for host in @survey.refuges[subject] {
     placements[subject] = :on(host)
-    if rehearsal.rehearse(@survey, placements, 1, edit left, subject)?.recovered == 1 {
+    if rehearsal.try_subject(@survey, placements, subject, edit left)?.recovered == 1 {
       return false
     }
   }
@@ -84,7 +82,7 @@ fn Inquiry.is_ruled_out(edit self, subject: ServiceId) -> Bool {
   if @precedents.first_where(((known, _)) => known == part) is some((_, answer)) { return answer }
 
   (survey, first, effort) = (Survey(part), ServiceId(0), @plan.effort)
-  unplanned = Placements.filled(part.services, :nowhere)
+  unplanned = rehearsal.all_nowhere(part)
   var search = Search.for_subject(survey, first, unplanned, find_helpers(survey, first), effort)
   found = search.run()
   is_ruled_out = found.recovered == 0 and not search.may_have_missed(found)

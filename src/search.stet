@@ -26,7 +26,7 @@ pub fn Search.for_full_recovery(
   take candidates: List<ServiceId>,
   effort: Int,
 ) -> Search {
-  settled = Placements.filled(survey.site.services, :nowhere)
+  settled = rehearsal.all_nowhere(survey.site)
   Search { survey, aim: :full_recovery, effort: Effort.new(effort), settled, candidates }
 }
 
@@ -36,7 +36,7 @@ pub fn Search.for_contest(survey: Survey, contest: Contest, effort: Effort) -> S
     survey,
     aim: :most_of(contest),
     effort,
-    settled: Placements.filled(survey.site.services, :nowhere),
+    settled: rehearsal.all_nowhere(survey.site),
     candidates: contest.services.keys().filter(service => not survey.refuges[service].is_empty()),
   }
 }
@@ -65,8 +65,8 @@ pub fn Search.for_subject(
 fn Search.assess(edit self, placements: Placements, bound: Int) -> Schedule? {
   match @aim {
     :full_recovery => rehearsal.rehearse(@survey, placements, bound, edit @effort)
-    :most_of(contest) => contest.rehearse(@survey, placements, @to_beat(), edit @effort)
-    :subject(service) => rehearsal.rehearse(@survey, placements, 1, edit @effort, service)
+    :most_of(contest) => contest.improve_on(@to_beat(), @survey, placements, edit @effort)
+    :subject(service) => rehearsal.try_subject(@survey, placements, service, edit @effort)
   }
 }
 
