@@ -139,7 +139,7 @@ fn State.rankings(self, stage: Stage, outlook: Outlook) -> List<Ranking> {
 fn State.permanent_needs(self, stage: Stage, service: ServiceId) -> List<ServiceId> {
   site = stage.survey.site
   site.mode(service, :permanent).needs.filter(need => {
-    @progress[need] is not :at_home
+    @progress.of(need) is not :at_home
       and (stage.placements[need] is :nowhere
         or not site.mode(need, :temporary).is_open_to(service))
   })

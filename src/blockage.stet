@@ -1,6 +1,7 @@
 // Explains why a plan leaves some services down.
 import graph { Graph }
 import ./planner { Plan }
+import ./progress { Progress }
 import ./room { Inquiry }
 import ./site { HostId, Instance, Kind, ServiceId, Site }
 import ./survey { Survey }
@@ -44,14 +45,14 @@ pub fn explain(site: Site, plan: Plan) -> Blockage {
   outcome = Outcome {
     site,
     survey: Survey(site),
-    started: Set.of(plan.order.map(instance => (instance.service, instance.kind))),
+    progress: Progress.after(site, plan.order),
     temporaries: plan.order.filter(instance => instance.kind is :temporary),
   }
 
   lost = site.service_ids().filter(service => site.is_lost(service))
   fates = Map.of(lost, service => (service, outcome.fate(service)))
   blocked = site.service_ids().filter(service => {
-    not site.is_lost(service) and not outcome.has(service, :permanent)
+    not site.is_lost(service) and outcome.progress.of(service) is not :at_home
   })
 
   waits = Map.of(blocked, service => (service, outcome.waits(service)))
@@ -89,22 +90,14 @@ fn find_loops(site: Site, waits: Map<ServiceId, List<Wait>>) -> List<List<Servic
 }
 
 // What has started by the end of a plan.
-type Outcome {
-  site: read Site,
-  survey: Survey,
-  started: Set<(ServiceId, Kind)>,
-  temporaries: List<Instance>,
-}
+type Outcome { site: read Site, survey: Survey, progress: Progress, temporaries: List<Instance> }
 
-fn Outcome.has(self, service: ServiceId, kind: Kind) -> Bool { @started.has((service, kind)) }
-
-fn Outcome.is_up_for(self, provider: ServiceId, client: ServiceId) -> Bool {
-  @has(provider, :permanent)
-    or (@has(provider, :temporary) and @site.mode(provider, :temporary).is_open_to(client))
+fn Outcome.unmet_needs(self, service: ServiceId, kind: Kind) -> List<ServiceId> {
+  @site.mode(service, kind).needs.filter(need => not @progress.is_up_for(@site, need, service))
 }
 
 fn Outcome.is_supplied(self, service: ServiceId) -> Bool {
-  @survey.stores[service].any(store => @is_up_for(store, service))
+  @survey.stores[service].any(store => @progress.is_up_for(@site, store, service))
 }
 
 // Whether some living host has the software, or can fetch it.
@@ -118,18 +111,14 @@ fn Outcome.fate(self, service: ServiceId) -> Fate {
     return :runs_on(running.host)
   }
 
-  mode = @site.services[service].emergency else return :no_emergency_mode
-  for need in mode.needs {
-    if not @is_up_for(need, service) { return :needs(need) }
-  }
-
+  if @site.services[service].emergency is none { return :no_emergency_mode }
+  if @unmet_needs(service, :temporary).first() is some(need) { return :needs(need) }
   if @is_obtainable(service) { :no_room } else { :no_software }
 }
 
 fn Outcome.waits(self, service: ServiceId) -> List<Wait> {
   home = @site.services[service].home
-  unmet = @site.mode(service, :permanent).needs.filter(need => not @is_up_for(need, service))
-  var waits = unmet.map(need => Wait.need(need))
+  var waits = @unmet_needs(service, :permanent).map(need => Wait.need(need))
   if not @site.hosts[home].disk.has(service) and not @is_supplied(service) {
     waits.push(:software(@survey.stores[service]))
   }
@@ -137,7 +126,7 @@ fn Outcome.waits(self, service: ServiceId) -> List<Wait> {
   if not waits.is_empty() { return waits }
   holders = @temporaries.filter(held => {
     held.host == home
-      and not @has(held.service, :permanent)
+      and @progress.of(held.service) is :in_emergency
       and @site.mode(held.service, :temporary).memory > 0
   })
 
@@ -154,7 +143,7 @@ fn Outcome.obstacle(
   mode = @site.services[service].emergency else return :no_emergency_mode
 
   // This comes first, as the obstacles below might all go away once the copy had room.
-  is_running = @has(service, :temporary)
+  is_running = @progress.of(service) is :in_emergency
   if not is_running {
     match inquiry.lacks_only_room(service) {
       :yes => return :no_room
@@ -169,9 +158,6 @@ fn Outcome.obstacle(
   }
 
   if is_running { return :already_running }
-  for need in mode.needs {
-    if not @is_up_for(need, service) { return :also_needs(need) }
-  }
-
+  if @unmet_needs(service, :temporary).first() is some(need) { return :also_needs(need) }
   if @is_obtainable(service) { :not_enough_alone } else { :no_software }
 }

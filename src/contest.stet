@@ -15,7 +15,7 @@ pub fn narrow_refuges(take survey: Survey) -> Survey {
     var state = copy start, others = survey.upstream(survey.stores[service])
     _ = others.swap_remove(service)
     state.spread(stage, others, _ => true, takes_memory: false)
-    not survey.stores[service].any(store => state.is_up_for(stage, store, service))
+    not survey.stores[service].any(store => state.progress.is_up_for(survey.site, store, service))
   })
 
   for service in stranded { survey.keep_refuges_with_software(service) }
@@ -63,9 +63,9 @@ fn State.outlook(
 
   var open = Map<ServiceId, List<HostId>>(), demand = Map<HostId, Int>()
   for service in services {
-    if hope.progress[service] == @progress[service] { continue }
+    if hope.progress.of(service) == @progress.of(service) { continue }
     var hosts = List<HostId>()
-    if hope.progress[service] is :at_home {
+    if hope.progress.of(service) is :at_home {
       home = site.services[service].home
       demand.get_or_insert(home, 0) += site.mode(service, :permanent).memory
       hosts.push(home)
@@ -129,10 +129,11 @@ fn State.spread(
 
 // Two open services are in one group if one may wait for the other, or they share a contested host.
 fn State.groups(self, stage: Stage, outlook: Outlook) -> List<List<ServiceId>> {
+  site = stage.survey.site
   var links = UnionFind.new(), first_on = Map<HostId, ServiceId>()
   for service, hosts in outlook.open {
     for client in stage.survey.dependents[service] {
-      if outlook.open.has(client) and not @is_up_for(stage, service, client) {
+      if outlook.open.has(client) and not @progress.is_up_for(site, service, client) {
         _ = links.union(Int(service), Int(client))
       }
     }

@@ -6,6 +6,7 @@
 part allotment, contest
 
 import graph { UnionFind }
+import ./progress { Progress, Standing }
 import ./site { HostId, Instance, Kind, ServiceId, Site }
 import ./survey { Survey }
 
@@ -68,7 +69,7 @@ fn schedule_for(stage: Stage, edit effort: Effort) -> Schedule? {
   var state = State(stage)
   if state.free.items.any(memory => memory < 0) { return none }
 
-  var seen = Set<List<Progress>>()
+  var seen = Set<List<Standing>>()
   state.advance(stage, stage.survey.site.service_ids(), :uncontested)
   finish(stage, state, edit seen, edit effort)
 }
@@ -132,45 +133,48 @@ pub fn extend(
 
 // Drops each copy that those before it don't give its software and its needs.
 fn without_stranded_copies(survey: Survey, order: [Instance]) -> List<Instance> {
-  var steps = Map<(ServiceId, Kind), Int>()
-  for at, instance in order {
-    if can_start_at(survey, steps, instance, at) { steps[(instance.service, instance.kind)] = at }
+  var progress = Progress(survey.site), kept = List<Instance>()
+  for instance in order {
+    if progress.can_start(survey, instance.service, instance.kind, [instance.host]) {
+      progress.start(instance.service, instance.kind)
+      kept.push(instance)
+    }
   }
 
-  order.filter(instance => steps.has((instance.service, instance.kind)))
+  kept
 }
 
 // It goes backward, so that a copy that only helps an idle one is found to be idle too.
 fn without_idle_copies(survey: Survey, order: [Instance]) -> List<Instance> {
-  var steps = Map<(ServiceId, Kind), Int>()
+  var steps = Steps()
   for at, instance in order { steps[(instance.service, instance.kind)] = at }
 
   for at, instance in reverse order {
     if instance.kind is :permanent { continue }
     _ = steps.swap_remove((instance.service, :temporary))
-    is_missed = survey.dependents[instance.service].any(client => Kind.all.any(kind => {
+    is_needed = survey.dependents[instance.service].any(client => Kind.all.any(kind => {
       steps.get((client, kind)) is some(step) and not can_start_at(survey, steps, order[step], step)
     }))
 
-    if is_missed { steps[(instance.service, :temporary)] = at }
+    if is_needed { steps[(instance.service, :temporary)] = at }
   }
 
   order.filter(instance => steps.has((instance.service, instance.kind)))
 }
 
+// Each copy's position in an order. A `Progress` is one moment, but this tells a service's standing
+// at any step, even while copies are being taken out.
+type Steps = Map<(ServiceId, Kind), Int>
+
+fn standing_before(steps: Steps, step: Int, service: ServiceId) -> Standing {
+  if steps.get((service, :permanent)) is some(at) and at < step { return :at_home }
+  if steps.get((service, :temporary)) is some(at) and at < step { :in_emergency } else { :down }
+}
+
 // Whether the copies that come before `step` give this one its software and its needs.
-fn can_start_at(
-  survey: Survey,
-  steps: Map<(ServiceId, Kind), Int>,
-  instance: Instance,
-  step: Int,
-) -> Bool {
+fn can_start_at(survey: Survey, steps: Steps, instance: Instance, step: Int) -> Bool {
   survey.can_start(instance.service, instance.kind, [instance.host], provider => {
-    Kind.all.any(kind => {
-      steps.get((provider, kind)) is some(earlier)
-        and earlier < step
-        and survey.site.mode(provider, kind).is_open_to(instance.service)
-    })
+    standing_before(steps, step, provider).is_up_for(survey.site, provider, instance.service)
   })
 }
 
@@ -194,11 +198,9 @@ type Stage {
   subject: ServiceId? = none,  // See `try_subject`.
 }
 
-type Progress = down | in_emergency | at_home
-
 type State {
   schedule: Schedule = Schedule {},
-  progress: SideTable<ServiceId, Progress>,
+  progress: Progress,
   free: SideTable<HostId, Int>,
   urgent_demand: SideTable<HostId, Int>,  // The memory of urgent services that haven't started.
   passed_over: Set<ServiceId> = Set(),    // These wait for the next handover on their host.
@@ -208,7 +210,7 @@ type State {
 fn State.new(stage: Stage) -> State {
   site = stage.survey.site
   var state = State {
-    progress: SideTable.filled(site.services, :down),
+    progress: Progress(site),
     free: SideTable.filled_by(site.hosts, host => Int(host.memory)),
     urgent_demand: SideTable.filled(site.hosts, 0),
   }
@@ -241,7 +243,7 @@ type Admission = uncontested | whatever_fits
 fn finish(
   stage: Stage,
   take state: State,
-  edit seen: Set<List<Progress>>,
+  edit seen: Set<List<Standing>>,
   edit effort: Effort,
 ) -> Schedule {
   var best: Schedule? = none
@@ -252,7 +254,7 @@ fn finish(
     var next = state
     affected = next.go_home(stage, service)
     next.advance(stage, affected, :uncontested)
-    if not seen.add(next.progress.items) { continue }
+    if not seen.add(next.progress.standings.items) { continue }
 
     schedule = finish(stage, next, edit seen, edit effort)
     if schedule.recovered > (best?.recovered else -1) { best = schedule }
@@ -279,7 +281,7 @@ fn State.advance(edit self, stage: Stage, take candidates: List<ServiceId>, admi
 }
 
 fn State.enter_emergency(edit self, stage: Stage, service: ServiceId) {
-  @progress[service] = :in_emergency
+  @progress.start(service, :temporary)
   if stage.placements[service] is :on(host) {
     @schedule.order.push(Instance { service, host, kind: :temporary })
   }
@@ -292,7 +294,7 @@ fn State.go_home(edit self, stage: Stage, service: ServiceId) -> List<ServiceId>
   instance = site.permanent(service)
   memory = site.mode(service, :permanent).memory
 
-  @progress[service] = :at_home
+  @progress.start(service, :permanent)
   @schedule.order.push(instance)
   if stage.subject is none or stage.subject == service { @schedule.recovered += 1 }
   @free[instance.host] -= memory
@@ -312,31 +314,23 @@ fn State.can_go_home(self, stage: Stage, service: ServiceId, admission: Admissio
     :whatever_fits => site.mode(service, :permanent).memory <= @free[home]
   }
 
-  @progress[service] is not :at_home
+  @progress.of(service) is not :at_home
     and has_room
-    and @can_start(stage, service, :permanent, [home])
+    and @progress.can_start(stage.survey, service, :permanent, [home])
     and not @passed_over.has(service)
 }
 
 fn State.can_enter_emergency(self, stage: Stage, service: ServiceId) -> Bool {
-  @progress[service] is :down and match stage.placements[service] {
+  survey = stage.survey
+  @progress.of(service) is :down and match stage.placements[service] {
     :nowhere => false
-    :on(host) => @can_start(stage, service, :temporary, [host])
+    :on(host) => @progress.can_start(survey, service, :temporary, [host])
     :undecided if stage.subject == service =>
-      @can_start(stage, service, :temporary, stage.survey.site.host_ids())
+      @progress.can_start(survey, service, :temporary, survey.site.host_ids())
+
+    // Refuges differ only in whether they have the software, and those that have it come first. So
+    // if the copy can start on any of them, it can on the first.
     :undecided =>
-      @can_start(stage, service, :temporary, stage.survey.refuges[service].first_items(1))
-  }
-}
-
-fn State.can_start(self, stage: Stage, service: ServiceId, kind: Kind, hosts: [HostId]) -> Bool {
-  stage.survey.can_start(service, kind, hosts, provider => @is_up_for(stage, provider, service))
-}
-
-fn State.is_up_for(self, stage: Stage, provider: ServiceId, client: ServiceId) -> Bool {
-  match @progress[provider] {
-    :down => false
-    :in_emergency => stage.survey.site.mode(provider, :temporary).is_open_to(client)
-    :at_home => true
+      @progress.can_start(survey, service, :temporary, survey.refuges[service].first_items(1))
   }
 }

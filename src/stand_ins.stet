@@ -1,4 +1,5 @@
 // Gives temporary copies to the lost services that a plan has no need of.
+import ./progress { Progress }
 import ./rehearsal
 import ./site { HostId, Instance, ServiceId, Site }
 import ./survey { Survey }
@@ -33,8 +34,7 @@ pub fn choose(survey: Survey, order: [Instance]) -> List<Instance> {
     room[instance.host] -= site.mode(instance.service, instance.kind).memory
   }
 
-  // A permanent copy comes after its temporary one, and so takes its place here.
-  var kinds = Map.of(order, instance => (instance.service, instance.kind))
+  var progress = Progress.after(site, order)
   var chosen = List<Instance>(), candidates = site.service_ids(), next = 0
   while candidates.get(next) is some(service) {
     invariant every host: HostId, entry in site.hosts {
@@ -49,18 +49,16 @@ pub fn choose(survey: Survey, order: [Instance]) -> List<Instance> {
     }
 
     next += 1
-    if not site.is_lost(service) or kinds.has(service) { continue }
+    if not site.is_lost(service) or progress.of(service) is not :down { continue }
     mode = site.services[service].emergency else continue
     hosts = site.living_hosts().filter(host => {
-      mode.memory <= room[host] and survey.can_start(service, :temporary, [host], provider => {
-        kinds.get(provider) is some(kind) and site.mode(provider, kind).is_open_to(service)
-      })
+      mode.memory <= room[host] and progress.can_start(survey, service, :temporary, [host])
     })
 
     host = hosts.min_by(host => (not site.hosts[host].disk.has(service), -room[host])) else continue
     chosen.push(Instance { service, host, kind: :temporary })
     room[host] -= mode.memory
-    kinds[service] = :temporary
+    progress.start(service, :temporary)
     candidates.extend(survey.dependents[service])
   }
 
