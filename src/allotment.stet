@@ -61,7 +61,7 @@ fn best_for_group(
   edit effort: Effort,
 ) -> Schedule? {
   var ranked = copy state
-  ranked.spread(stage, ranking.services, _ => true)
+  ranked.advance_among(stage, ranking.services.keys(), :whatever_fits)
   var best: Schedule? = if ranked.schedule.recovered > to_beat {
     take ranked.schedule
   } else {
@@ -83,7 +83,7 @@ fn best_for_group(
 
 // The services that nothing waits for come last, since the ranking alone is right for those.
 fn State.next_choice(self, stage: Stage, ranking: Ranking) -> ServiceId {
-  ready = ranking.services.keys().filter(service => @can_go_home(stage, service, :whatever_fits))
+  ready = ranking.services.keys().filter(service => @can_go_home(stage, service))
   awaited = ready.first_where(service => {
     stage.placements[service] is :on(_)
       or stage.survey.dependents[service].any(client => ranking.services.has(client))

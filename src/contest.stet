@@ -11,10 +11,10 @@ pub fn narrow_refuges(take survey: Survey) -> Survey {
   start = State(Stage { survey, placements })
   stranded = survey.site.service_ids().filter(service => {
     if survey.refuges[service].is_empty() { return false }
-    stage = Stage { survey, placements }
     var state = copy start, others = survey.upstream(survey.stores[service])
     _ = others.swap_remove(service)
-    state.spread(stage, others, _ => true, takes_memory: false)
+    stage = Stage { survey, placements, shares_memory: true }
+    state.advance_among(stage, others.keys(), :whatever_fits)
     not survey.stores[service].any(store => state.progress.is_up_for(survey.site, store, service))
   })
 
@@ -59,7 +59,7 @@ fn State.outlook(
 ) -> Outlook {
   site = stage.survey.site
   var hope = State { ..self, schedule: Schedule {} }
-  hope.spread(stage, services, _ => true, takes_memory: false)
+  hope.advance_among(Stage { ..stage, shares_memory: true }, services.keys(), :whatever_fits)
 
   var open = Map<ServiceId, List<HostId>>(), demand = Map<HostId, Int>()
   for service in services {
@@ -92,39 +92,8 @@ fn State.outlook(
 // Starts the copies that can't be in another's way. Returns whether any service got home.
 fn State.start_uncontested(edit self, stage: Stage, outlook: Outlook) -> Bool {
   recovered = @schedule.recovered
-  @spread(stage, Set.of(outlook.open.keys()), service => {
-    entry = stage.survey.site.services[service]
-    entry.normal.memory == 0 or not outlook.contested.has(entry.home)
-  })
-
+  @advance_among(stage, outlook.open.keys(), :clear_of(outlook.contested))
   @schedule.recovered > recovered
-}
-
-// Like `advance`, but it leaves alone all but `services`.
-fn State.spread(
-  edit self,
-  stage: Stage,
-  services: Set<ServiceId>,
-  may_go_home: fn(ServiceId) -> Bool,
-  takes_memory: Bool = true,
-) {
-  // A service is queued each time that a prerequisite starts, so a Set's lookups would add up.
-  var is_included = SideTable<ServiceId, Bool>.filled(stage.survey.site.services, false)
-  for service in services { is_included[service] = true }
-
-  var candidates = services.keys(), next = 0
-  while candidates.get(next) is some(service) {
-    next += 1
-    if not is_included[service] { continue }
-    if @can_go_home(stage, service, :whatever_fits) and may_go_home(service) {
-      candidates.append(@go_home(stage, service))
-      entry = stage.survey.site.services[service]
-      if not takes_memory { @free[entry.home] += entry.normal.memory }
-    } else if @can_enter_emergency(stage, service) {
-      @enter_emergency(stage, service)
-      candidates.extend(stage.survey.dependents[service])
-    }
-  }
 }
 
 // Two open services are in one group if one may wait for the other, or they share a contested host.

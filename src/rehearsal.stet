@@ -70,7 +70,7 @@ fn schedule_for(stage: Stage, edit effort: Effort) -> Schedule? {
   if state.free.items.any(memory => memory < 0) { return none }
 
   var seen = Set<List<Standing>>()
-  state.advance(stage, stage.survey.site.service_ids(), :uncontested)
+  state.advance(stage, stage.survey.site.service_ids(), :urgent_with_room)
   finish(stage, state, edit seen, edit effort)
 }
 
@@ -116,7 +116,7 @@ pub fn extend(
     longer = without_idle_copies(survey, possible)
     placements = placements_in(survey.site, longer)
     stage = Stage { survey, placements }
-    if State.after(stage, longer[..longer.size - 1]).can_go_home(stage, service, :whatever_fits) {
+    if State.after(stage, longer[..longer.size - 1]).can_go_home(stage, service) {
       return trim(survey, Schedule { order: longer })
     }
 
@@ -196,6 +196,9 @@ type Stage {
   urgent: Set<ServiceId> = Set(),
   goal: Int = 0,               // A schedule that recovers this many is good enough.
   subject: ServiceId? = none,  // See `try_subject`.
+
+  // If this is set, a permanent copy has to fit on its host, but takes nothing from the others.
+  shares_memory: Bool = false,
 }
 
 type State {
@@ -235,10 +238,6 @@ fn State.after(stage: Stage, order: [Instance]) -> State {
   state
 }
 
-// Which permanent copies to start. An uncontested one is urgent, and leaves room for every other
-// urgent one on its host, so starting it is never a mistake.
-type Admission = uncontested | whatever_fits
-
 // Tries each urgent service that competes for memory as the next one to start.
 fn finish(
   stage: Stage,
@@ -248,12 +247,12 @@ fn finish(
 ) -> Schedule {
   var best: Schedule? = none
   for service in stage.urgent {
-    if not state.can_go_home(stage, service, :whatever_fits) { continue }
+    if not state.can_go_home(stage, service) { continue }
     if best is some(found) and (found.recovered >= stage.goal or not effort.try_spend()) { break }
 
     var next = state
     affected = next.go_home(stage, service)
-    next.advance(stage, affected, :uncontested)
+    next.advance(stage, affected, :urgent_with_room)
     if not seen.add(next.progress.standings.items) { continue }
 
     schedule = finish(stage, next, edit seen, edit effort)
@@ -266,17 +265,56 @@ fn finish(
   }
 }
 
-// Starts what it can among `candidates`, and then whatever that makes possible.
-fn State.advance(edit self, stage: Stage, take candidates: List<ServiceId>, admission: Admission) {
+// Which of the permanent copies that could start are let in. It's never a mistake to start an
+// urgent one that leaves room for every other urgent one on its host.
+type Admission =
+  | whatever_fits
+  | urgent_with_room
+  | clear_of(contested: read Set<HostId>)  // Those that take no memory on any of these hosts.
+
+// Starts what it can among `candidates`, and then whatever that makes possible. With a `scope`, it
+// leaves alone the services outside that. This is the planner's hottest loop, and `inline` gives
+// each caller a version without the tests that it doesn't need.
+inline fn State.advance(
+  edit self,
+  stage: Stage,
+  take candidates: List<ServiceId>,
+  admission: Admission,
+  scope: SideTable<ServiceId, Bool>? = none,
+) {
   var next = 0
   while candidates.get(next) is some(service) {
     next += 1
-    if @can_go_home(stage, service, admission) {
+    if @progress.of(service) is :at_home { continue }
+    if scope is some(is_included) and not is_included[service] { continue }
+    if @admits(stage, service, admission) and @can_go_home(stage, service) {
       candidates.append(@go_home(stage, service))
     } else if @can_enter_emergency(stage, service) {
       @enter_emergency(stage, service)
       candidates.extend(stage.survey.dependents[service])
     }
+  }
+}
+
+fn State.advance_among(
+  edit self,
+  stage: Stage,
+  take services: List<ServiceId>,
+  admission: Admission,
+) {
+  // A service is queued each time that a prerequisite starts, so a Set's lookups would add up.
+  var scope = SideTable<ServiceId, Bool>.filled(stage.survey.site.services, false)
+  for service in services { scope[service] = true }
+  @advance(stage, services, admission, scope)
+}
+
+fn State.admits(self, stage: Stage, service: ServiceId, admission: Admission) -> Bool {
+  entry = stage.survey.site.services[service]
+  match admission {
+    :whatever_fits => true
+    :urgent_with_room =>
+      stage.urgent.has(service) and @urgent_demand[entry.home] <= @free[entry.home]
+    :clear_of(contested) => entry.normal.memory == 0 or not contested.has(entry.home)
   }
 }
 
@@ -297,7 +335,7 @@ fn State.go_home(edit self, stage: Stage, service: ServiceId) -> List<ServiceId>
   @progress.start(service, :permanent)
   @schedule.order.push(instance)
   if stage.subject is none or stage.subject == service { @schedule.recovered += 1 }
-  @free[instance.host] -= memory
+  if not stage.shares_memory { @free[instance.host] -= memory }
   if stage.urgent.has(service) { @urgent_demand[instance.host] -= memory }
 
   :on(refuge) = stage.placements[service] else return stage.survey.dependents[service]
@@ -306,17 +344,11 @@ fn State.go_home(edit self, stage: Stage, service: ServiceId) -> List<ServiceId>
   stage.survey.dependents[service] + stage.survey.residents[refuge]
 }
 
-fn State.can_go_home(self, stage: Stage, service: ServiceId, admission: Admission) -> Bool {
-  site = stage.survey.site
-  home = site.services[service].home
-  has_room = match admission {
-    :uncontested => stage.urgent.has(service) and @urgent_demand[home] <= @free[home]
-    :whatever_fits => site.mode(service, :permanent).memory <= @free[home]
-  }
-
+fn State.can_go_home(self, stage: Stage, service: ServiceId) -> Bool {
+  entry = stage.survey.site.services[service]
   @progress.of(service) is not :at_home
-    and has_room
-    and @progress.can_start(stage.survey, service, :permanent, [home])
+    and entry.normal.memory <= @free[entry.home]
+    and @progress.can_start(stage.survey, service, :permanent, [entry.home])
     and not @passed_over.has(service)
 }
 
