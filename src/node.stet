@@ -246,10 +246,12 @@ pub fn Node.tick(edit self) -> Output {
 fn Node.memory_promised_away(self, taker: Slot) -> Int {
   claim result >= 0
 
-  if taker.is_missed(@view) { return 0 }
+  if taker.may_displace_others(@view) { return 0 }
   var promised = 0
   for at, slot in @slots {
-    if @crowded_seconds[at] > patience_seconds and not slot.is_running() and slot.is_missed(@view) {
+    if @crowded_seconds[at] > patience_seconds
+        and not slot.is_running()
+        and slot.may_displace_others(@view) {
       promised += slot.duty.memory
     }
   }
@@ -258,7 +260,7 @@ fn Node.memory_promised_away(self, taker: Slot) -> Int {
 }
 
 // After a further crash, a temporary copy may need memory that has gone back to permanent ones.
-// If it's missed, those that come last in the plan give way, one each second, until there's room.
+// If it's awaited, those that come last in the plan give way, one each second, until there's room.
 fn Node.choose_eviction(edit self, is_entitled: [Bool], free: Int) -> Int? {
   claim identical(self, Node { ..old self, crowded_seconds: @crowded_seconds })
   claim every at, slot in @slots {
@@ -281,7 +283,7 @@ fn Node.choose_eviction(edit self, is_entitled: [Bool], free: Int) -> Int? {
     is_crowded = is_entitled[at]
       and slot.duty.memory > free
       and slot.is_due(@view, @disk.software)
-      and slot.is_missed(@view)
+      and slot.may_displace_others(@view)
     @crowded_seconds[at] = if is_crowded { @crowded_seconds[at] + 1 } else { 0 }
     if not is_entitled[at] and slot.is_running() and slot.duty.memory > 0 { victim = at }
   }
@@ -289,9 +291,9 @@ fn Node.choose_eviction(edit self, is_entitled: [Bool], free: Int) -> Int? {
   if @crowded_seconds.any(seconds => seconds > patience_seconds) { victim } else { none }
 }
 
-// For each copy, whether it may take memory. Temporary copies that are running or wanted come
-// first, and then permanent ones in the plan's order. The plan was made by the same rule, so the
-// earliest copy that's missing is always entitled to start.
+// For each copy, whether it may take memory. Temporary copies that run, or whose replacement
+// doesn't, come first, and then permanent ones in the plan's order. The plan was made by the same
+// rule, so the earliest copy that's missing is always entitled to start.
 //
 // Beside a single temporary copy, one that doesn't fit is passed over. Beside several, all that
 // follow it wait too. A handover could otherwise entitle it to memory that they had taken, and they
@@ -299,7 +301,7 @@ fn Node.choose_eviction(edit self, is_entitled: [Bool], free: Int) -> Int? {
 fn Node.entitlements(self) -> List<Bool> {
   var left = Int(@memory), loans = 0
   for slot in @slots {
-    is_held = slot.is_temporary() and (slot.is_running() or slot.is_wanted(@view))
+    is_held = slot.is_temporary() and (slot.is_running() or not slot.has_running_replacement(@view))
     if is_held and slot.duty.memory > 0 {
       left -= slot.duty.memory
       loans += 1
@@ -326,15 +328,15 @@ fn Node.status(self) -> Status {
     }
   }
 
-  Status { ..status, awaited: @awaited() }
+  Status { ..status, awaited: @awaited_providers() }
 }
 
-fn Node.awaited(self) -> Set<Instance> {
+fn Node.awaited_providers(self) -> Set<Instance> {
   claim every instance: Instance {
     result.has(instance) == (instance.kind is :temporary and @awaits(instance))
   }
 
-  Set.of(@slots.flat_map(slot => slot.awaited(@view, @disk.software)))
+  Set.of(@slots.flat_map(slot => slot.awaited_providers(@view, @disk.software)))
 }
 
 fn Node.reports(self) -> List<Envelope> {
@@ -347,7 +349,7 @@ fn Node.fetches(self) -> List<Envelope> {
 
   @slots.filter_map(slot => {
     software = slot.duty.instance.service
-    if @disk.software.has(software) or not slot.is_wanted(@view) { return none }
+    if @disk.software.has(software) or slot.has_running_replacement(@view) { return none }
     store = try slot.duty.stores.first_where(store => @view.is_ready(store))
     Envelope { to: store.host, message: :fetch(software, store, @host) }
   })

@@ -134,21 +134,21 @@ spec fn describes(change: Change?, before: Slot, after: Slot) -> Bool {
   }
 }
 
-// A copy is wanted until its replacement is known to run, and for good if it has none.
-pub fn Slot.is_wanted(self, view: View) -> Bool {
-  replacement = @duty.replacement else return true
-  view.was_running(replacement) != true
+// Whether its replacement was last said to run, which leaves no reason to start this copy.
+pub fn Slot.has_running_replacement(self, view: View) -> Bool {
+  replacement = @duty.replacement else return false
+  view.was_running(replacement) == true
 }
 
 // The temporary copies that could give this one what it lacks, if it's trying to start.
-pub fn Slot.awaited(self, view: View, disk: Set<ServiceId>) -> List<Instance> {
+pub fn Slot.awaited_providers(self, view: View, disk: Set<ServiceId>) -> List<Instance> {
   claim every provider: Instance {
     result.has(provider)
       == (provider.kind is :temporary and is_waiting_for(self, provider, view, disk))
   }
 
   var awaited = List<Instance>()
-  if @is_running() or not @is_wanted(view) { return awaited }
+  if @is_running() or @has_running_replacement(view) { return awaited }
   if has_temporary(@duty.stores) and not disk.has(@duty.instance.service) {
     awaited.extend(@duty.stores)
   }
@@ -175,9 +175,9 @@ pub fn Slot.awaited(self, view: View, disk: Set<ServiceId>) -> List<Instance> {
 // Most providers are permanent, and this is quicker than looking up their reports.
 fn has_temporary(copies: [Instance]) -> Bool { copies.any(other => other.kind is :temporary) }
 
-// Whether others may be stopped to give it memory. A permanent copy needs no dependent for that, as
-// the handover that would free the memory may be waiting for it.
-pub fn Slot.is_missed(self, view: View) -> Bool {
+// Whether others may be stopped to give it memory. A temporary copy needs something to wait for it.
+// A permanent one doesn't, as the handover that would free the memory may be waiting for it.
+pub fn Slot.may_displace_others(self, view: View) -> Bool {
   not @is_temporary() or view.is_awaited(@duty.instance)
 }
 
@@ -193,7 +193,7 @@ pub fn Slot.is_due(self, view: View, disk: Set<ServiceId>) -> Bool {
     and view.now.second < listening_seconds
 
   not @is_running()
-    and @is_wanted(view)
+    and not @has_running_replacement(view)
     and not is_listening
     and disk.has(@duty.instance.service)
     and @duty.needs.all(options => options.any(provider => view.is_ready(provider)))
@@ -252,11 +252,11 @@ pub fn Slot.advance(
       // A client that has never been heard from has never been answered, so it holds no report that
       // would let it use this copy. One that has only been silent since a crash here may use it
       // still, which is why `woken` is kept on the disk.
-      is_awaited = @duty.clients.any(client => {
+      may_be_in_use = @duty.clients.any(client => {
         woken.has(client) and not view.has_released(client, instance, since)
       })
 
-      if is_awaited { return none }
+      if may_be_in_use { return none }
       @phase = :stopped
       @providers = []
       :retired(instance)
