@@ -1,13 +1,11 @@
 // The rules that each host follows. A node sees only its charter, its disk and its messages.
+part memory
+
 import ./duties { Charter }
 import ./history { Change }
 import ./site { HostId, Instance, ServiceId }
 import ./slot { Slot, is_lawful, is_waiting_for, may_start }
 import ./view { Report, Status, View, reported_awaited, takes_in }
-
-// How long a copy waits for memory before others are stopped for it. A home that has only rebooted
-// is often back within this time, and then no temporary copy is needed.
-const patience_seconds = 15
 
 pub type Message =
   | report(Report)
@@ -214,8 +212,7 @@ pub fn Node.tick(edit self) -> Output {
   @view.tick()
   var changes = List<Change>()
   var free = Int(@memory) - @slots.sum(slot => slot.memory_in_use())
-  is_entitled = @entitlements()
-  is_making_room = @crowded_seconds.any(seconds => seconds > patience_seconds)
+  budget = @draw_up_budget()
 
   for at in 0..@slots.size {
     // `free` is exact, so a copy that fits in it can't overcommit the host.
@@ -224,10 +221,9 @@ pub fn Node.tick(edit self) -> Output {
       slot.is_temporary() or slot.is_running() or not (old @slots)[done].is_running()
     }
 
-    promised = if is_making_room { @memory_promised_away(@slots[at]) } else { 0 }
+    has_room = not @slots[at].is_running() and @has_room_for(at, budget, free)
     edit slot = @slots[at]
     free += slot.memory_in_use()
-    has_room = is_entitled[at] and slot.duty.memory <= max(free - promised, 0)
     if slot.advance(@view, @disk.software, @disk.woken, has_room) is some(change) {
       changes.push(change)
     }
@@ -236,84 +232,10 @@ pub fn Node.tick(edit self) -> Output {
     free -= slot.memory_in_use()
   }
 
-  if @choose_eviction(is_entitled, free) is some(at) { changes.push(@slots[at].evict()) }
+  @count_crowded_seconds(budget, free)
+  if @choose_eviction(budget) is some(at) { changes.push(@slots[at].evict()) }
 
   Output { changes, envelopes: @reports() + @fetches() }
-}
-
-// A copy that nothing waits for may not take what services are being stopped to free for others, or
-// more would have to stop for its sake.
-fn Node.memory_promised_away(self, taker: Slot) -> Int {
-  claim result >= 0
-
-  if taker.may_displace_others(@view) { return 0 }
-  var promised = 0
-  for at, slot in @slots {
-    if @crowded_seconds[at] > patience_seconds
-        and not slot.is_running()
-        and slot.may_displace_others(@view) {
-      promised += slot.duty.memory
-    }
-  }
-
-  promised
-}
-
-// After a further crash, a temporary copy may need memory that has gone back to permanent ones.
-// If it's awaited, those that come last in the plan give way, one each second, until there's room.
-fn Node.choose_eviction(edit self, is_entitled: [Bool], free: Int) -> Int? {
-  claim identical(self, Node { ..old self, crowded_seconds: @crowded_seconds })
-  claim every at, slot in @slots {
-    @crowded_seconds[at] == 0
-      or (@crowded_seconds[at] == (old @crowded_seconds)[at] + 1
-        and slot.duty.memory > free
-        and not slot.is_running()
-        and may_start(slot.duty, @view, @disk.software)
-        and (not slot.is_temporary() or reported_awaited(@view, slot.duty.instance)))
-  }
-
-  claim if result is not none {
-    any seconds in @crowded_seconds { seconds > 15 }
-  }
-
-  claim if result is some(at) { @slots.get(at) is some(slot) and slot.memory_in_use() > 0 }
-
-  var victim: Int? = none
-  for at, slot in @slots {
-    is_crowded = is_entitled[at]
-      and slot.duty.memory > free
-      and slot.is_due(@view, @disk.software)
-      and slot.may_displace_others(@view)
-    @crowded_seconds[at] = if is_crowded { @crowded_seconds[at] + 1 } else { 0 }
-    if not is_entitled[at] and slot.is_running() and slot.duty.memory > 0 { victim = at }
-  }
-
-  if @crowded_seconds.any(seconds => seconds > patience_seconds) { victim } else { none }
-}
-
-// For each copy, whether it may take memory. Temporary copies that run, or whose replacement
-// doesn't, come first, and then permanent ones in the plan's order. The plan was made by the same
-// rule, so the earliest copy that's missing is always entitled to start.
-//
-// Beside a single temporary copy, one that doesn't fit is passed over. Beside several, all that
-// follow it wait too. A handover could otherwise entitle it to memory that they had taken, and they
-// would be stopped without any crash.
-fn Node.entitlements(self) -> List<Bool> {
-  var left = Int(@memory), loans = 0
-  for slot in @slots {
-    is_held = slot.is_temporary() and (slot.is_running() or not slot.has_running_replacement(@view))
-    if is_held and slot.duty.memory > 0 {
-      left -= slot.duty.memory
-      loans += 1
-    }
-  }
-
-  @slots.map(slot => {
-    if slot.is_temporary() { return true }
-    fits = slot.duty.memory <= left
-    if fits or loans > 1 { left -= slot.duty.memory }
-    fits
-  })
 }
 
 fn Node.status(self) -> Status {
