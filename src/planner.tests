@@ -1,10 +1,8 @@
-import graph
 import random
 import ./blockage
+import ./model { can_recover, is_sound, most_home }
 import ./samples
-import ./site { Host, HostId, Kind, Mode, Service }
-import ./site_file
-import ./excerpt
+import ./site { Host, HostId, Mode, Service }
 
 fn temporary_copies(site: Site) -> List<Text> {
   plan(site).order
@@ -90,7 +88,7 @@ test "a plan is sound, and recovers everything whenever brute force can" (seed: 
     site = samples.tangled(Int(seed) * 10 + variation)
     found = plan(site)
     expect is_sound(site, found.order) and not found.is_cut_short
-    expect (recovered(found) == site.services.size) == can_recover(site, site.service_ids(), [], 0)
+    expect (recovered(found) == site.services.size) == can_recover(site, site.service_ids())
   }
 }
 
@@ -98,7 +96,7 @@ test "unless it's cut short, a plan brings home as many as brute force can" (see
   for variation in 0..12 {
     drawn = Int(seed) * 12 + variation
     site = samples.shuffled(samples.strained(drawn, 5 + variation % 4), drawn)
-    most = most_home(site, [], 0)
+    most = most_home(site)
     for effort in [0, 1, 3, 10, default_effort] {
       found = plan(site, effort)
       expect is_sound(site, found.order)
@@ -277,7 +275,7 @@ test "where room is blamed, brute force gets the service home once it has that r
     site = samples.tangled(Int(seed) * 50 + variation)
     for link in blockage.explain(site, plan(site)).loops.flat_map(links => links) {
       if link.obstacle is :no_room {
-        expect can_recover(samples.with_room_for(site, link.service), [link.service], [], 0)
+        expect can_recover(samples.with_room_for(site, link.service), [link.service])
       }
     }
   }
@@ -313,7 +311,7 @@ test "at any effort, room is blamed only if it's scarce and more of it would hel
         if link.obstacle is not :no_room { continue }
         expect not has_plenty_of_room(site, link.service)
         expect site.mode(link.service, :temporary).memory > 0
-        expect can_recover(samples.with_room_for(site, link.service), [link.service], [], 0)
+        expect can_recover(samples.with_room_for(site, link.service), [link.service])
       }
     }
   }
@@ -330,24 +328,6 @@ test "room isn't blamed where a search that was cut short only missed the right 
   expect links.first_where(link => link.service == favored)?.obstacle == :cut_short
 }
 
-test "a service can get home in its excerpt just if it can in the site, given room" (seed: u32) {
-  for site in [samples.tangled(Int(seed)), samples.bereaved(Int(seed))] {
-    for id: ServiceId, service in site.services {
-      if service.emergency is none { continue }
-      expect can_recover(excerpt.around(Survey(site), id), [ServiceId(0)], [], 0)
-        == can_recover(samples.with_room_for(site, id), [id], [], 0)
-    }
-  }
-}
-
-test "plants that are down for the same reason have the same excerpt" {
-  var site = samples.works(2, 4, 3)
-  (one, other) = (samples.service_named(site, "login0"), samples.service_named(site, "login1"))
-  site.services[other].normal.memory = 3000
-  site.services[other].startup_seconds = 60
-  expect excerpt.around(Survey(site), one) == excerpt.around(Survey(site), other)
-}
-
 test "a temporary copy goes elsewhere if its host is dead" {
   var site = samples.factory()
   site.hosts.push(Host { name: "spare", memory: 4096, disk: site.hosts[2].disk })
@@ -358,183 +338,11 @@ test "a temporary copy goes elsewhere if its host is dead" {
 test "with dead hosts, a plan is sound and brings home as many as brute force can" (seed: u32) {
   for variation in 0..6 {
     site = samples.bereaved(Int(seed) * 6 + variation)
-    most = most_home(site, [], 0)
+    most = most_home(site)
     for effort in [0, 3, default_effort] {
       found = plan(site, effort)
       expect is_sound(site, found.order)
       expect recovered(found) == most or (found.is_cut_short and effort < default_effort)
     }
   }
-}
-
-// Splits a plan after its last permanent copy. What follows that can't help one, so it's stand-ins.
-fn split_off_stand_ins(order: [Instance]) -> (List<Instance>, List<Instance>) {
-  end = (order.find_last_where(instance => instance.kind is :permanent) else -1) + 1
-  (order[..end], order[end..])
-}
-
-test "only stand-ins help nothing, each fits beside every copy, and no more would" (seed: u32) {
-  for variation in 0..50 {
-    site = samples.bereaved(Int(seed) * 50 + variation)
-    for effort in [0, default_effort] {
-      order = plan(site, effort).order
-      expect is_sound(site, order)
-
-      (rest, added) = split_off_stand_ins(order)
-      for temporary in rest.filter(instance => instance.kind is :temporary) {
-        expect not is_sound(site, rest.filter(instance => instance != temporary))
-      }
-
-      expect added.all(stand_in => may_stand_in(site, order, stand_in))
-      for service in site.service_ids() {
-        for host in site.host_ids() {
-          another = Instance { service, host, kind: :temporary }
-          expect not may_stand_in(site, order + [another], another)
-        }
-      }
-    }
-  }
-}
-
-test "no service is left down that could start with the help of some stand-ins" (seed: u32) {
-  for variation in 0..50 {
-    site = samples.bereaved(Int(seed) * 50 + variation)
-    for effort in [0, 2, default_effort] {
-      expect not leaves_one_down(site, plan(site, effort).order)
-    }
-  }
-}
-
-fn leaves_one_down(site: Site, order: [Instance]) -> Bool {
-  (rest, added) = split_off_stand_ins(order)
-  var choices: List<List<Instance>> = [rest]
-  for stand_in in added { choices.append(choices.map(choice => choice + [stand_in])) }
-  choices.any(choice => site.service_ids().any(id => is_sound(site, choice + [site.permanent(id)])))
-}
-
-test "a search that's cut short still brings home what a stand-in lets start" {
-  // With no effort, the search gives office's memory to a temporary wiki, which can't start alone.
-  site = site_file.parse("""
-    \{"hosts": [
-      \{"name": "office", "memory": 4, "disk": ["wiki", "names"]},
-      \{"name": "floor", "memory": 2, "disk": ["login"]},
-      \{"name": "gate", "memory": 2}],
-     "services": [
-      \{"name": "wiki", "home": "office", "memory": 1, "needs": ["wiki", "login"],
-       "emergency": \{"memory": 3, "needs": ["login"]}},
-      \{"name": "names", "home": "gate", "memory": 2, "emergency": \{"memory": 3}},
-      \{"name": "login", "home": "floor", "memory": 2, "needs": ["names"]}]}
-    """)
-    .with_dead([HostId(2)])
-
-  expect weigh_contests(Survey(site), 0).order.is_empty()
-  expect plan(site, effort: 0).order.map(instance => site.label(instance))
-    == ["temporary names on office", "login on floor"]
-}
-
-test "a stand-in store gives up its memory to a service that another store can supply" {
-  site = samples.bereaved(each(2567172, 2630773, 4330847))
-  found = plan(site, effort: 0)
-  expect is_sound(site, found.order) and not leaves_one_down(site, found.order)
-  expect recovered(found) == 1
-}
-
-// What follows is a slow model, which shares no code with the planner.
-
-fn model_mode(site: Site, instance: Instance) -> Mode {
-  service = site.services[instance.service]
-  if instance.kind is :permanent { service.normal } else { service.emergency else panic("no mode") }
-}
-
-fn has_kind(started: [Instance], service: ServiceId, kind: Kind) -> Bool {
-  started.any(instance => instance.service == service and instance.kind == kind)
-}
-
-// Whether `next` may start after `started`, with memory set aside for all of `temporaries`.
-fn may_start(site: Site, temporaries: [Instance], started: [Instance], next: Instance) -> Bool {
-  helpers = started.filter(instance => match model_mode(site, instance).serves {
-    some(clients) => clients.has(next.service)
-    none => true
-  })
-
-  has_software = site.hosts[next.host].disk.has(next.service)
-    or helpers.any(store => site.services[store.service].supplies.has(next.service))
-  has_needs =
-    model_mode(site, next).needs.all(need => helpers.any(helper => helper.service == need))
-  holders = (started + [next]).filter(instance => instance.kind is :permanent)
-    + temporaries.filter(instance => not has_kind(started, instance.service, :permanent))
-  used = holders
-    .filter(holder => holder.host == next.host)
-    .sum(holder => model_mode(site, holder).memory)
-
-  not site.hosts[next.host].is_dead
-    and has_software
-    and has_needs
-    and used <= site.hosts[next.host].memory
-    and not has_kind(started, next.service, :permanent)
-    and not has_kind(started, next.service, next.kind)
-    and (next.kind is :temporary or next.host == site.services[next.service].home)
-}
-
-fn is_sound(site: Site, order: [Instance]) -> Bool {
-  temporaries = order.filter(instance => instance.kind is :temporary)
-  for at, next in order {
-    if not may_start(site, temporaries, order[..at], next) { return false }
-  }
-
-  true
-}
-
-// Whether `stand_in`, which is in `order`, may be one.
-fn may_stand_in(site: Site, order: [Instance], stand_in: Instance) -> Bool {
-  service = site.services[stand_in.service]
-  neighbors = order.filter(instance => instance.host == stand_in.host)
-  site.hosts[service.home].is_dead
-    and service.emergency is not none
-    and neighbors.sum(other => model_mode(site, other).memory) <= site.hosts[stand_in.host].memory
-    and is_sound(site, order)
-}
-
-// Whether all of `wanted` can get home. Tries every placement of the services from `first` on, and
-// every order of starting.
-fn can_recover(site: Site, wanted: [ServiceId], temporaries: [Instance], first: Int) -> Bool {
-  if first == site.services.size { return has_full_order(site, wanted, temporaries) }
-  if can_recover(site, wanted, temporaries, first + 1) { return true }
-  site.services[first].emergency is not none and site.host_ids().any(host => {
-    added = Instance { service: ServiceId(first), host, kind: :temporary }
-    can_recover(site, wanted, temporaries + [added], first + 1)
-  })
-}
-
-fn has_full_order(site: Site, wanted: [ServiceId], temporaries: [Instance]) -> Bool {
-  outcomes(site, temporaries)
-    .any(started => wanted.all(service => has_kind(started, service, :permanent)))
-}
-
-// The most services that can get home, by the same means.
-fn most_home(site: Site, temporaries: [Instance], first: Int) -> Int {
-  if first == site.services.size {
-    counts = outcomes(site, temporaries)
-      .map(started => started.count(instance => instance.kind is :permanent))
-    return counts.max() else panic("starting nothing is an outcome")
-  }
-
-  var most = most_home(site, temporaries, first + 1)
-  if site.services[first].emergency is none { return most }
-  for host in site.host_ids() {
-    added = Instance { service: ServiceId(first), host, kind: :temporary }
-    most = max(most, most_home(site, temporaries + [added], first + 1))
-  }
-
-  most
-}
-
-// Every set of copies that can be started in some order.
-fn outcomes(site: Site, temporaries: [Instance]) -> Set<List<Instance>> {
-  copies = site.service_ids().map(service => site.permanent(service)) + temporaries
-  graph.reachable([List<Instance>()], started => {
-    copies
-      .filter(next => may_start(site, temporaries, started, next))
-      .map(next => copies.filter(instance => instance == next or started.has(instance)))
-  })
 }
