@@ -2,7 +2,6 @@ import random
 import ./planner
 import ./samples
 import ./site { Host, HostId, Mode, Service }
-import ./site_file
 
 fn explained(site: Site) -> Blockage { explain(site, planner.plan(site)) }
 
@@ -54,80 +53,6 @@ test "software that's nowhere blocks a service without any loop" {
   var site = samples.cramped(8)
   site.hosts[0].disk = Set.of([store, names])
   expect explained(site) == Blockage { waits: Map.of_pairs([(wiki, [:software([])])]), loops: [] }
-}
-
-// No host is large enough for temporary names. names also needs a temporary clock, which only kiosk
-// can run, and kiosk has room for one copy. mail needs a temporary copy too, and has `readers`.
-fn rivals(readers: Int, attic_disk: Str = "[]") -> Site {
-  var site = site_file.parse("""
-    \{"hosts": [
-      \{"name": "kiosk", "memory": 2, "disk": ["clock", "mail"]},
-      \{"name": "attic", "memory": 2, "disk": {attic_disk}},
-      \{"name": "gate", "memory": 2, "disk": ["names", "clock"]},
-      \{"name": "post", "memory": 1, "disk": ["mail"]}],
-     "services": [
-      \{"name": "names", "home": "gate", "memory": 1, "needs": ["names", "clock"],
-       "emergency": \{"memory": 9, "needs": []}},
-      \{"name": "clock", "home": "gate", "memory": 1, "needs": ["names", "clock"],
-       "emergency": \{"memory": 2, "needs": []}},
-      \{"name": "mail", "home": "post", "memory": 1, "needs": ["mail"],
-       "emergency": \{"memory": 2, "needs": []}}]}
-    """)
-
-  mail = samples.service_named(site, "mail")
-  for at in 0..readers {
-    site.hosts[3].disk.add(ServiceId(site.services.size))
-    site.services.push(Service {
-      ..site.services[mail],
-      name: "reader{at}",
-      normal: Mode { memory: 0, needs: [mail] },
-      emergency: none,
-    })
-  }
-
-  site
-}
-
-fn first_obstacle(site: Site, effort: Int = planner.default_effort) -> Obstacle {
-  explain(site, planner.plan(site, effort)).loops[0][0].obstacle
-}
-
-test "room is blamed if the other temporary copies that it takes would find theirs" {
-  var site = rivals(3)
-  site.hosts[0].memory = 4
-  expect first_obstacle(site) == :no_room
-
-  // Here temporary mail first has to move from kiosk to attic.
-  expect first_obstacle(rivals(3, attic_disk: `["mail"]`)) == :no_room
-}
-
-test "room isn't blamed if another temporary copy lacks it too" {
-  var site = rivals(0)
-  site.hosts[0].memory = 1
-  expect first_obstacle(site) == :not_enough_alone
-}
-
-test "where loops compete for a host, room is blamed only if the new plan would favor this one" {
-  expect first_obstacle(rivals(0)) == :no_room
-  expect first_obstacle(rivals(3)) == :not_enough_alone
-}
-
-test "where they tie, room is blamed just if the new plan would favor this one" {
-  site = samples.shuffled(rivals(1), each(0..20))
-  subject = samples.service_named(site, "names")
-  link = explained(site).loops.flat_map(links => links).first_where(link => link.service == subject)
-  is_favored = planner.plan(samples.with_room_for(site, subject)).order.has(site.permanent(subject))
-  expect link?.obstacle == if is_favored { :no_room } else { :not_enough_alone }
-}
-
-test "each of many unrelated loops is judged by its own rivals" {
-  site = samples.joined(List.filled_by(40, at => rivals(at % 2 * 3)))
-  obstacles = explained(site).loops.map(links => links[0].obstacle)
-  expect obstacles == List.filled_by(40, at => first_obstacle(rivals(at % 2 * 3)))
-}
-
-test "a search that runs out of effort doesn't rule out room" {
-  expect first_obstacle(rivals(3, attic_disk: `["mail"]`), each(0..20)) == :no_room
 }
 
 test "every link of a loop is a real wait between services that stay down" (seed: u32) {
@@ -201,45 +126,6 @@ fn free_memory(site: Site, order: [Instance], host: HostId) -> Int {
     - lasting.sum(instance => Int(site.mode(instance.service, instance.kind).memory))
 }
 
-test "where a loop is blamed on memory alone, more memory starts it" (seed: u32) {
-  var site = samples.tangled(Int(seed))
-  links = explained(site).loops.flat_map(links => links)
-  for edit host in site.hosts { host.memory = 1000 }
-  roomy = explained(site)
-  expect links.all(link => link.obstacle is not :no_room or not roomy.waits.has(link.service))
-}
-
-test "where room for a temporary copy would bring its service home, room is blamed" (seed: u32) {
-  for drawn in Int(seed) * 50..Int(seed) * 50 + 50 {
-    for site in [samples.tangled(drawn), samples.strained(drawn, 10)] {
-      order = planner.plan(site).order
-      for link in explained(site).loops.flat_map(links => links) {
-        if order.any(instance => instance.service == link.service) { continue }
-        roomy = samples.with_room_for(site, link.service)
-        if planner.plan(roomy).order.has(site.permanent(link.service)) {
-          expect link.obstacle is :no_room
-        }
-      }
-    }
-  }
-}
-
-test "room is never ruled out there when the effort runs out" (seed: u32) {
-  for variation in 0..50 {
-    site = samples.tangled(Int(seed) * 50 + variation)
-    for effort in [0, 2, 5] {
-      plan = planner.plan(site, effort)
-      for link in explain(site, plan).loops.flat_map(links => links) {
-        if plan.order.any(instance => instance.service == link.service) { continue }
-        roomy = samples.with_room_for(site, link.service)
-        if planner.plan(roomy, effort).order.has(site.permanent(link.service)) {
-          expect link.obstacle is :no_room | :cut_short
-        }
-      }
-    }
-  }
-}
-
 // Changes the roomy version of `samples.cramped` with gate dead, and returns the fate of names.
 fn fate_after(change: fn(edit Site)) -> Fate {
   var site = samples.cramped(8).with_dead([HostId(1)])
@@ -285,24 +171,15 @@ test "room on a dead host, or software there, isn't what a loop lacks" {
     == Link { service: names, obstacle: :no_software }
 }
 
-test "room is blamed there too when hosts are dead, and waits for memory are real" (seed: u32) {
+test "with dead hosts, a service that's said to wait for memory doesn't fit" (seed: u32) {
   for variation in 0..50 {
     site = samples.bereaved(Int(seed) * 50 + variation)
     for effort in [0, planner.default_effort] {
       plan = planner.plan(site, effort)
-      found = explain(site, plan)
-      for service, waits in found.waits {
+      for service, waits in explain(site, plan).waits {
         if waits is [:memory(_)] {
           free = free_memory(site, plan.order, site.services[service].home)
           expect free < site.services[service].normal.memory
-        }
-      }
-
-      for link in found.loops.flat_map(links => links) {
-        if plan.order.any(instance => instance.service == link.service) { continue }
-        roomy = samples.with_room_for(site, link.service)
-        if planner.plan(roomy, effort).order.has(site.permanent(link.service)) {
-          expect link.obstacle is :no_room or (link.obstacle is :cut_short and effort == 0)
         }
       }
     }

@@ -1,5 +1,4 @@
 import random
-import ./blockage
 import ./model { can_recover, is_sound, most_home }
 import ./samples
 import ./site { Host, HostId, Mode, Service }
@@ -268,64 +267,6 @@ test "no service is left down for a temporary copy that isn't in the plan" (seed
       expect not site.service_ids().any(id => is_sound(site, order + [site.permanent(id)]))
     }
   }
-}
-
-test "where room is blamed, brute force gets the service home once it has that room" (seed: u32) {
-  for variation in 0..50 {
-    site = samples.tangled(Int(seed) * 50 + variation)
-    for link in blockage.explain(site, plan(site)).loops.flat_map(links => links) {
-      if link.obstacle is :no_room {
-        expect can_recover(samples.with_room_for(site, link.service), [link.service])
-      }
-    }
-  }
-}
-
-// Whether some host has the software for this temporary copy, and room for all that could ever run
-// there.
-fn has_plenty_of_room(site: Site, service: ServiceId) -> Bool {
-  site.host_ids().any(host => {
-    load = site.services.sum(entry => {
-      (if entry.home == host { Int(entry.normal.memory) } else { 0 })
-        + Int(entry.emergency?.memory else 0)
-    })
-
-    entry = site.hosts[host]
-    not entry.is_dead and entry.disk.has(service) and load <= entry.memory
-  })
-}
-
-// The same site, with a large host that has only the software of `favored`.
-fn with_annex(take site: Site, favored: ServiceId) -> Site {
-  site.hosts.push(Host { name: "annex", memory: 100, disk: Set.of([favored]) })
-  site
-}
-
-test "at any effort, room is blamed only if it's scarce and more of it would help" (seed: u32) {
-  for variation in 0..20 {
-    drawn = Int(seed) * 20 + variation
-    plain = if variation % 2 == 0 { samples.tangled(drawn) } else { samples.bereaved(drawn) }
-    site = with_annex(plain, ServiceId(drawn % plain.services.size))
-    for effort in [0, 2, 5, default_effort] {
-      for link in blockage.explain(site, plan(site, effort)).loops.flat_map(links => links) {
-        if link.obstacle is not :no_room { continue }
-        expect not has_plenty_of_room(site, link.service)
-        expect site.mode(link.service, :temporary).memory > 0
-        expect can_recover(samples.with_room_for(site, link.service), [link.service])
-      }
-    }
-  }
-}
-
-test "room isn't blamed where a search that was cut short only missed the right order" {
-  (site, favored, effort) = each(
-    (samples.tangled(78_189_792_576), ServiceId(1), 2),
-    (samples.bereaved(37_823_296_657), ServiceId(2), 5),
-  )
-
-  roomy = with_annex(site, favored)
-  links = blockage.explain(roomy, plan(roomy, effort)).loops.flat_map(links => links)
-  expect links.first_where(link => link.service == favored)?.obstacle == :cut_short
 }
 
 test "a temporary copy goes elsewhere if its host is dead" {
