@@ -1,24 +1,22 @@
-import ./samples
+import ./samples { depot, gate }
 
 // The copies of `samples.cramped`.
-const depot = HostId(0)
-const gate = HostId(1)
-const wiki = Instance { service: ServiceId(0), host: depot, kind: :permanent }
-const store = Instance { service: ServiceId(1), host: depot, kind: :permanent }
-const names = Instance { service: ServiceId(2), host: gate, kind: :permanent }
-const stand_in = Instance { service: ServiceId(2), host: depot, kind: :temporary }
+const wiki = Instance { service: samples.wiki, host: depot, kind: :permanent }
+const store = Instance { service: samples.store, host: depot, kind: :permanent }
+const names = Instance { service: samples.names, host: gate, kind: :permanent }
+const temporary_names = Instance { service: samples.names, host: depot, kind: :temporary }
 
 const recovery: List<(HostId, Change)> = [
-  (depot, :started(stand_in, [])),
-  (depot, :became_ready(stand_in)),
-  (depot, :started(store, [stand_in])),
+  (depot, :started(temporary_names, [])),
+  (depot, :became_ready(temporary_names)),
+  (depot, :started(store, [temporary_names])),
   (depot, :became_ready(store)),
   (gate, :fetched(names.service, store)),
   (gate, :started(names, [])),
   (gate, :became_ready(names)),
-  (depot, :began_handover(stand_in)),
+  (depot, :began_handover(temporary_names)),
   (depot, :switched(store, names)),
-  (depot, :retired(stand_in)),
+  (depot, :retired(temporary_names)),
   (depot, :started(wiki, [])),
 ]
 
@@ -51,13 +49,13 @@ test breach_without {
 }
 
 test "a retired copy can't be relied on" {
-  steps = recovery + [(depot, :evicted(store)), (depot, :started(store, [stand_in]))]
+  steps = recovery + [(depot, :evicted(store)), (depot, :started(store, [temporary_names]))]
   expect breach_in(steps) == :unmet_need
 }
 
 test "a temporary copy can't leave on the strength of a replacement that was already lost" {
   expect breach_in(recovery[..7] + [(gate, :crashed)] + recovery[7..]) == :no_replacement
-  expect breach_in(recovery[..2] + [(depot, :evicted(stand_in))]) == :no_replacement
+  expect breach_in(recovery[..2] + [(depot, :evicted(temporary_names))]) == :no_replacement
 }
 
 test "an emergency mode's limits are enforced" {
@@ -114,10 +112,10 @@ test "a need counts for 20 seconds after it's lost or closed, and no longer" {
     [
       (depot, :crashed),
       (depot, :woke),
-      (depot, :started(stand_in, [])),
-      (depot, :started(store, [stand_in])),
+      (depot, :started(temporary_names, [])),
+      (depot, :started(store, [temporary_names])),
     ],
-    [(depot, :began_handover(stand_in)), (depot, :started(store, [stand_in]))],
+    [(depot, :began_handover(temporary_names)), (depot, :started(store, [temporary_names]))],
   )
 
   limit = 20 - 3 * (last_steps.size - 2)
@@ -130,9 +128,9 @@ test "a need that stays ready, or is ready again, counts however long ago that b
   expect breach_after(
     999,
     store_is_down + [
-      (depot, :began_handover(stand_in)),
-      (depot, :paused_handover(stand_in)),
-      (depot, :started(store, [stand_in])),
+      (depot, :began_handover(temporary_names)),
+      (depot, :paused_handover(temporary_names)),
+      (depot, :started(store, [temporary_names])),
     ],
   ) is none
 }
@@ -156,7 +154,7 @@ test "a dependent can't switch to a copy that was lost long ago, by its own cloc
 }
 
 test "a temporary copy can't leave long after its replacement was lost" {
-  steps = recovery[..9] + [(gate, :crashed), (depot, :retired(stand_in))]
+  steps = recovery[..9] + [(gate, :crashed), (depot, :retired(temporary_names))]
   expect breach_after(20, steps) is none and breach_after(21, steps) == :no_replacement
 }
 
@@ -166,11 +164,11 @@ fn breach_at(done: Int, host: HostId, take change: Change) -> Breach? {
 }
 
 test "a step that a copy can't take is refused, so it can't make that copy count as ready" {
-  expect breach_at(0, depot, :paused_handover(stand_in)) == :impossible_step
-  expect breach_at(1, depot, :paused_handover(stand_in)) == :impossible_step
-  expect breach_at(2, depot, :paused_handover(stand_in)) == :impossible_step
-  expect breach_at(8, depot, :became_ready(stand_in)) == :impossible_step
-  expect breach_at(1, depot, :began_handover(stand_in)) == :impossible_step
+  expect breach_at(0, depot, :paused_handover(temporary_names)) == :impossible_step
+  expect breach_at(1, depot, :paused_handover(temporary_names)) == :impossible_step
+  expect breach_at(2, depot, :paused_handover(temporary_names)) == :impossible_step
+  expect breach_at(8, depot, :became_ready(temporary_names)) == :impossible_step
+  expect breach_at(1, depot, :began_handover(temporary_names)) == :impossible_step
   expect breach_at(8, gate, :began_handover(names)) == :impossible_step
   expect breach_at(8, gate, :retired(names)) == :impossible_step
   expect breach_at(8, gate, :switched(names, store)) == :impossible_step
@@ -192,8 +190,9 @@ test "software comes only from a store that supplies it, and that serves its ser
   var site = samples.cramped(6)
   site.services[names.service].supplies = [wiki.service, store.service]
   site.services[names.service].emergency = Mode { memory: 3, needs: [], serves: [store.service] }
-  expect breach_in(recovery[..2] + [(gate, :fetched(store.service, stand_in))], site) is none
-  expect breach_in(recovery[..2] + [(gate, :fetched(wiki.service, stand_in))], site) == :bad_source
+  expect breach_in(recovery[..2] + [(gate, :fetched(store.service, temporary_names))], site) is none
+  expect breach_in(recovery[..2] + [(gate, :fetched(wiki.service, temporary_names))], site)
+    == :bad_source
 }
 
 test "nothing may happen on a dead host" {

@@ -1,23 +1,19 @@
 import random
 import ./planner
-import ./samples
+import ./samples { depot, gate, names, store, wiki }
 import ./site { Host, HostId, Mode, Service }
 
 fn explained(site: Site) -> Blockage { explain(site, planner.plan(site)) }
 
-// The services of `samples.cramped`.
-const wiki = ServiceId(0)
-const store = ServiceId(1)
-const names = ServiceId(2)
-
-// Changes the roomy version of that site, and returns why temporary names doesn't break its loop.
+// Changes the roomy version of `samples.cramped`, and returns why temporary names doesn't break its
+// loop.
 fn obstacle_after(change: fn(edit Site)) -> Obstacle? {
   var site = samples.cramped(8)
   change(edit site)
   (try explained(site).loops.first()).first_where(link => link.service == names)?.obstacle
 }
 
-test "the loop and its waits are found" {
+test "a blocked site's loop and its waits are found" {
   expect explained(samples.cramped(5)) == Blockage {
     waits: Map.of_pairs([(store, [:need(names)]), (names, [:software([store])])]),
     loops: [
@@ -29,11 +25,11 @@ test "the loop and its waits are found" {
   }
 }
 
-test "each obstacle is told from the others" {
+test "each obstacle to a temporary copy is told from the others" {
   expect obstacle_after(_ => {}) is none
   expect obstacle_after(site => site.services[names].emergency = none) == :no_emergency_mode
-  expect obstacle_after(site => site.hosts[0].disk = Set.of([wiki, store])) == :no_software
-  expect obstacle_after(site => site.hosts[0].disk = Set.of([wiki, names])) == :not_enough_alone
+  expect obstacle_after(site => site.hosts[depot].disk = Set.of([wiki, store])) == :no_software
+  expect obstacle_after(site => site.hosts[depot].disk = Set.of([wiki, names])) == :not_enough_alone
   expect obstacle_after(site => site.services[names].emergency = Mode { memory: 1, needs: [store] })
     == :also_needs(store)
   expect obstacle_after(site => {
@@ -51,7 +47,7 @@ test "a temporary copy can hold the memory that its own handover needs" {
 
 test "software that's nowhere blocks a service without any loop" {
   var site = samples.cramped(8)
-  site.hosts[0].disk = Set.of([store, names])
+  site.hosts[depot].disk = Set.of([store, names])
   expect explained(site) == Blockage { waits: Map.of_pairs([(wiki, [:software([])])]), loops: [] }
 }
 
@@ -128,13 +124,13 @@ fn free_memory(site: Site, order: [Instance], host: HostId) -> Int {
 
 // Changes the roomy version of `samples.cramped` with gate dead, and returns the fate of names.
 fn fate_after(change: fn(edit Site)) -> Fate {
-  var site = samples.cramped(8).with_dead([HostId(1)])
+  var site = samples.cramped(8).with_dead([gate])
   change(edit site)
   explained(site).fates[names]
 }
 
 test "each fate of a lost service is told from the others" {
-  expect fate_after(_ => {}) == :runs_on(HostId(0))
+  expect fate_after(_ => {}) == :runs_on(depot)
   expect fate_after(site => site.services[names].emergency = none) == :no_emergency_mode
   expect fate_after(site => site.services[names].emergency = Mode { memory: 9, needs: [] })
     == :no_room
@@ -143,8 +139,8 @@ test "each fate of a lost service is told from the others" {
   }) == :needs(names)
 
   expect fate_after(site => {
-    site.hosts[0].disk = Set.of([wiki, store])
-    site.hosts[1].disk = Set.of([names])
+    site.hosts[depot].disk = Set.of([wiki, store])
+    site.hosts[gate].disk = Set.of([names])
   }) == :no_software
 }
 
@@ -165,7 +161,7 @@ test "each service is home, lost or blocked, and no lost one is in a loop" (seed
 
 test "room on a dead host, or software there, isn't what a loop lacks" {
   var site = samples.cramped(8)
-  site.hosts[0].disk = Set.of([wiki, store])
+  site.hosts[depot].disk = Set.of([wiki, store])
   site.hosts.push(Host { name: "spare", memory: u32(each(1, 9)), disk: Set.of([names]) })
   expect explained(site.with_dead([HostId(2)])).loops[0][1]
     == Link { service: names, obstacle: :no_software }

@@ -114,7 +114,7 @@ test "no schedule breaks a rule, and the hosts recover from wherever it leaves t
   }
 }
 
-test "nor does it when hosts wake late, and then get messages that were sent as they slept" (
+test "no rule breaks when hosts wake late, and then get messages that were sent as they slept" (
   seed: u32,
 ) {
   for core in [samples.cramped(6), samples.lending(), samples.tangled(Int(seed))] {

@@ -1,15 +1,8 @@
 import ./duties
 import ./planner
-import ./samples
+import ./samples { depot, gate, lab }
 import ./site { Site }
 import ./site_file
-
-// The two hosts of `samples.cramped`.
-const depot = HostId(0)
-const gate = HostId(1)
-
-// The third host of `samples.with_lab`.
-const lab = HostId(2)
 
 // Hosts on a perfect network, except that one may be cut off.
 type Bench { site: Site, charters: SideTable<HostId, Charter>, nodes: SideTable<HostId, Node> }
@@ -100,7 +93,7 @@ test "a crash of a temporary copy's host doesn't make it wait for one that it ha
   expect bench.run(60) == "start labels"
 }
 
-test "nor does it make that host forget a silent one that still uses the copy" {
+test "a crash of a temporary copy's host doesn't make it forget a silent one that uses the copy" {
   var bench = Bench(samples.with_lab())
   expect bench.run(60, cut_off: gate) == "start temporary names, start store, start labels"
   bench.crash(depot)
@@ -177,7 +170,7 @@ test "nothing gives way for a service that comes back by itself" {
   expect bench.run(60) == "start login, start names"
 }
 
-test "nor does anything give way for it because another copy has waited long enough" {
+test "one copy's long wait doesn't stop a service for another that comes back by itself" {
   office = HostId(2)
   var bench = Bench(samples.lending_twice())
   _ = bench.run(60)

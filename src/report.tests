@@ -1,15 +1,10 @@
 import ./network { Conditions }
 import ./planner
 import ./power { Incident }
-import ./samples
+import ./samples { depot, gate, names, store, wiki }
 import ./simulation { Trial }
 import ./site { Host }
 import ./site_file
-
-// The services of `samples.cramped`.
-const wiki = ServiceId(0)
-const store = ServiceId(1)
-const names = ServiceId(2)
 
 test "a loop through memory is reported with the temporary copy that stays" {
   var site = samples.cramped(5)
@@ -60,7 +55,7 @@ test "software that a temporary copy fetched to its home isn't fetched again" {
 
 test "software that's nowhere is reported without a loop" {
   var site = samples.cramped(8)
-  site.hosts[0].disk = Set.of([store, names])
+  site.hosts[depot].disk = Set.of([store, names])
   expect describe_plan(site, planner.plan(site))
     .contains("\nBlocked:\n  wiki waits for its software, which isn't on depot or in any store.\n")
 }
@@ -122,13 +117,13 @@ test "an emergency mode's own limits are named" {
 test "the timeline gives back the memory of a copy that gives way" {
   site = samples.cramped(6)
   changes: List<Change> = [:started(site.permanent(wiki), []), :evicted(site.permanent(wiki))]
-  expect timeline(site, changes.map(change => Event { second: 9, host: HostId(0), change }))
+  expect timeline(site, changes.map(change => Event { second: 9, host: depot, change }))
     == ["9s  depot  2/6 MB  starts wiki", "9s  depot  0/6 MB  stops wiki for now, to free memory"]
 }
 
 test "the timeline says when a handover is put off" {
-  stand_in = Instance { service: names, host: HostId(0), kind: :temporary }
-  expect describe_change(samples.cramped(6), :paused_handover(stand_in))
+  temporary_names = Instance { service: names, host: depot, kind: :temporary }
+  expect describe_change(samples.cramped(6), :paused_handover(temporary_names))
     == "reopens temporary names, as its replacement isn't ready"
 }
 
@@ -165,7 +160,7 @@ test "a plan fetches each piece of software that a host lacks, and just once" (s
 
 test "each dead host that has services gets a section, in the file's order" {
   var site = samples.cramped(8)
-  site.services[wiki].home = HostId(1)
+  site.services[wiki].home = gate
   site.hosts.push(Host { name: "spare", memory: 9, disk: Set() })
   deserted = site.with_dead(site.host_ids())
   expect describe_plan(deserted, planner.plan(deserted)) == """

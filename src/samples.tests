@@ -33,6 +33,14 @@ fn merge(edit entries: List<Tree>, take entry: Tree) {
   for position, name in fields.names { _ = entries[at].put(name, fields.values[position]) }
 }
 
+// The hosts and services of `cramped`. The other sites here with a depot and a gate list those two
+// first as well.
+pub const depot = HostId(0)
+pub const gate = HostId(1)
+pub const wiki = ServiceId(0)
+pub const store = ServiceId(1)
+pub const names = ServiceId(2)
+
 // The store's host is the only one that can run temporary names. Below 8 MB, it has to hold back
 // wiki to do so. Below 6 MB, it can't run the store and temporary names together.
 pub fn cramped(memory: Int) -> Site {
@@ -82,7 +90,9 @@ pub fn lending_twice() -> Site {
     """)
 }
 
-// Depot lends memory to temporary names, which the label printer in the lab may use.
+pub const lab = HostId(2)
+
+// `cramped(6)`, where a label printer in the lab may use temporary names.
 pub fn with_lab() -> Site {
   site_file.parse("""
     \{"hosts": [

@@ -13,6 +13,11 @@ const stormy = Trial {
   timeout: 3600,
 }
 
+// No message is lost or repeated, and each takes a second.
+fn on_perfect_network(incident: Incident, timeout: u32 = 100) -> Trial {
+  Trial { incident, conditions: Conditions {}, timeout }
+}
+
 // Every run is audited, so this checks the safety rules as well.
 fn expect_recovery(site: Site, trial: Trial, seed: Int) -> Run {
   order = planner.plan(site).order
@@ -31,18 +36,13 @@ test "the factory recovers in every order of waking" {
   site = samples.factory()
   seconds = [each(0..4), each(0..4), each(0..4), each(0..4)]
   wakes = Map.of(site.host_ids(), host => (host, Second(seconds[Int(host)] * 25)))
-  trial = Trial { incident: Incident { wakes }, conditions: Conditions {}, timeout: 100 }
+  trial = on_perfect_network(Incident { wakes })
   expect expect_recovery(site, trial, 1).serving.size == 6
 }
 
 test "the factory recovers from a crash of any host at any second" {
   (host, second) = (HostId(each(0..4)), u32(each(0..70)))
-  trial = Trial {
-    incident: Incident { crashes: [(host, second)] },
-    conditions: Conditions {},
-    timeout: 100,
-  }
-
+  trial = on_perfect_network(Incident { crashes: [(host, second)] })
   expect expect_recovery(samples.factory(), trial, 1).serving.size == 6
 }
 
@@ -50,7 +50,9 @@ test "any site gets all that its plan promises, through crashes and lost message
   _ = expect_recovery(samples.tangled(Int(seed)), stormy, Int(seed))
 }
 
-test "any site does so with dead hosts, and a lost service's copy never gives way" (seed: u32) {
+test "with dead hosts, a site gets all that's planned, and no lost service's copy stops" (
+  seed: u32,
+) {
   site = samples.bereaved(Int(seed))
   for event in expect_recovery(site, stormy, Int(seed)).events {
     if event.change is :began_handover(instance) | :retired(instance) | :evicted(instance) {
@@ -59,7 +61,7 @@ test "any site does so with dead hosts, and a lost service's copy never gives wa
   }
 }
 
-test "any site does so through outages that outlast a report, with slow services" (seed: u32) {
+test "slow services get all that's planned, through outages that outlast a report" (seed: u32) {
   var site = samples.tangled(Int(seed))
   for edit service in site.services { service.startup_seconds *= 8 }
   trial = Trial { ..stormy, incident: Incident { ..stormy.incident, max_downtime: 90 } }
@@ -80,7 +82,7 @@ test "a service starts on a need that's just been lost, and waits for one that w
 
   // Gate is off from second 10 until 60. Its last report answers floor's of second 8.
   crashes = List.filled_by(50, at => (HostId(0), Second(10 + at)))
-  trial = Trial { incident: Incident { crashes }, conditions: Conditions {}, timeout: 100 }
+  trial = on_perfect_network(Incident { crashes })
   orders = site.permanent(samples.service_named(site, "orders"))
   start = expect_recovery(site, trial, 1).events
     .first_where(event => { event.change is :started(instance, _) and instance == orders })
@@ -180,7 +182,7 @@ test "a service is stopped only for a copy that has been missed for a while" (se
       site.host_ids().filter(_ => rng.chance(0.4)).map(host => (host, second))
     })
 
-    trial = Trial { incident: Incident { crashes }, conditions: Conditions {}, timeout: 3600 }
+    trial = on_perfect_network(Incident { crashes }, timeout: 3600)
     found = expect_recovery(site, trial, 1)
     events = found.events.group_by(event => event.second)
     var scene = Scene { site, order: planner.plan(site).order }, missed = List<List<Instance>>()
@@ -218,7 +220,7 @@ test "beside one temporary copy, only the services that don't fit wait or stop f
     home = site.services[lent.service].home
     crashes = site.host_ids().filter(host => host != lent.host).map(host => (host, Second(700)))
     incident = Incident { wakes: Map.of_pairs([(home, Second(300))]), crashes }
-    trial = Trial { incident, conditions: Conditions {}, timeout: 3600 }
+    trial = on_perfect_network(incident, timeout: 3600)
     events = expect_recovery(site, trial, 1).events
     var scene = Scene { site, order }
     for event in events.filter(event => event.second < 300) { scene.apply(event) }
@@ -264,7 +266,7 @@ fn sites_with_outposts(seed: Int) -> List<Site> {
 test "on a perfect network, a handover takes one round trip whenever the hosts wake" (seed: u32) {
   for site in sites_with_outposts(Int(seed)) {
     for wake_within in [Second(30), 200] {
-      trial = Trial { incident: Incident { wake_within }, conditions: Conditions {}, timeout: 200 }
+      trial = on_perfect_network(Incident { wake_within }, timeout: 200)
       events = expect_recovery(site, trial, Int(seed)).events
       expect handover_times(events).all(seconds => seconds == 2)
     }
@@ -272,16 +274,16 @@ test "on a perfect network, a handover takes one round trip whenever the hosts w
 }
 
 test "a handover takes one round trip whichever second a client wakes in" {
-  wakes = Map.of_pairs([(HostId(2), Second(each(0..40)))])
-  trial = Trial { incident: Incident { wakes }, conditions: Conditions {}, timeout: 100 }
+  wakes = Map.of_pairs([(samples.lab, Second(each(0..40)))])
+  trial = on_perfect_network(Incident { wakes })
   expect handover_times(expect_recovery(samples.with_lab(), trial, 1).events) == [2]
 }
 
 test "a client that woke and crashed is still waited for, but not one that crashed in its sleep" {
-  (lab, wakes_at) = (HostId(2), Second(each(0, 9, 10, 11)))
+  (lab, wakes_at) = (samples.lab, Second(each(0, 9, 10, 11)))
   crashes = List.filled_by(90, at => (lab, Second(10 + at)))
   incident = Incident { wakes: Map.of_pairs([(lab, wakes_at)]), crashes }
-  trial = Trial { incident, conditions: Conditions {}, timeout: 100 }
+  trial = on_perfect_network(incident)
   retirement = expect_recovery(samples.with_lab(), trial, 1).events
     .first_where(event => event.change is :retired(_))
 
